@@ -1,0 +1,20 @@
+# Notes
+
+## Open questions
+- **What should a drifting strip line up with?** We steer it back to the design's boundaries, and
+  not towards its neighbours, because those aren't known until the strips are put in order.
+- **May a measured length be outside the master's range?** We take the range to limit the targets.
+  A measurement is a fact about the cloth, so it's recorded as it is, and the seams show the result.
+- **Who says which patterns a weaver knows?** We let only the master say.
+
+## Rules that must always hold
+1. My sequence of patterns is never altered: every place in the cloth gets a strip with the
+   patterns that I drew for that place, in that order.
+2. No weaver is asked for a length outside the range that I allow, or for one that takes the strip
+   further out of line.
+3. A seam is approved only if every block boundary along it matches within my tolerance.
+4. The plan uses each strip exactly once.
+5. A strip is credited to the weaver who wove it. Nobody else can take it or report on it, and
+   nobody claims a strip without knowing its patterns.
+6. A measurement that the service has acknowledged isn't lost.
+7. The plan doesn't change under the sewer's hands.
