@@ -1,0 +1,37 @@
+// A design is a grid of named pattern blocks. Each column is woven as one strip, and each row is a
+// band of blocks that should line up across the cloth.
+//
+// Strips and blocks count from 0 in the code, and from 1 in the API.
+import json { Json }
+import unicode
+
+// A man's cloth, the largest in common use, has about 24 strips of about 35 blocks.
+pub const max_strips = 64
+pub const max_blocks = 200
+
+// Every length is in whole millimeters.
+pub type Length = Int where 1 <= it <= 10_000
+pub type Tolerance = Int where 0 <= it <= 10_000
+
+pub type Pattern = Text
+  where it.size <= 120 and not unicode.trim(it).is_empty(), "must be a name of up to 120 bytes"
+
+// The length that the master wants for a block, and the range within which it may be adjusted.
+pub data Allowance { ideal: Length, min: Length, max: Length }
+  where min <= ideal <= max, "must have min <= ideal <= max"
+
+// One pattern for each strip, from left to right.
+pub type RowPatterns = List<Pattern> where 1 <= it.size <= max_strips
+
+pub data Row { length_mm: Allowance, patterns: RowPatterns }
+
+pub type Rows = List<Row> where 1 <= it.size <= max_blocks
+
+// `tolerance_mm` is how far apart two block boundaries may be at an approved seam.
+pub data Design { tolerance_mm: Tolerance, rows: Rows }
+  where every row in rows { row.patterns.size == rows[0].patterns.size },
+    "must have the same number of patterns in every row"
+
+pub Design is Json
+
+pub fn Design.strip_count(self) -> Size { @rows[0].patterns.size }

@@ -1,0 +1,63 @@
+// Takes the largest order that the limits allow through the built server.
+import exec
+import json { Json }
+import settings
+import unix
+import web
+
+data Login is Json { name: Text, password: Text }
+data Account is Json { id: Text, token: Text }
+data Allowance { ideal: Int = 100, min: Int = 90, max: Int = 110 }
+data Row { length_mm: Allowance, patterns: List<Text> }
+data Design { tolerance_mm: Int, rows: List<Row> }
+data Order is Json { title: Text, design: Design }
+data Entered is Json { id: Text, strips: Int }
+
+const strip_count = 64
+const block_count = 200
+const password = "a long password"
+
+// Starts the server, and waits until it says that it's ready.
+fn start() -> exec.Child {
+  program = settings.program("PROGRAM") else panic("PROGRAM isn't set")
+  options = exec.Start {
+    output: :pipe,
+    error: :inherit,
+    settings: [
+      exec.EnvVar { name: "MASTER_NAME", value: "nana" },
+      exec.EnvVar { name: "MASTER_PASSWORD", value: password },
+    ],
+    overrides: exec.any_environment(),
+  }
+
+  :started(server) = exec.start(program, options) else panic("the server didn't start")
+  if Exec.stream(server, :output)?.next() is none { panic("the server didn't start") }
+  server
+}
+
+fn pattern(block: Int) -> Text { "pattern {block}".pad_end(120, '-') }
+
+// All of its strips are interchangeable.
+fn largest_order() -> Order {
+  rows = List.filled_by(block_count, block => {
+    Row { length_mm: Allowance {}, patterns: List.filled(strip_count, pattern(block)) }
+  })
+
+  Order { title: "t".repeat(400), design: Design { tolerance_mm: 3, rows } }
+}
+
+fn main() {
+  url = settings.url("URL") else panic("URL isn't set")
+  var api = web.Client { site: web.site(url) }
+  server = start()
+  master = api.post_json<Account>("/login", json.encode(Login { name: "nana", password }))
+  api.auth = web.bearer_from_secret(copy master.token, url)
+  entered = api.post_json<Entered>("/orders", json.encode(largest_order()))
+  if entered.strips != strip_count { panic("the order has the wrong number of strips") }
+
+  // On Windows, :term is a kill.
+  stopped = exec.stop(server, :term, 10s)
+  if stopped is not :exited(0) and Process.system() is not :windows {
+    panic("the server didn't stop cleanly")
+  }
+}
