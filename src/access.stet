@@ -1,7 +1,17 @@
 // Who may do what. A server holds one workshop, and a handler's first parameter names the least
 // role that may call it.
 import server/http
+import server/verbs
 
+// Anyone may join, but a newcomer sees nothing until the master lets them in.
+pub const newcomer_role = 0
+pub const worker_role = 1
 pub const master_role = 2
 
+// A weaver, a sewer or the master. They all see everything in the workshop.
+pub type Worker = verbs.HasRole<Text, worker_role>
 pub type Master = http.Staff<Text>
+
+pub fn role_name(role: Int) -> Text {
+  if role >= master_role { "master" } else if role >= worker_role { "worker" } else { "newcomer" }
+}

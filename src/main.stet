@@ -14,10 +14,12 @@ import server/saved_state
 import ./access
 import ./accounts
 import ./orders
+import ./people
 import ./state { database }
 
 fn add_routes(edit router: http.Router<Text>) {
   accounts.add_routes(edit router)
+  people.add_routes(edit router)
   orders.add_routes(edit router)
   router.health("/healthz", () => true)
 }

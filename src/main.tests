@@ -1,5 +1,7 @@
 // These tests run the real server on a simulated network, disk and clock.
 import json
+import server/access_test { Customer }
+import server/request_search
 import server/scenarios { TestClient, anonymous, as_user }
 import ./samples { design_of }
 
@@ -14,8 +16,26 @@ fn log_in(name: Str) -> TestClient {
     .with_login(anonymous().post("/login", "name={name}&password={name}+password", :form))
 }
 
+fn join(name: Str) -> TestClient {
+  as_user(name).with_login(anonymous().post("/join", "name={name}&password={name}+password", :form))
+}
+
+fn path_of(person: TestClient) -> Text { "/people/{person.get("/me").text_at("id")}" }
+
+fn hire(master: TestClient, name: Str, patterns: List<Text>) -> TestClient {
+  worker = join(name)
+  skills = json.object().put("patterns", patterns).finish()
+  expect master.put(path_of(worker), skills).status() == 200
+  worker
+}
+
 fn order_json(strips: [Str], title: Str = "Wedding cloth") -> Text {
   json.object().put("title", title).put("design", design_of(strips)).finish()
+}
+
+// Returns the new order's path.
+fn enter(master: TestClient, strips: [Str], title: Str = "Wedding cloth") -> Text {
+  "/orders/{master.post("/orders", order_json(strips, title)).text_at("id")}"
 }
 
 test "the master enters a design" {
@@ -50,4 +70,70 @@ test "a design that can't be woven is refused, with the reason" {
     empty = `{"title":"Nothing","design":{"tolerance_mm":3,"rows":[]}}`
     expect master.post("/orders", empty).status() == 400
   })
+}
+
+test "someone sees the orders only while the master has them in the workshop" {
+  with_server(() => {
+    (master, ama) = (log_in("nana"), join("ama"))
+    order = enter(master, ["ab", "ba"])
+    expect ama.get("/me").text_at("role") == "newcomer"
+    expect ama.get(order).status() == 403
+    expect ama.put(path_of(ama), `{"patterns":["a"]}`).status() == 403
+
+    expect master.get("/people").text_at("people.1.name") == "ama"
+    expect master.put(path_of(ama), `{"patterns":["a"]}`).text_at("role") == "worker"
+    expect ama.get("/me").json_at("patterns") == `["a"]`
+    expect ama.get(order).json_at("design") == json.encode(design_of(["ab", "ba"]))
+
+    expect master.delete(path_of(ama)).status() == 204
+    expect ama.get(order).status() == 403
+    expect master.put("/people/nobody", `{"patterns":[]}`).status() == 404
+    expect master.delete("/people/nobody").status() == 404
+  })
+}
+
+test "the master can record their own patterns, and can't lose the workshop" {
+  with_server(() => {
+    master = log_in("nana")
+    expect master.put(path_of(master), `{"patterns":["a"]}`).text_at("role") == "master"
+    expect master.delete(path_of(master)).status() == 403
+  })
+}
+
+test "orders are listed in pages, newest first" {
+  with_server(() => {
+    master = log_in("nana")
+    for title in ["first", "second"] { _ = enter(master, ["a"], title) }
+    page = master.get("/orders?limit=1")
+    expect page.int_at("orders.size") == 1 and page.text_at("orders.0.title") == "second"
+    expect master.get("/orders?from={page.text_at("next")}").text_at("orders.0.title") == "first"
+  })
+}
+
+// Makes one person in each role, and work for them to act on. The next two tests find each route
+// by themselves. If they can't make a request work, send that route one here.
+fn set_up_workshop(name: Str) -> Customer {
+  master = log_in("nana")
+  weaver = hire(master, "{name}-weaver", ["a", "b"])
+  leaver = hire(master, "{name}-leaver", ["a", "b"])
+  newcomer = join("{name}-newcomer")
+  _ = enter(master, ["ab", "ab"], "Cloth for {name}")
+  Customer {
+    people: [master, weaver],
+    refused: [
+      (newcomer, "/* except /me /join /login /logout /healthz"),
+      (weaver, "/people/*"),
+      (weaver, "POST /orders"),
+    ],
+    leavers: [(leaver, master.new_request("DELETE", path_of(leaver), ""))],
+  }
+}
+
+test "each route refuses those who may not use it" {
+  set_time_limit(5m)
+  access_test.run(with_server, set_up_workshop, [:shared("/*")])
+}
+
+test "no sequence of requests breaks a rule" (seed: request_search.Seed) {
+  request_search.run(with_server, seed, set_up_workshop)
 }

@@ -1,12 +1,17 @@
 // The routes by which the master enters orders, and the workshop reads them.
+import error
 import json { Json }
 import server/http { Created, Reply, Request, Response }
 import server/verbs { Verbs }
-import ./access { Master }
+import ./access { Master, Worker }
 import ./design { Design }
+import ./paging { PageQuery }
 import ./state { database, Order, Title }
 
 pub fn add_routes(edit router: http.Router<Text>) {
+  router.read("GET /orders", list)
+  router.read("GET /orders/:id", show)
+
   // The largest design takes about 1.6 MB.
   router.with(http.Options { max_body: 4 << 20, cpu: 2s }, group => {
     group.write("POST /orders", create)
@@ -15,6 +20,10 @@ pub fn add_routes(edit router: http.Router<Text>) {
 
 data NewOrder is Json { title: Title, design: Design }
 data OrderSummary is Json { id: Text, title: Text, strips: Int }
+data OrderResponse is Json { id: Text, title: Text, design: Design }
+
+data OrdersResponse { orders: List<OrderSummary>, next: Text? }
+OrdersResponse is Json { writes_null = true }
 
 fn summarize(id: Str, order: Order) -> OrderSummary {
   OrderSummary { id, title: order.title, strips: order.design.strip_count() }
@@ -26,5 +35,21 @@ fn create(master: Master, request: Request, new: NewOrder) -> Response {
     id = tx.new_id()
     state.orders.insert(id, order)
     Created(summarize(id, order)).respond()
+  })
+}
+
+// The newest order comes first.
+fn list(_: Worker, request: Request, query: PageQuery) -> OrdersResponse {
+  database.read(request, state => {
+    newest_first = state.orders.all().reversed()
+    page = newest_first.page(query.from, query.limit, (id, order) => summarize(id, order))
+    OrdersResponse { orders: page.items, next: page.next }
+  })
+}
+
+fn show(_: Worker, request: Request, id: Str) -> OrderResponse {
+  database.read(request, state => {
+    Order { title, design } = error.found(state.orders.get(id))
+    OrderResponse { id, title, design }
   })
 }

@@ -1,0 +1,8 @@
+// The query of a route that sends a list in pages.
+import server/http
+
+pub type PageSize = Int where 1 <= it <= 100
+
+// `from` is the previous page's `next`.
+pub data PageQuery { from: Text = "", limit: PageSize = 50 }
+pub PageQuery is http.Query

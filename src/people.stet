@@ -1,0 +1,64 @@
+// The routes by which the master lets people into the workshop, and records the patterns that each
+// of them knows.
+import error
+import json { Json }
+import server/http { Request, Response, SignedIn }
+import server/members { Member }
+import server/verbs { Verbs }
+import ./access { Master }
+import ./paging { PageQuery }
+import ./state { database, KnownPatterns, Skills, State }
+
+pub fn add_routes(edit router: http.Router<Text>) {
+  router.read("GET /me", show_self)
+  router.read("GET /people", list)
+  router.write("PUT /people/:id", admit)
+  router.write("DELETE /people/:id", dismiss)
+}
+
+data Person is Json { id: Text, name: Text, role: Text, patterns: List<Text> }
+
+data People { people: List<Person>, next: Text? }
+People is Json { writes_null = true }
+
+fn describe(state: State, member: Member) -> Person {
+  Person {
+    id: member.id,
+    name: member.name,
+    role: access.role_name(member.role),
+    patterns: state.skills_of(member.id).patterns,
+  }
+}
+
+fn show_self(caller: SignedIn<Text>) -> Person {
+  describe(database.state(), error.found(database.members().get(caller.id)))
+}
+
+fn list(_: Master, request: Request, query: PageQuery) -> People {
+  page = database.members().list(query.from, query.limit)
+  database.read(request, state => {
+    People { people: page.items.map(member => describe(state, member)), next: page.next }
+  })
+}
+
+data Admission is Json { patterns: KnownPatterns }
+
+// Also replaces the patterns of someone who is already in, including the master.
+fn admit(master: Master, request: Request, id: Str, admission: Admission) -> Response {
+  database.write(request, master, (state, tx) => {
+    if error.found(tx.members.get(id)).role == access.newcomer_role {
+      members.set_role(edit tx, id, access.worker_role, members.as_staff(master), database)
+    }
+
+    state.skills.put(id, Skills { patterns: admission.patterns })
+    http.json_of(200, describe(state, error.found(tx.members.get(id))))
+  })
+}
+
+fn dismiss(master: Master, request: Request, id: Str) -> Response {
+  database.write(request, master, (state, tx) => {
+    members.set_role(edit tx, id, access.newcomer_role, members.as_staff(master), database)
+    state.skills.remove(id)
+    http.empty(204)
+  })
+}
