@@ -35,3 +35,10 @@ pub data Design { tolerance_mm: Tolerance, rows: Rows }
 pub Design is Json
 
 pub fn Design.strip_count(self) -> Size { @rows[0].patterns.size }
+
+// How far from a strip's start its first `blocks` blocks should end.
+pub fn Design.boundary(self, blocks: Size) -> Int {
+  require blocks <= @rows.size
+
+  @rows[..blocks].sum(row => row.length_mm.ideal)
+}
