@@ -18,3 +18,7 @@
    nobody claims a strip without knowing its patterns.
 6. A measurement that the service has acknowledged isn't lost.
 7. The plan doesn't change under the sewer's hands.
+
+## Other rules
+- Pattern names that differ only in case or outer spaces are one pattern. They're shown as typed.
+- A weaver may hold any number of strips at once.

@@ -42,3 +42,11 @@ pub fn Design.boundary(self, blocks: Size) -> Int {
 
   @rows[..blocks].sum(row => row.length_mm.ideal)
 }
+
+// The patterns of one strip, in the order that they're woven. Names are in the form that they're
+// compared in, so "Babadua" and "babadua " are one pattern.
+pub fn Design.sequence(self, strip: Size) -> List<Text> {
+  require strip < @strip_count()
+
+  @rows.map(row => unicode.name_key(row.patterns[strip]))
+}

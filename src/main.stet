@@ -2,6 +2,10 @@
 //
 // What must never happen, and what stops it:
 // - The master's design is altered. `State.rules` refuses that.
+// - A weaver is given a target outside the master's range, or one that adds to the drift. The
+//   claims on `targets.remaining` and `weaving.sheet` rule that out.
+// - A strip is credited to someone who didn't weave it, or claimed by someone who doesn't know its
+//   patterns. `State.rules` refuses that.
 
 import cores
 import settings
@@ -16,11 +20,13 @@ import ./accounts
 import ./orders
 import ./people
 import ./state { database }
+import ./weaving
 
 fn add_routes(edit router: http.Router<Text>) {
   accounts.add_routes(edit router)
   people.add_routes(edit router)
   orders.add_routes(edit router)
+  weaving.add_routes(edit router)
   router.health("/healthz", () => true)
 }
 

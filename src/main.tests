@@ -1,5 +1,6 @@
 // These tests run the real server on a simulated network, disk and clock.
 import json
+import tasks
 import server/access_test { Customer }
 import server/request_search
 import server/scenarios { TestClient, anonymous, as_user }
@@ -110,6 +111,40 @@ test "orders are listed in pages, newest first" {
   })
 }
 
+test "a weaver claims a free strip whose patterns they know" {
+  with_server(() => {
+    master = log_in("nana")
+    (ama, order) = (hire(master, "ama", ["a", "b"]), enter(master, ["ab", "ac", "ba"]))
+    expect ama.get("{order}/strips").json_at("claimable") == "[1,3]"
+    expect ama.post("{order}/strips/2/claim", "").text_at("error") == "unknown_pattern"
+    for number in [0, 4] {
+      expect ama.post("{order}/strips/{number}/claim", "").status() == 404
+    }
+
+    sheet = ama.post("{order}/strips/3/claim", "")
+    expect sheet.json_at("blocks.0") == `{"number":1,"pattern":"b","target_mm":100}`
+    expect ama.get("{order}/strips").json_at("claimable") == "[1]"
+    expect master.get("{order}/strips/3").text_at("strip.weaver") == "ama"
+    expect master.get("{order}/strips").text_at("strips.2.status") == "weaving"
+    expect master.get("{order}/strips/1").text_at("strip.status") == "unclaimed"
+  })
+}
+
+test "when several weavers claim a strip at once, just one of them gets it" {
+  with_server(() => {
+    (master, names) = (log_in("nana"), ["ama", "kofi", "yaw"])
+    weavers = names.map(name => hire(master, name, ["a"]))
+    strip = "{enter(master, ["a"])}/strips/1"
+    statuses = simulate(only: [], () => {
+      tasks.map_index(3, at => weavers[at].post("{strip}/claim", "").status())
+    })
+
+    expect statuses.sorted() == [201, 409, 409]
+    winner = statuses.find(201) else panic("one claim succeeded")
+    expect master.get(strip).text_at("strip.weaver") == names[winner]
+  })
+}
+
 // Makes one person in each role, and work for them to act on. The next two tests find each route
 // by themselves. If they can't make a request work, send that route one here.
 fn set_up_workshop(name: Str) -> Customer {
@@ -117,7 +152,9 @@ fn set_up_workshop(name: Str) -> Customer {
   weaver = hire(master, "{name}-weaver", ["a", "b"])
   leaver = hire(master, "{name}-leaver", ["a", "b"])
   newcomer = join("{name}-newcomer")
-  _ = enter(master, ["ab", "ab"], "Cloth for {name}")
+  order = enter(master, ["ab", "ab", "ab"], "Cloth for {name}")
+  _ = weaver.post("{order}/strips/1/claim", "")
+  _ = leaver.post("{order}/strips/2/claim", "")
   Customer {
     people: [master, weaver],
     refused: [

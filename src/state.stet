@@ -4,6 +4,7 @@ import server/saved_state { Tx }
 import server/store
 import ./access
 import ./design { Design, Pattern }
+import ./strip { can_weave, Strip }
 
 pub type Title = Text
   where it.size <= 400 and not unicode.trim(it).is_empty(), "must be a title of up to 400 bytes"
@@ -15,9 +16,13 @@ pub type KnownPatterns = List<Pattern> where it.size <= 500
 // A sewer needn't know any patterns.
 pub data Skills { patterns: KnownPatterns }
 
+// An order's id, and the strip's column in its design.
+pub type StripKey = (Text, Int)
+
 pub type State {
   pub skills: store.Table<Text, Skills> = store.Table(),  // by member
   pub orders: store.Table<Text, Order> = store.Table(),
+  pub strips: store.Table<StripKey, Strip> = store.Table(),  // only those that are claimed
 }
 
 pub State is store.Tables
@@ -28,11 +33,18 @@ pub fn State.skills_of(self, member_id: Str) -> Skills {
   @skills.get(member_id) else Skills { patterns: [] }
 }
 
+fn State.is_qualified(self, member_id: Str, key: StripKey) -> Bool {
+  (order_id, index) = key
+  order = @orders.get(order_id) else return false
+  0 <= index < order.design.strip_count()
+    and can_weave(@skills_of(member_id).patterns, order.design, index)
+}
+
 pub State is saved_state.Stored {
   keeps_members = true
 
   fn rules(before: State, after: State, edit tx: Tx) {
-    State { skills, orders } = after
+    State { skills, orders, strips } = after
     is_master = tx.role >= access.master_role
 
     master_vouches = skills.all_changes(before.skills, (_, _, _) => is_master)
@@ -44,5 +56,21 @@ pub State is saved_state.Stored {
 
     master_enters = orders.all_changes(before.orders, (_, _, _) => is_master)
     tx.guard_rule("only the master enters an order", master_enters)
+
+    claims_are_qualified = strips.all_changes(before.strips, (key, earlier, _) => {
+      earlier is not none or before.is_qualified(tx.user_id, key)
+    })
+
+    kept_qualified = tx.keeps_rule("a weaver claims only what they know", claims_are_qualified)
+    proved require kept_qualified
+
+    weaver_acts = strips.all_changes(before.strips, (_, earlier, later) => match (earlier, later) {
+      (none, some(strip)) => strip.weaver.id == tx.user_id
+      (some(was), some(strip)) => strip.weaver.id == tx.user_id and strip.weaver == was.weaver
+      (_, none) => true
+    })
+
+    kept_weaver_acts = tx.keeps_rule("a strip is the work of one weaver", weaver_acts)
+    proved require kept_weaver_acts
   }
 }

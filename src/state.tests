@@ -1,6 +1,8 @@
 // These tests break each rule in `State.rules` on purpose. The routes never do, so nothing else
 // would notice if a rule were weakened or removed.
+import ./design { Length }
 import ./samples { design_of }
+import ./strip { Weaver }
 
 // Returns whether the rules let `user` make this edit. Nana is the master.
 fn allows(before: State, user: Str, make_edit: fn(edit State)) -> Bool {
@@ -16,6 +18,20 @@ fn order_of(strips: [Str]) -> Order { Order { title: "Cloth", design: design_of(
 fn entered() -> State {
   var state = State {}
   state.orders.insert("cloth", order_of(["ab", "ba"]))
+  for name in ["ama", "kofi"] { state.skills.insert(name, Skills { patterns: ["a", "b"] }) }
+  state
+}
+
+fn strip_by(name: Str, measured: List<Length>) -> Strip {
+  Strip { weaver: Weaver { id: name, name }, measured }
+}
+
+const first_strip: StripKey = ("cloth", 0)
+
+// Ama has woven one block of the first strip.
+fn begun() -> State {
+  var state = entered()
+  state.strips.insert(first_strip, strip_by("ama", [100]))
   state
 }
 
@@ -33,4 +49,19 @@ test "only the master says who knows a pattern" {
   skills = Skills { patterns: ["c"] }
   expect allows(entered(), "nana", state => state.skills.put("ama", skills))
   expect not allows(entered(), "ama", state => state.skills.put("ama", skills))
+}
+
+test "a weaver claims only what they know" {
+  expect allows(entered(), "ama", state => state.strips.put(first_strip, strip_by("ama", [])))
+  expect not allows(entered(), "yaw", state => state.strips.put(first_strip, strip_by("yaw", [])))
+  missing: StripKey = each(("cloth", -1), ("cloth", 2), ("stole", 0))
+  expect not allows(entered(), "ama", state => state.strips.put(missing, strip_by("ama", [])))
+}
+
+test "a strip is the work of one weaver" {
+  (longer, taken) = (strip_by("ama", [100, 99]), strip_by("kofi", [100]))
+  expect allows(begun(), "ama", state => state.strips.put(first_strip, longer))
+  expect not allows(begun(), each("kofi", "nana"), state => state.strips.put(first_strip, longer))
+  expect not allows(begun(), each("kofi", "ama"), state => state.strips.put(first_strip, taken))
+  expect not allows(entered(), "ama", state => state.strips.put(first_strip, taken))
 }
