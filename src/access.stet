@@ -1,7 +1,10 @@
 // Who may do what. A server holds one workshop, and a handler's first parameter names the least
 // role that may call it.
+import error
 import server/http
+import server/saved_state { Tx }
 import server/verbs
+import ./strip { Strip }
 
 // Anyone may join, but a newcomer sees nothing until the master lets them in.
 pub const newcomer_role = 0
@@ -14,4 +17,10 @@ pub type Master = http.Staff<Text>
 
 pub fn role_name(role: Int) -> Text {
   if role >= master_role { "master" } else if role >= worker_role { "worker" } else { "newcomer" }
+}
+
+pub fn check_is_weaver(tx: Tx, strip: Strip) {
+  if strip.weaver.id != tx.user_id {
+    fail error.forbidden("That's another weaver's strip.", code: "not_your_strip")
+  }
 }

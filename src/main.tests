@@ -3,7 +3,7 @@ import json
 import tasks
 import server/access_test { Customer }
 import server/request_search
-import server/scenarios { TestClient, anonymous, as_user }
+import server/scenarios { Reply, TestClient, anonymous, as_user, power_loss, start }
 import ./samples { design_of }
 
 with scenarios
@@ -145,6 +145,73 @@ test "when several weavers claim a strip at once, just one of them gets it" {
   })
 }
 
+fn report(weaver: TestClient, strip: Str, block: Int, length: Int) -> Reply {
+  weaver.put("{strip}/blocks/{block}", json.object().put("measured_mm", length).finish())
+}
+
+// Claims a strip, reports these lengths, and returns the strip's path.
+fn weave(weaver: TestClient, order: Str, number: Int, lengths: [Int]) -> Text {
+  strip = "{order}/strips/{number}"
+  expect weaver.post("{strip}/claim", "").status() == 201
+  for at, length in lengths { expect report(weaver, strip, at + 1, length).status() == 200 }
+  strip
+}
+
+test "each measurement or correction adjusts the remaining targets" {
+  with_server(() => {
+    master = log_in("nana")
+    ama = hire(master, "ama", ["a"])
+    strip = weave(ama, enter(master, ["aaa"]), 1, [])
+
+    too_long = report(ama, strip, 1, 114)
+    expect too_long.json_at("blocks.0") == `{"number":1,"pattern":"a","measured_mm":114}`
+    expect too_long.int_at("strip.drift_mm") == 14
+    expect too_long.int_at("blocks.1.target_mm") == 90
+    expect too_long.int_at("blocks.2.target_mm") == 96
+
+    expect report(ama, strip, 2, 91).int_at("blocks.2.target_mm") == 95
+    expect report(ama, strip, 1, 104).int_at("blocks.2.target_mm") == 105
+    expect report(ama, strip, 3, 105).text_at("strip.status") == "woven"
+  })
+}
+
+test "only a strip's weaver reports its blocks, in order and in whole millimeters" {
+  with_server(() => {
+    master = log_in("nana")
+    (ama, kofi) = (hire(master, "ama", ["a"]), hire(master, "kofi", ["a"]))
+    order = enter(master, ["aa", "aa"])
+    strip = weave(ama, order, 1, [])
+    for other in [kofi, master] { expect report(other, strip, 1, 100).status() == 403 }
+    expect report(ama, "{order}/strips/2", 1, 100).text_at("error") == "unclaimed"
+    expect report(ama, strip, 2, 100).text_at("message") == "Report block 1 first."
+    for block in [Int.min_value(), 0, 3] { expect report(ama, strip, block, 100).status() == 404 }
+    for length in [-1, 0, 10_001] { expect report(ama, strip, 1, length).status() == 400 }
+    expect ama.put("{strip}/blocks/1", `{"measured_mm":99.5}`).status() == 400
+    expect ama.get(strip).int_at("strip.blocks_measured") == 0
+  })
+}
+
+test "whatever fails, an acknowledged measurement is kept, and a retry doesn't add a block" {
+  set_time_limit(5m)
+  with_server(() => {
+    master = log_in("nana")
+    order = enter(master, ["aa", "aa"])
+    weavers = [hire(master, "ama", ["a"]), hire(master, "kofi", ["a"])]
+    strips = List.filled_by(2, at => weave(weavers[at], order, at + 1, []))
+    replies = simulate(() => tasks.map_index(2, at => report(weavers[at], strips[at], 1, 101 + at)))
+    power_loss()
+    start([])
+
+    for at, reply in replies {
+      if reply.end is :status(200) {
+        expect master.get(strips[at]).int_at("blocks.0.measured_mm") == 101 + at
+      }
+
+      expect report(weavers[at], strips[at], 1, 101 + at).int_at("strip.blocks_measured") == 1
+    }
+  })
+}
+
 // Makes one person in each role, and work for them to act on. The next two tests find each route
 // by themselves. If they can't make a request work, send that route one here.
 fn set_up_workshop(name: Str) -> Customer {
@@ -153,8 +220,8 @@ fn set_up_workshop(name: Str) -> Customer {
   leaver = hire(master, "{name}-leaver", ["a", "b"])
   newcomer = join("{name}-newcomer")
   order = enter(master, ["ab", "ab", "ab"], "Cloth for {name}")
-  _ = weaver.post("{order}/strips/1/claim", "")
-  _ = leaver.post("{order}/strips/2/claim", "")
+  _ = weave(weaver, order, 1, [101])
+  _ = weave(leaver, order, 2, [99])
   Customer {
     people: [master, weaver],
     refused: [

@@ -9,6 +9,20 @@ pub data Strip { weaver: Weaver, measured: List<Length> = [] }
 
 pub fn Strip.is_woven(self, design: Design) -> Bool { @measured.size == design.rows.size }
 
+// Records the next block's length, or corrects an earlier one. Returns false if that would skip a
+// block, since every boundary after it would be unknown.
+pub fn Strip.record(edit self, block: Size, length: Length) -> Bool {
+  claim result == (block <= (old @measured).size)
+  claim @weaver == old @weaver
+  claim every at: Int {
+    @measured.get(at) == if result and at == block { some(length) } else { (old @measured).get(at) }
+  }
+
+  if block > @measured.size { return false }
+  if block == @measured.size { @measured.push(length) } else { @measured[block] = length }
+  true
+}
+
 // Whether someone who knows these patterns can weave the whole of a strip.
 pub fn can_weave(known: [Pattern], design: Design, strip: Size) -> Bool {
   require strip < design.strip_count()

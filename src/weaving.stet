@@ -1,4 +1,4 @@
-// The routes by which weavers claim strips, and see how long to make each block.
+// The routes by which weavers claim strips, report their blocks and get targets for the rest.
 import error
 import json { Json }
 import server/http { Request, Response }
@@ -13,6 +13,7 @@ pub fn add_routes(edit router: http.Router<Text>) {
   router.read("GET /orders/:id/strips", list)
   router.read("GET /orders/:id/strips/:number", show)
   router.write("POST /orders/:id/strips/:number/claim", claim_strip)
+  router.write("PUT /orders/:id/strips/:number/blocks/:block", report)
 }
 
 type Status = unclaimed | weaving | woven
@@ -113,5 +114,34 @@ fn claim_strip(worker: Worker, request: Request, id: Str, number: Int) -> Respon
     strip = Strip { weaver: Weaver { id: tx.user_id, name: member.name } }
     state.strips.insert(key, strip)
     http.json_of(201, sheet(design, index, strip))
+  })
+}
+
+fn claimed_strip(state: State, key: StripKey) -> Strip {
+  state.strips.get(key)
+    else fail error.conflict("Nobody has claimed that strip.", code: "unclaimed")
+}
+
+data Measurement is Json { measured_mm: Length }
+
+fn report(
+  worker: Worker,
+  request: Request,
+  id: Str,
+  number: Int,
+  block: Int,
+  measurement: Measurement,
+) -> Response {
+  database.write(request, worker.caller, (state, tx) => {
+    Found { key, design, index } = find(state, id, number)
+    if not (1 <= block <= design.rows.size) { fail error.not_found("There's no such block.") }
+    var strip = claimed_strip(state, key)
+    access.check_is_weaver(tx, strip)
+    if not strip.record(block - 1, measurement.measured_mm) {
+      fail error.conflict("Report block {strip.measured.size + 1} first.", code: "block_skipped")
+    }
+
+    state.strips.put(key, strip)
+    http.json_of(200, sheet(design, index, strip))
   })
 }
