@@ -19,6 +19,8 @@ pub fn role_name(role: Int) -> Text {
   if role >= master_role { "master" } else if role >= worker_role { "worker" } else { "newcomer" }
 }
 
+pub fn is_master(tx: Tx) -> Bool { tx.role >= master_role }
+
 pub fn check_is_weaver(tx: Tx, strip: Strip) {
   if strip.weaver.id != tx.user_id {
     fail error.forbidden("That's another weaver's strip.", code: "not_your_strip")

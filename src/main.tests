@@ -212,6 +212,38 @@ test "whatever fails, an acknowledged measurement is kept, and a retry doesn't a
   })
 }
 
+test "a strip that isn't begun can be released by its weaver or the master" {
+  with_server(() => {
+    master = log_in("nana")
+    (ama, kofi) = (hire(master, "ama", ["a"]), hire(master, "kofi", ["a"]))
+    order = enter(master, ["aa"])
+    for releaser in [ama, master] {
+      strip = weave(ama, order, 1, [])
+      expect kofi.delete("{strip}/claim").status() == 403
+      expect releaser.delete("{strip}/claim").status() == 204
+    }
+
+    begun = weave(kofi, order, 1, [100])
+    expect kofi.delete("{begun}/claim").text_at("error") == "begun"
+  })
+}
+
+test "a strip whose weaver has left is set aside, still credited, and woven afresh" {
+  with_server(() => {
+    master = log_in("nana")
+    (ama, kofi) = (hire(master, "ama", ["a"]), hire(master, "kofi", ["a"]))
+    order = enter(master, ["aa"])
+    strip = weave(ama, order, 1, [107])
+    expect master.delete(path_of(ama)).status() == 204
+    expect report(ama, strip, 2, 100).status() == 403
+
+    expect master.post("{strip}/set-aside", "").status() == 204
+    expect kofi.post("{strip}/claim", "").int_at("blocks.0.target_mm") == 100
+    piece = `{"number":1,"status":"weaving","weaver":"ama","blocks_measured":1,"drift_mm":7}`
+    expect master.get("{order}/strips").json_at("set_aside") == "[{piece}]"
+  })
+}
+
 // Makes one person in each role, and work for them to act on. The next two tests find each route
 // by themselves. If they can't make a request work, send that route one here.
 fn set_up_workshop(name: Str) -> Customer {
@@ -228,6 +260,7 @@ fn set_up_workshop(name: Str) -> Customer {
       (newcomer, "/* except /me /join /login /logout /healthz"),
       (weaver, "/people/*"),
       (weaver, "POST /orders"),
+      (weaver, "/orders/:id/strips/:number/set-aside"),
     ],
     leavers: [(leaver, master.new_request("DELETE", path_of(leaver), ""))],
   }

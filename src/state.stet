@@ -22,7 +22,8 @@ pub type StripKey = (Text, Int)
 pub type State {
   pub skills: store.Table<Text, Skills> = store.Table(),  // by member
   pub orders: store.Table<Text, Order> = store.Table(),
-  pub strips: store.Table<StripKey, Strip> = store.Table(),  // only those that are claimed
+  pub strips: store.Table<StripKey, Strip> = store.Table(),           // only those that are claimed
+  pub set_aside: store.Table<StripKey, List<Strip>> = store.Table(),  // earlier tries at a strip
 }
 
 pub State is store.Tables
@@ -32,6 +33,8 @@ pub const database = saved_state.Database<State>.new()
 pub fn State.skills_of(self, member_id: Str) -> Skills {
   @skills.get(member_id) else Skills { patterns: [] }
 }
+
+pub fn State.set_aside_for(self, key: StripKey) -> List<Strip> { @set_aside.get(key) else [] }
 
 fn State.is_qualified(self, member_id: Str, key: StripKey) -> Bool {
   (order_id, index) = key
@@ -44,8 +47,8 @@ pub State is saved_state.Stored {
   keeps_members = true
 
   fn rules(before: State, after: State, edit tx: Tx) {
-    State { skills, orders, strips } = after
-    is_master = tx.role >= access.master_role
+    State { skills, orders, strips, set_aside } = after
+    is_master = access.is_master(tx)
 
     master_vouches = skills.all_changes(before.skills, (_, _, _) => is_master)
     tx.guard_rule("only the master says who knows a pattern", master_vouches)
@@ -72,5 +75,20 @@ pub State is saved_state.Stored {
 
     kept_weaver_acts = tx.keeps_rule("a strip is the work of one weaver", weaver_acts)
     proved require kept_weaver_acts
+
+    work_is_credited = strips.all_changes(before.strips, (key, earlier, later) => {
+      match (earlier, later) {
+        (some(was), some(strip)) => strip.measured.size >= was.measured.size
+        (some(was), none) => was.measured.is_empty() or after.set_aside_for(key).has(was)
+        (none, _) => true
+      }
+    })
+
+    credit_lasts = set_aside.all_changes(before.set_aside, (key, _, _) => {
+      before.set_aside_for(key).all(piece => after.set_aside_for(key).has(piece))
+    })
+
+    kept_credit = tx.keeps_rule("woven work stays on record", work_is_credited and credit_lasts)
+    proved require kept_credit
   }
 }

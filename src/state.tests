@@ -65,3 +65,16 @@ test "a strip is the work of one weaver" {
   expect not allows(begun(), each("kofi", "ama"), state => state.strips.put(first_strip, taken))
   expect not allows(entered(), "ama", state => state.strips.put(first_strip, taken))
 }
+
+test "woven work stays on record" {
+  expect not allows(begun(), each("ama", "nana"), state => state.strips.remove(first_strip))
+  expect not allows(begun(), "ama", state => state.strips.put(first_strip, strip_by("ama", [])))
+  expect allows(begun(), "nana", state => {
+    state.strips.remove(first_strip)
+    state.set_aside.put(first_strip, [strip_by("ama", [100])])
+  })
+
+  var restarted = entered()
+  restarted.set_aside.put(first_strip, [strip_by("ama", [100])])
+  expect not allows(restarted, "nana", state => state.set_aside.remove(first_strip))
+}

@@ -3,7 +3,7 @@ import error
 import json { Json }
 import server/http { Request, Response }
 import server/verbs { Verbs }
-import ./access { Worker }
+import ./access { Master, Worker }
 import ./design { Design, Length, Row }
 import ./state { database, State, StripKey }
 import ./strip { can_weave, Strip, Weaver }
@@ -13,6 +13,8 @@ pub fn add_routes(edit router: http.Router<Text>) {
   router.read("GET /orders/:id/strips", list)
   router.read("GET /orders/:id/strips/:number", show)
   router.write("POST /orders/:id/strips/:number/claim", claim_strip)
+  router.write("DELETE /orders/:id/strips/:number/claim", release)
+  router.write("POST /orders/:id/strips/:number/set-aside", set_aside)
   router.write("PUT /orders/:id/strips/:number/blocks/:block", report)
 }
 
@@ -27,7 +29,11 @@ data Block { number: Int, pattern: Text, measured_mm: Length?, target_mm: Length
 data Sheet is Json { strip: Progress, blocks: List<Block> }
 
 // `claimable` has the numbers of the strips that the caller could claim.
-data StripsResponse is Json { strips: List<Progress>, claimable: List<Int> }
+data StripsResponse is Json {
+  strips: List<Progress>,
+  claimable: List<Int>,
+  set_aside: List<Progress>,
+}
 
 fn progress(design: Design, index: Size, claimed: Strip?) -> Progress {
   number = index + 1
@@ -81,11 +87,14 @@ fn list(worker: Worker, request: Request, id: Str) -> StripsResponse {
   database.read(request, state => {
     design = error.found(state.orders.get(id)).design
     known = state.skills_of(worker.caller.id).patterns
-    var response = StripsResponse { strips: [], claimable: [] }
+    var response = StripsResponse { strips: [], claimable: [], set_aside: [] }
     for index in 0..design.strip_count() {
       claimed = state.strips.get((id, index))
       response.strips.push(progress(design, index, claimed))
       if claimed is none and can_weave(known, design, index) { response.claimable.push(index + 1) }
+      for piece in state.set_aside_for((id, index)) {
+        response.set_aside.push(progress(design, index, piece))
+      }
     }
 
     response
@@ -143,5 +152,32 @@ fn report(
 
     state.strips.put(key, strip)
     http.json_of(200, sheet(design, index, strip))
+  })
+}
+
+// Gives back a strip that hasn't been begun.
+fn release(worker: Worker, request: Request, id: Str, number: Int) -> Response {
+  database.write(request, worker.caller, (state, tx) => {
+    key = find(state, id, number).key
+    strip = claimed_strip(state, key)
+    if not access.is_master(tx) { access.check_is_weaver(tx, strip) }
+    if not strip.measured.is_empty() {
+      fail error.conflict("That strip is begun, so the master has to set it aside.", code: "begun")
+    }
+
+    state.strips.remove(key)
+    http.empty(204)
+  })
+}
+
+// Frees a strip to be woven afresh, as when it's spoiled or its weaver has left. What was woven
+// stays on record under its weaver's name.
+fn set_aside(master: Master, request: Request, id: Str, number: Int) -> Response {
+  database.write(request, master, (state, _) => {
+    key = find(state, id, number).key
+    strip = claimed_strip(state, key)
+    state.set_aside.put(key, state.set_aside_for(key) + [strip])
+    state.strips.remove(key)
+    http.empty(204)
   })
 }
