@@ -22,3 +22,7 @@
 ## Other rules
 - Pattern names that differ only in case or outer spaces are one pattern. They're shown as typed.
 - A weaver may hold any number of strips at once.
+- A seam is judged with both strips' starting ends level, and their far ends count as a boundary.
+- A strip is never turned end for end, even if its patterns read the same both ways.
+- Fewer doubtful seams come first, even at the price of larger offsets. After that, the order with
+  the smallest total of the seams' worst offsets wins. If nothing is better, no strip moves.

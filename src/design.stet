@@ -10,8 +10,10 @@ pub const max_strips = 64
 pub const max_blocks = 200
 
 // Every length is in whole millimeters.
-pub type Length = Int where 1 <= it <= 10_000
-pub type Tolerance = Int where 0 <= it <= 10_000
+pub const max_length = 10_000
+
+pub type Length = Int where 1 <= it <= max_length
+pub type Tolerance = Int where 0 <= it <= max_length
 
 pub type Pattern = Text
   where it.size <= 120 and not unicode.trim(it).is_empty(), "must be a name of up to 120 bytes"

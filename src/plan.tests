@@ -1,0 +1,61 @@
+import ./design { Length }
+import ./samples { design_of }
+
+fn plan_for(patterns: [Str], lengths: [List<Length>]) -> Plan {
+  woven = List.filled_by(lengths.size, at => {
+    Strip { weaver: Weaver { id: "{at}", name: "weaver {at + 1}" }, measured: lengths[at] }
+  })
+
+  make(design_of(patterns), woven)
+}
+
+fn Plan.order(self) -> List<Int> { @places.map(place => place.strip) }
+fn Plan.verdicts(self) -> List<seams.Verdict> { @seams.map(seam => seam.fit.verdict) }
+
+test "interchangeable strips change places, and take their weavers' names with them" {
+  plan = plan_for(["a", "b", "a", "b"], [[100], [109], [106], [103]])
+  expect plan.order() == [1, 4, 3, 2]
+  expect plan.places[1].weaver.name == "weaver 4"
+  expect plan.verdicts() == [:approved, :approved, :approved]
+}
+
+test "strips with different patterns stay put, however much moving them would help" {
+  plan = plan_for(["a", "b", "a", "c"], [[100], [109], [106], [103]])
+  expect plan.order() == [1, 2, 3, 4]
+  expect plan.verdicts() == [:doubtful, :approved, :approved]
+}
+
+test "fewer doubtful seams count for more than smaller offsets" {
+  // As designed, the worst offsets are 0, 3 and 4. With the outer strips swapped, they're all 3.
+  plan = plan_for(["aa", "bb", "cc", "aa"], [[100, 100], [100, 100], [103, 97], [99, 104]])
+  expect plan.order() == [4, 2, 3, 1]
+  expect plan.seams.map(seam => seam.fit.worst_offset_mm) == [3, 3, 3]
+}
+
+test "a cloth of one strip has no seams" {
+  plan = plan_for(["ab"], [[100, 100]])
+  expect plan.order() == [1] and plan.seams.is_empty()
+}
+
+type NearIdeal = Int where 95 <= it <= 105
+
+test "a plan never has more doubtful seams than the design's own order" (
+  strips: [(Bool, NearIdeal, NearIdeal); 5],
+) {
+  var patterns = List<Str>(), lengths = List<List<Length>>()
+  for (is_plain, first, second) in strips {
+    patterns.push(if is_plain { "aa" } else { "ab" })
+    lengths.push([first, second])
+  }
+
+  var doubtful_as_designed = 0
+  for at in 1..lengths.size {
+    (left, right) = (lengths[at - 1], lengths[at])
+    if (left[0] - right[0]).abs() > 3 or (left.sum() - right.sum()).abs() > 3 {
+      doubtful_as_designed += 1
+    }
+  }
+
+  doubtful = plan_for(patterns, lengths).verdicts().count(verdict => verdict is :doubtful)
+  expect doubtful <= doubtful_as_designed
+}
