@@ -6,6 +6,8 @@
 //   claims on `targets.remaining` and `weaving.sheet` rule that out.
 // - A strip is credited to someone who didn't weave it, or claimed by someone who doesn't know its
 //   patterns. `State.rules` refuses that.
+// - A plan alters the sequence of patterns, drops or repeats a strip, or approves a seam that's out
+//   of tolerance. The claims on `plan.make` rule that out.
 
 import cores
 import settings
@@ -19,6 +21,7 @@ import ./access
 import ./accounts
 import ./orders
 import ./people
+import ./sewing
 import ./state { database }
 import ./weaving
 
@@ -27,6 +30,7 @@ fn add_routes(edit router: http.Router<Text>) {
   people.add_routes(edit router)
   orders.add_routes(edit router)
   weaving.add_routes(edit router)
+  sewing.add_routes(edit router)
   router.health("/healthz", () => true)
 }
 

@@ -244,6 +244,34 @@ test "a strip whose weaver has left is set aside, still credited, and woven afre
   })
 }
 
+test "once every strip is woven, the sewer gets their order, their weavers and the doubtful seams" {
+  with_server(() => {
+    master = log_in("nana")
+    (ama, kofi) = (hire(master, "ama", ["a", "b"]), hire(master, "kofi", ["a", "b", "c"]))
+    sewer = hire(master, "esi", [])
+    order = enter(master, ["ab", "ba", "ab", "cc"])
+    _ = weave(ama, order, 1, [103, 97])
+    _ = weave(ama, order, 2, [100, 100])
+    _ = weave(kofi, order, 4, [108, 92])
+    expect sewer.get("{order}/plan").text_at("message") == "Strip 3 isn't woven yet."
+    last = weave(kofi, order, 3, [98])
+    expect sewer.get("{order}/plan").text_at("error") == "not_woven"
+
+    _ = report(kofi, last, 2, 102)
+    plan = sewer.get("{order}/plan")
+    expect plan.int_at("places.size") == 4 and plan.int_at("doubtful_seams") == 1
+    for at, (strip, weaver) in [(3, "kofi"), (2, "ama"), (1, "ama"), (4, "kofi")] {
+      expect plan.int_at("places.{at}.strip") == strip
+      expect plan.text_at("places.{at}.weaver.name") == weaver
+    }
+
+    expect plan.json_at("seams.1.fit")
+      == `{"verdict":"approved","worst_offset_mm":3,"mismatches":[]}`
+    expect plan.json_at("seams.2.fit")
+      == `{"verdict":"doubtful","worst_offset_mm":5,"mismatches":[{"block":1,"offset_mm":5}]}`
+  })
+}
+
 // Makes one person in each role, and work for them to act on. The next two tests find each route
 // by themselves. If they can't make a request work, send that route one here.
 fn set_up_workshop(name: Str) -> Customer {
@@ -254,6 +282,9 @@ fn set_up_workshop(name: Str) -> Customer {
   order = enter(master, ["ab", "ab", "ab"], "Cloth for {name}")
   _ = weave(weaver, order, 1, [101])
   _ = weave(leaver, order, 2, [99])
+  finished = enter(master, ["a", "a"], "Stole for {name}")
+  for number in 1..=2 { _ = weave(weaver, finished, number, [100]) }
+  _ = weaver.get("{finished}/plan")
   Customer {
     people: [master, weaver],
     refused: [
