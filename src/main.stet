@@ -8,6 +8,7 @@
 //   patterns. `State.rules` refuses that.
 // - A plan alters the sequence of patterns, drops or repeats a strip, or approves a seam that's out
 //   of tolerance. The claims on `plan.make` rule that out.
+// - An issued plan, or a strip that's in it, changes. `State.rules` refuses that.
 
 import cores
 import settings

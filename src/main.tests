@@ -272,6 +272,52 @@ test "once every strip is woven, the sewer gets their order, their weavers and t
   })
 }
 
+test "an issued plan holds its strips as they are, until the master withdraws it" {
+  with_server(() => {
+    master = log_in("nana")
+    (ama, order) = (hire(master, "ama", ["a"]), enter(master, ["a", "a"]))
+    (plan, strip) = ("{order}/plan", weave(ama, order, 1, [105]))
+    expect master.post(plan, "").text_at("error") == "not_woven"
+    _ = weave(ama, order, 2, [100])
+    draft = ama.get(plan)
+    expect draft.text_at("status") == "draft" and draft.int_at("doubtful_seams") == 1
+    expect master.delete(plan).status() == 404
+
+    issued = master.post(plan, "")
+    expect issued.body == draft.body.replace("draft", "issued")
+    expect report(ama, strip, 1, 100).text_at("error") == "plan_issued"
+    expect master.post("{strip}/set-aside", "").text_at("error") == "plan_issued"
+    expect master.post(plan, "").text_at("error") == "plan_issued"
+    power_loss()
+    start([])
+    expect ama.get(plan).body == issued.body
+
+    expect master.delete(plan).status() == 204
+    expect master.post("{strip}/set-aside", "").status() == 204
+    _ = weave(hire(master, "kofi", ["a"]), order, 1, [101])
+    mended = master.post(plan, "")
+    expect mended.int_at("doubtful_seams") == 0 and mended.text_at("places.0.weaver.name") == "kofi"
+  })
+}
+
+test "a correction that races with issuing the plan is either refused or in the plan" {
+  with_server(() => {
+    master = log_in("nana")
+    (ama, order) = (hire(master, "ama", ["a"]), enter(master, ["a", "a"]))
+    _ = weave(ama, order, 1, [100])
+    strip = weave(ama, order, 2, [100])
+    statuses = simulate(only: [], () => tasks.map_index(2, at => {
+      reply = if at == 0 { master.post("{order}/plan", "") } else { report(ama, strip, 1, 109) }
+      reply.status()
+    }))
+
+    expect (statuses[0], statuses[1]) is (201, 200) | (201, 409) | (409, 200)
+    plan = ama.get("{order}/plan")
+    expect (plan.text_at("status") == "issued") == (statuses[0] == 201)
+    expect (plan.int_at("doubtful_seams") == 1) == (statuses[1] == 200)
+  })
+}
+
 // Makes one person in each role, and work for them to act on. The next two tests find each route
 // by themselves. If they can't make a request work, send that route one here.
 fn set_up_workshop(name: Str) -> Customer {
@@ -284,6 +330,7 @@ fn set_up_workshop(name: Str) -> Customer {
   _ = weave(leaver, order, 2, [99])
   finished = enter(master, ["a", "a"], "Stole for {name}")
   for number in 1..=2 { _ = weave(weaver, finished, number, [100]) }
+  _ = master.post("{finished}/plan", "")
   _ = weaver.get("{finished}/plan")
   Customer {
     people: [master, weaver],
@@ -292,6 +339,7 @@ fn set_up_workshop(name: Str) -> Customer {
       (weaver, "/people/*"),
       (weaver, "POST /orders"),
       (weaver, "/orders/:id/strips/:number/set-aside"),
+      (weaver, "POST DELETE /orders/:id/plan"),
     ],
     leavers: [(leaver, master.new_request("DELETE", path_of(leaver), ""))],
   }

@@ -1,22 +1,34 @@
-// The routes that give the sewer a plan.
+// The routes that give the sewer a plan. It's a draft, which follows the measurements, until the
+// master issues it.
 import error
 import json { Json }
-import server/http { Request }
+import server/http { Request, Response }
 import server/verbs { Verbs }
-import ./access { Worker }
+import ./access { Master, Worker }
 import ./design { Design }
 import ./plan { Place, Plan, Seam }
 import ./state { database, State }
 import ./strip { Strip }
 
-pub fn add_routes(edit router: http.Router<Text>) { router.read("GET /orders/:id/plan", show) }
+pub fn add_routes(edit router: http.Router<Text>) {
+  router.read("GET /orders/:id/plan", show)
+  router.write("POST /orders/:id/plan", issue)
+  router.write("DELETE /orders/:id/plan", withdraw)
+}
 
-data PlanResponse is Json { doubtful_seams: Int, places: List<Place>, seams: List<Seam> }
+type Status = draft | issued
 
-fn describe(sewing_plan: Plan) -> PlanResponse {
+data PlanResponse is Json {
+  status: Status,
+  doubtful_seams: Int,
+  places: List<Place>,
+  seams: List<Seam>,
+}
+
+fn describe(sewing_plan: Plan, status: Status) -> PlanResponse {
   Plan { places, seams } = sewing_plan
   doubtful_seams = seams.count(seam => seam.fit.verdict is :doubtful)
-  PlanResponse { doubtful_seams, places, seams }
+  PlanResponse { status, doubtful_seams, places, seams }
 }
 
 // All that a plan depends on.
@@ -37,7 +49,35 @@ fn woven_order(state: State, id: Str) -> WovenOrder {
 
 fn show(_: Worker, request: Request, id: Str) -> PlanResponse {
   database.read(request, state => {
+    if state.plans.get(id) is some(issued) { return describe(issued, :issued) }
     woven = woven_order(state, id)
-    describe(plan.make(woven.design, woven.strips))
+    describe(plan.make(woven.design, woven.strips), :draft)
+  })
+}
+
+fn issue(master: Master, request: Request, id: Str) -> Response {
+  // The search is done first, since every other writer waits for a change.
+  woven = database.read(request, state => woven_order(state, id))
+  made = request.compute(() => plan.make(woven.design, woven.strips))
+  database.write(request, master, (state, _) => {
+    state.check_not_issued(id)
+    if woven_order(state, id) != woven {
+      fail error.conflict("A strip has just changed. Look at the draft again.", code: "changed")
+    }
+
+    state.plans.insert(id, made)
+    http.json_of(201, describe(made, :issued))
+  })
+}
+
+// Reopens an order, as when a doubtful seam turns out to need a strip woven again.
+fn withdraw(master: Master, request: Request, id: Str) -> Response {
+  database.write(request, master, (state, _) => {
+    if not state.plans.has(id) {
+      fail error.not_found("No plan has been issued for that order.")
+    }
+
+    state.plans.remove(id)
+    http.empty(204)
   })
 }

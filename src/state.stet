@@ -1,9 +1,11 @@
 // The stored data, and the rules that every change to it has to pass.
+import error
 import unicode
 import server/saved_state { Tx }
 import server/store
 import ./access
 import ./design { Design, Pattern }
+import ./plan { Plan }
 import ./strip { can_weave, Strip }
 
 pub type Title = Text
@@ -24,6 +26,7 @@ pub type State {
   pub orders: store.Table<Text, Order> = store.Table(),
   pub strips: store.Table<StripKey, Strip> = store.Table(),           // only those that are claimed
   pub set_aside: store.Table<StripKey, List<Strip>> = store.Table(),  // earlier tries at a strip
+  pub plans: store.Table<Text, Plan> = store.Table(),                 // by order, once issued
 }
 
 pub State is store.Tables
@@ -36,6 +39,12 @@ pub fn State.skills_of(self, member_id: Str) -> Skills {
 
 pub fn State.set_aside_for(self, key: StripKey) -> List<Strip> { @set_aside.get(key) else [] }
 
+pub fn State.check_not_issued(self, order_id: Str) {
+  if @plans.has(order_id) {
+    fail error.conflict("That order's plan has been issued to the sewer.", code: "plan_issued")
+  }
+}
+
 fn State.is_qualified(self, member_id: Str, key: StripKey) -> Bool {
   (order_id, index) = key
   order = @orders.get(order_id) else return false
@@ -47,7 +56,7 @@ pub State is saved_state.Stored {
   keeps_members = true
 
   fn rules(before: State, after: State, edit tx: Tx) {
-    State { skills, orders, strips, set_aside } = after
+    State { skills, orders, strips, set_aside, plans } = after
     is_master = access.is_master(tx)
 
     master_vouches = skills.all_changes(before.skills, (_, _, _) => is_master)
@@ -90,5 +99,18 @@ pub State is saved_state.Stored {
 
     kept_credit = tx.keeps_rule("woven work stays on record", work_is_credited and credit_lasts)
     proved require kept_credit
+
+    master_issues = plans.all_changes(before.plans, (_, _, _) => is_master)
+    tx.guard_rule("only the master issues or withdraws a plan", master_issues)
+
+    plans_are_fixed =
+      plans.all_changes(before.plans, (_, earlier, later) => earlier is none or later is none)
+    strips_are_fixed =
+      strips.all_changes(before.strips, ((order_id, _), _, _) => not plans.has(order_id))
+    kept_plan = tx.keeps_rule(
+      "an issued plan and its strips don't change",
+      plans_are_fixed and strips_are_fixed,
+    )
+    proved require kept_plan
   }
 }

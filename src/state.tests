@@ -78,3 +78,28 @@ test "woven work stays on record" {
   restarted.set_aside.put(first_strip, [strip_by("ama", [100])])
   expect not allows(restarted, "nana", state => state.set_aside.remove(first_strip))
 }
+
+fn plan_crediting(name: Str) -> Plan { plan.make(design_of(["a"]), [strip_by(name, [100])]) }
+
+fn issued() -> State {
+  var state = entered()
+  state.orders.insert("stole", order_of(["a"]))
+  state.strips.insert(("stole", 0), strip_by("ama", [100]))
+  state.plans.insert("stole", plan_crediting("ama"))
+  state
+}
+
+test "only the master issues or withdraws a plan" {
+  user = each("nana", "ama")
+  var state = issued()
+  expect allows(state, user, after => after.plans.remove("stole")) == (user == "nana")
+  state.plans.remove("stole")
+  expect allows(state, user, after => after.plans.put("stole", plan_crediting("ama")))
+    == (user == "nana")
+}
+
+test "an issued plan and its strips don't change" {
+  expect not allows(issued(), "nana", state => state.plans.put("stole", plan_crediting("kofi")))
+  expect not allows(issued(), "ama", state => state.strips.put(("stole", 0), strip_by("ama", [99])))
+  expect allows(issued(), "ama", state => state.strips.put(first_strip, strip_by("ama", [])))
+}

@@ -111,6 +111,7 @@ fn show(_: Worker, request: Request, id: Str, number: Int) -> Sheet {
 fn claim_strip(worker: Worker, request: Request, id: Str, number: Int) -> Response {
   database.write(request, worker.caller, (state, tx) => {
     Found { key, design, index } = find(state, id, number)
+    state.check_not_issued(id)
     if state.strips.has(key) {
       fail error.conflict("That strip is already claimed.", code: "already_claimed")
     }
@@ -126,7 +127,8 @@ fn claim_strip(worker: Worker, request: Request, id: Str, number: Int) -> Respon
   })
 }
 
-fn claimed_strip(state: State, key: StripKey) -> Strip {
+fn strip_to_change(state: State, key: StripKey) -> Strip {
+  state.check_not_issued(key.0)
   state.strips.get(key)
     else fail error.conflict("Nobody has claimed that strip.", code: "unclaimed")
 }
@@ -144,7 +146,7 @@ fn report(
   database.write(request, worker.caller, (state, tx) => {
     Found { key, design, index } = find(state, id, number)
     if not (1 <= block <= design.rows.size) { fail error.not_found("There's no such block.") }
-    var strip = claimed_strip(state, key)
+    var strip = strip_to_change(state, key)
     access.check_is_weaver(tx, strip)
     if not strip.record(block - 1, measurement.measured_mm) {
       fail error.conflict("Report block {strip.measured.size + 1} first.", code: "block_skipped")
@@ -159,7 +161,7 @@ fn report(
 fn release(worker: Worker, request: Request, id: Str, number: Int) -> Response {
   database.write(request, worker.caller, (state, tx) => {
     key = find(state, id, number).key
-    strip = claimed_strip(state, key)
+    strip = strip_to_change(state, key)
     if not access.is_master(tx) { access.check_is_weaver(tx, strip) }
     if not strip.measured.is_empty() {
       fail error.conflict("That strip is begun, so the master has to set it aside.", code: "begun")
@@ -175,7 +177,7 @@ fn release(worker: Worker, request: Request, id: Str, number: Int) -> Response {
 fn set_aside(master: Master, request: Request, id: Str, number: Int) -> Response {
   database.write(request, master, (state, _) => {
     key = find(state, id, number).key
-    strip = claimed_strip(state, key)
+    strip = strip_to_change(state, key)
     state.set_aside.put(key, state.set_aside_for(key) + [strip])
     state.strips.remove(key)
     http.empty(204)
