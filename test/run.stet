@@ -2,6 +2,7 @@
 import exec
 import json { Json }
 import settings
+import tasks
 import unix
 import web
 
@@ -12,6 +13,10 @@ data Row { length_mm: Allowance, patterns: List<Text> }
 data Design { tolerance_mm: Int, rows: List<Row> }
 data Order is Json { title: Text, design: Design }
 data Entered is Json { id: Text, strips: Int }
+data Skills is Json { patterns: List<Text> }
+data Measurement is Json { measured_mm: Int }
+data Place { strip: Int }
+data Plan is Json { status: Text, doubtful_seams: Int, places: List<Place> }
 
 const strip_count = 64
 const block_count = 200
@@ -46,14 +51,40 @@ fn largest_order() -> Order {
   Order { title: "t".repeat(400), design: Design { tolerance_mm: 3, rows } }
 }
 
+fn put(api: web.Client, path: Url, body: Str) {
+  _ = api.request(path, web.Request { method: "PUT", body: :bytes("application/json", body) })
+}
+
+// Every other strip runs long. So all of the seams are doubtful as designed, but only one need be.
+fn weave(api: web.Client, order_id: Str, number: Int) {
+  _ = api.post("/orders/{order_id}/strips/{number}/claim", :empty)
+  measurement = json.encode(Measurement { measured_mm: 100 + number % 2 })
+  for block in 1..=block_count {
+    put(api, "/orders/{order_id}/strips/{number}/blocks/{block}", measurement)
+  }
+}
+
 fn main() {
   url = settings.url("URL") else panic("URL isn't set")
-  var api = web.Client { site: web.site(url) }
-  server = start()
+  var api = web.Client { site: web.site(url) }, server = start()
   master = api.post_json<Account>("/login", json.encode(Login { name: "nana", password }))
   api.auth = web.bearer_from_secret(copy master.token, url)
-  entered = api.post_json<Entered>("/orders", json.encode(largest_order()))
-  if entered.strips != strip_count { panic("the order has the wrong number of strips") }
+  put(api, "/people/{master.id}", json.encode(Skills { patterns: List.filled_by(500, pattern) }))
+  order = api.post_json<Entered>("/orders", json.encode(largest_order()))
+  if order.strips != strip_count { panic("the order has the wrong number of strips") }
+
+  _ = tasks.map_index(strip_count, index => weave(api, order.id, index + 1))
+  _ = api.get("/orders/{order.id}")
+  _ = api.get("/orders/{order.id}/strips")
+  draft = api.get_json<Plan>("/orders/{order.id}/plan")
+  if draft.doubtful_seams != 1 { panic("the strips aren't in the best order") }
+  _ = api.post("/orders/{order.id}/plan", :empty)
+
+  // The plan is really on the disk.
+  _ = exec.stop(server, :kill, 0s)
+  server = start()
+  issued = api.get_json<Plan>("/orders/{order.id}/plan")
+  if issued != (Plan { ..draft, status: "issued" }) { panic("the plan is lost") }
 
   // On Windows, :term is a kill.
   stopped = exec.stop(server, :term, 10s)
