@@ -49,6 +49,8 @@ pub fn Design.boundary(self, blocks: Size) -> Int {
 // compared in, so "Babadua" and "babadua " are one pattern.
 pub fn Design.sequence(self, strip: Size) -> List<Text> {
   require strip < @strip_count()
+  claim result.size == @rows.size
+  claim every block, row in @rows { result[block] == unicode.name_key(row.patterns[strip]) }
 
   @rows.map(row => unicode.name_key(row.patterns[strip]))
 }
