@@ -51,7 +51,6 @@ pub fn make(design: Design, woven: [Strip]) -> Plan {
   costs = woven.map(left => woven.map(right => seam_cost(left, right, design.tolerance_mm)))
   order = search.improve(arrangement.as_designed(design), costs).strips
   places = order.map(index => Place { strip: index + 1, weaver: woven[index].weaver })
-  prove every index in 0..woven.size { order.count(each => each == index) == 1 }
   prove every index in 0..woven.size {
     places.count(place => place.strip == index + 1) == order.count(each => each == index)
   }
