@@ -17,7 +17,7 @@
 5. A strip is credited to the weaver who wove it. Nobody else can take it or report on it, and
    nobody claims a strip without knowing its patterns.
 6. A measurement that the service has acknowledged isn't lost.
-7. The plan doesn't change under the sewer's hands.
+7. Once I've issued a plan, it doesn't change under the sewer's hands unless I withdraw it.
 
 ## Other rules
 - Pattern names that differ only in case or outer spaces are one pattern. They're shown as typed.
@@ -26,3 +26,5 @@
 - A strip is never turned end for end, even if its patterns read the same both ways.
 - Fewer doubtful seams come first, even at the price of larger offsets. After that, the order with
   the smallest total of the seams' worst offsets wins. If nothing is better, no strip moves.
+- A weaver keeps a strip that they've claimed, even if the master later takes its patterns off
+  their list.

@@ -1,3 +1,108 @@
 # Strips for One Cloth
 
-An HTTP service that shares a kente order among a workshop's weavers, strip by strip.
+An HTTP service that shares a kente order among a workshop's weavers, strip by strip. The master
+enters a design, and weavers claim strips and report each block's length. The service adjusts their
+remaining targets, puts interchangeable strips in an order that lines up, and gives the sewer a plan
+with the doubtful seams marked.
+
+## Running it
+
+    stet build
+    MASTER_NAME=nana MASTER_PASSWORD='a long password' tmp/main
+
+A server holds one workshop, and makes the master's account when it first starts. It listens on
+`HOST` and `PORT` (127.0.0.1:8080), and saves its data in the folder `DATA` (data/).
+
+## A first cloth
+
+    api() { curl -s -X "$2" "127.0.0.1:8080$3" ${1:+--oauth2-bearer "$1"} ${4:+--json "$4"}; echo; }
+    field() { sed -E "s/.*\"$1\":\"([^\"]*)\".*/\1/"; }
+
+Ama joins, and the master lets her in with the patterns that she knows:
+
+    nana=$(api '' POST /login '{"name":"nana","password":"a long password"}' | field token)
+    ama=$(api '' POST /join '{"name":"ama","password":"another long one"}' | field token)
+    api "$nana" PUT "/people/$(api "$ama" GET /me | field id)" '{"patterns":["Babadua","Nkyimkyim"]}'
+
+The master enters a design. Each row has a pattern for each strip, from left to right, so this is
+three strips of two blocks. Strips 1 and 3 have the same patterns, which makes them interchangeable.
+
+    order=/orders/$(api "$nana" POST /orders '{"title":"Stole","design":{"tolerance_mm":3,"rows":[
+      {"length_mm":{"ideal":100,"min":95,"max":105},"patterns":["Babadua","Nkyimkyim","Babadua"]},
+      {"length_mm":{"ideal":120,"min":115,"max":125},"patterns":["Nkyimkyim","Babadua","Nkyimkyim"]}
+    ]}}' | field id)
+
+Her first block comes out 7 mm long, so the second one's target drops as far as it may, to 115:
+
+    report() { api "$ama" PUT "$order/strips/$1/blocks/$2" "{\"measured_mm\":$3}"; }
+    for strip in 1 2 3; do api "$ama" POST "$order/strips/$strip/claim"; done
+    report 1 1 107
+
+When every strip is woven, the master issues the plan:
+
+    report 1 2 115; report 2 1 101; report 2 2 119; report 3 1 99; report 3 2 121
+    api "$nana" POST "$order/plan"
+
+It lists the `places` from left to right, each with its strip and weaver, and the `seams` between
+them. In this seam, block 1 ends 6 mm earlier on the right than on the left:
+
+```json
+{"left_strip":1,"right_strip":2,"fit":{"verdict":"doubtful","worst_offset_mm":6,"mismatches":[{"block":1,"offset_mm":-6}]}}
+```
+
+## Routes
+
+A worker is the master, or anyone whom the master has let in. A sewer needs no patterns.
+
+| Route | Who | What it does |
+|-|-|-|
+| `POST /join`, `POST /login` | anyone | Takes a `name` and a `password`, and gives a bearer `token` |
+| `GET /me`, `POST /logout` | signed in | Shows your role and patterns, or ends your session |
+| `GET /people` | master | Lists everyone who has joined |
+| `PUT /people/:id` | master | Lets someone in, and sets the `patterns` that they know |
+| `DELETE /people/:id` | master | Dismisses someone. Their strips stay in their name |
+| `POST /orders` | master | Enters an order, which can't be edited or removed afterward |
+| `GET /orders`, `GET /orders/:id` | worker | Lists the orders, newest first, or shows a design |
+| `GET /orders/:id/strips` | worker | Shows progress, what you could claim, and what was set aside |
+| `GET /orders/:id/strips/:n` | worker | Shows a strip's patterns, measurements and targets |
+| `POST /orders/:id/strips/:n/claim` | worker | Claims a strip |
+| `DELETE /orders/:id/strips/:n/claim` | its weaver, master | Releases a strip that isn't begun |
+| `PUT /orders/:id/strips/:n/blocks/:b` | its weaver | Reports the next block's `measured_mm`, or corrects an earlier one |
+| `POST /orders/:id/strips/:n/set-aside` | master | Frees a strip to be woven afresh, and keeps the old one on record |
+| `GET /orders/:id/plan` | worker | Shows the issued plan, or a draft once every strip is woven |
+| `POST /orders/:id/plan` | master | Issues the plan. Sew only from one whose `status` is `issued` |
+| `DELETE /orders/:id/plan` | master | Withdraws it, so that strips can change again. Tell the sewer first |
+| `GET /healthz` | anyone | Says whether the server is ready |
+
+Strips and blocks count from 1. Lengths are whole millimeters, up to 10,000. A design has up to 64
+strips of 200 blocks, and a weaver knows up to 500 patterns. The lists of people and orders take
+`limit`, and the last page's `next` as `from`. A refusal has an `error` code and a `message`. Send
+an `idempotency-key` header with a write to make it safe to retry.
+
+## What's proved, and what isn't
+
+Proved of every plan and target that's worked out:
+- Each place in a plan has a strip with the master's sequence of patterns for that place.
+- A plan uses each strip exactly once, and names that strip's weaver.
+- A seam is approved if all of its block boundaries match within the tolerance, and only then.
+- Each target is in the master's range, and ends its block as near the design's boundary as that
+  range allows. Following one never takes a strip further out of line.
+
+Proved of every route, trusting the library's store, and checked again at each change:
+- An order is never altered.
+- A strip is claimed only by someone who's on record as knowing its patterns. It stays in their
+  name, and only they can change its measurements.
+- A begun strip stays on record, even if it's set aside.
+- While a plan is issued, neither it nor its strips change.
+
+Checked at each change, and tested: only the master enters orders, records patterns, and issues or
+withdraws plans.
+
+Only tested:
+- How good the strips' order is. The search matches trying every order on the small cloths in the
+  tests, and is tested to give no more doubtful seams than the design's own order. It may miss the
+  best order.
+- Which blocks a doubtful seam lists.
+- That the routes work from the right order's latest measurements, and send what was worked out.
+- Who may use each route.
+- That an acknowledged measurement survives a crash, a power loss or a full disk.
