@@ -1,4 +1,6 @@
 // The sewer's plan: which strip goes where, who wove it, and which seams are doubtful.
+part proofs/plan
+
 import json { Json }
 import ./arrangement
 import ./design { Design, max_blocks, max_length, max_strips, Tolerance }
@@ -15,11 +17,33 @@ pub data Seam { left_strip: Int, right_strip: Int, fit: Fit }
 pub data Plan { places: List<Place>, seams: List<Seam> }
 pub Plan is Json
 
+pub fn Plan.doubtful_seams(self) -> Size { @seams.count(seam => seam.fit.verdict is :doubtful) }
+
+// How many seams would be doubtful if these strips were sewn from left to right.
+spec fn doubtful_in(cloth: [Strip], tolerance: Int) -> Int {
+  range_list(1, cloth.size)
+    .count(at => not seams.lines_up(cloth[at - 1].measured, cloth[at].measured, tolerance))
+}
+
+// The total of those seams' worst offsets.
+spec fn offsets_in(cloth: [Strip]) -> Int {
+  range_list(1, cloth.size)
+    .sum(at => seams.worst_offset(cloth[at - 1].measured, cloth[at].measured))
+}
+
+spec fn is_better(cloth: [Strip], other: [Strip], tolerance: Int) -> Bool {
+  (doubtful, other_doubtful) = (doubtful_in(cloth, tolerance), doubtful_in(other, tolerance))
+  doubtful < other_doubtful
+    or (doubtful == other_doubtful and offsets_in(cloth) < offsets_in(other))
+}
+
 // This is more than all of a cloth's offsets could add up to. So the search wants fewer doubtful
 // seams first, and smaller offsets after that.
 const doubtful_cost = max_strips * max_blocks * max_length
 
 fn seam_cost(left: Strip, right: Strip, tolerance: Tolerance) -> u32 {
+  claim result == cost_between(left, right, tolerance)
+
   fit = seams.fit(left.measured, right.measured, tolerance)
   u32(fit.worst_offset_mm + if fit.verdict is :doubtful { doubtful_cost } else { 0 })
 }
@@ -48,19 +72,34 @@ pub fn make(design: Design, woven: [Strip]) -> Plan {
         == seams.lines_up(left.measured, right.measured, design.tolerance_mm)
   }
 
+  // The order is no worse than the design's own, and no strip moves unless it's better.
+  claim result.doubtful_seams() <= doubtful_in(woven, design.tolerance_mm)
+  claim if any at, place in result.places { place.strip != at + 1 } {
+    is_better(result.places.map(place => woven[place.strip - 1]), woven, design.tolerance_mm)
+  }
+
   costs = woven.map(left => woven.map(right => seam_cost(left, right, design.tolerance_mm)))
-  order = search.improve(arrangement.as_designed(design), costs).strips
+  designed = arrangement.as_designed(design)
+  order = search.improve(designed, costs).strips
   places = order.map(index => Place { strip: index + 1, weaver: woven[index].weaver })
   prove every index in 0..woven.size {
     places.count(place => place.strip == index + 1) == order.count(each => each == index)
   }
 
-  Plan {
-    places,
-    seams: List.filled_by(order.size - 1, at => {
-      seam_between(woven, order[at], order[at + 1], design.tolerance_mm)
-    }),
-  }
+  spec cloth = order.map(index => woven[index])
+  prove places.map(place => woven[place.strip - 1]) == cloth
+  prove designed.strips.map(index => woven[index]) == woven
+  proof cost_follows_seams(woven, order, costs, design.tolerance_mm)
+  proof cost_follows_seams(woven, designed.strips, costs, design.tolerance_mm)
+  proof doubt_outweighs_offsets(cloth, design.tolerance_mm)
+  proof doubt_outweighs_offsets(woven, design.tolerance_mm)
+
+  judged = List.filled_by(order.size - 1, at => {
+    seam_between(woven, order[at], order[at + 1], design.tolerance_mm)
+  })
+
+  proof marks_are_counted(judged, cloth, design.tolerance_mm)
+  Plan { places, seams: judged }
 }
 
 fn seam_between(woven: [Strip], left: Size, right: Size, tolerance: Tolerance) -> Seam {

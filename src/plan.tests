@@ -59,3 +59,36 @@ test "a plan never has more doubtful seams than the design's own order" (
   doubtful = plan_for(patterns, lengths).verdicts().count(verdict => verdict is :doubtful)
   expect doubtful <= doubtful_as_designed
 }
+
+// The number of doubtful seams, and the total of the seams' worst offsets, for strips of two
+// blocks.
+fn score(cloth: [List<Length>]) -> (Int, Int) {
+  worst = List.filled_by(cloth.size - 1, at => {
+    (left, right) = (cloth[at], cloth[at + 1])
+    max((left[0] - right[0]).abs(), (left.sum() - right.sum()).abs())
+  })
+
+  (worst.count(offset => offset > 3), worst.sum())
+}
+
+// Tries every order of the strips from `from` on.
+fn best_score(cloth: List<List<Length>>, from: Size) -> (Int, Int) {
+  var best = score(cloth)
+  for other in from..cloth.size {
+    var swapped = copy cloth
+    swapped.swap(from, other)
+    best = min(best, best_score(swapped, from + 1))
+  }
+
+  best
+}
+
+// The proofs only say that it's no worse than the design's own order.
+test "a plan for four alike strips is as good as any order of them" (
+  strips: [(NearIdeal, NearIdeal); 4],
+) {
+  var lengths = List<List<Length>>()
+  for (first, second) in strips { lengths.push([first, second]) }
+  plan = plan_for(["ab", "ab", "ab", "ab"], lengths)
+  expect score(plan.order().map(strip => lengths[strip - 1])) == best_score(lengths, 0)
+}

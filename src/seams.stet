@@ -1,6 +1,6 @@
 // Judges the seam between two woven strips, which are laid with their starting ends level.
 import json { Json }
-import ./design { Length, Tolerance }
+import ./design { Length, max_length, Tolerance }
 
 pub type Verdict = approved | doubtful
 
@@ -23,6 +23,8 @@ pub spec fn lines_up(left: [Length], right: [Length], tolerance: Int) -> Bool {
 
 // The largest offset, either way, at the ends of the first `blocks` blocks.
 spec fn worst_within(left: [Length], right: [Length], blocks: Int) -> Int {
+  claim 0 <= result <= left.size * max_length
+
   if not (1 <= blocks <= min(left.size, right.size)) { return 0 }
   max(worst_within(left, right, blocks - 1), offset_after(left, right, blocks).abs())
 }

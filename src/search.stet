@@ -13,7 +13,13 @@ const moves_per_pair_of_strips = 10
 const seed = 1
 
 // `costs[left][right]` is the cost of a seam between those two strips.
-pub fn total_cost(strips: [Size], costs: [List<u32>]) -> Int {
+pub spec fn cost_of(strips: [Size], costs: [List<u32>]) -> Int {
+  range_list(1, strips.size).sum(at => costs.get(strips[at - 1])?.get(strips[at]) else 0)
+}
+
+fn total_cost(strips: [Size], costs: [List<u32>]) -> Int {
+  claim result == cost_of(strips, costs)
+
   var total = 0
   for place in 1..strips.size { total += costs[strips[place - 1]][strips[place]] }
   total
@@ -23,7 +29,7 @@ pub fn total_cost(strips: [Size], costs: [List<u32>]) -> Int {
 pub fn improve(start: Arrangement, costs: [List<u32>]) -> Arrangement {
   require not start.strips.is_empty()
   claim result.kinds == start.kinds
-  claim result == start or total_cost(result.strips, costs) < total_cost(start.strips, costs)
+  claim result == start or cost_of(result.strips, costs) < cost_of(start.strips, costs)
 
   var best = copy start, rng = random.new(seed)
   for _ in 0..rounds {

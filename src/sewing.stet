@@ -26,9 +26,12 @@ data PlanResponse is Json {
 }
 
 fn describe(sewing_plan: Plan, status: Status) -> PlanResponse {
+  claim result.status == status
+  claim result.places == sewing_plan.places and result.seams == sewing_plan.seams
+  claim result.doubtful_seams == result.seams.count(seam => seam.fit.verdict is not :approved)
+
   Plan { places, seams } = sewing_plan
-  doubtful_seams = seams.count(seam => seam.fit.verdict is :doubtful)
-  PlanResponse { status, doubtful_seams, places, seams }
+  PlanResponse { status, doubtful_seams: sewing_plan.doubtful_seams(), places, seams }
 }
 
 // All that a plan depends on.
