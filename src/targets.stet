@@ -17,13 +17,13 @@ fn target_for(allowed: Allowance, drift_so_far: Int) -> Length {
 }
 
 // The drift that a strip would have once it was woven on to the lengths in `more`.
-spec fn drift_after(design: Design, measured: [Length], more: [Length]) -> Int {
+pub spec fn drift_after(design: Design, measured: [Length], more: [Length]) -> Int {
   rows = design.rows.first_items(measured.size + more.size)
   measured.sum() + more.sum() - rows.sum(row => row.length_mm.ideal)
 }
 
 // Whether no allowed length would end a block closer to the design's boundary than `target` does.
-spec fn is_closest(target: Int, allowed: Allowance, drift_so_far: Int) -> Bool {
+pub spec fn is_closest(target: Int, allowed: Allowance, drift_so_far: Int) -> Bool {
   every other in allowed.min..=allowed.max {
     (drift_so_far + target - allowed.ideal).abs() <= (drift_so_far + other - allowed.ideal).abs()
   }

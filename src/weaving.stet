@@ -4,7 +4,7 @@ import json { Json }
 import server/http { Request, Response }
 import server/verbs { Verbs }
 import ./access { Master, Worker }
-import ./design { Design, Length, Row }
+import ./design { Design, Length }
 import ./state { database, State, StripKey }
 import ./strip { can_weave, Strip, Weaver }
 import ./targets
@@ -35,7 +35,15 @@ data StripsResponse is Json {
   set_aside: List<Progress>,
 }
 
+spec fn measured_of(claimed: Strip?) -> [Length] { claimed?.measured else [] }
+
 fn progress(design: Design, index: Size, claimed: Strip?) -> Progress {
+  claim result.number == index + 1 and result.weaver == claimed?.weaver.name
+  claim result.blocks_measured == measured_of(claimed).size
+  claim result.drift_mm == targets.drift_after(design, measured_of(claimed), [])
+  claim (result.status is :unclaimed) == (claimed is none)
+  claim (result.status is :woven) == (measured_of(claimed).size == design.rows.size)
+
   number = index + 1
   strip = claimed else return Progress {
     number,
@@ -54,12 +62,39 @@ fn progress(design: Design, index: Size, claimed: Strip?) -> Progress {
   }
 }
 
+// How far out of line a strip would be after these blocks, if its weaver kept to the sheet.
+spec fn drift_over(design: Design, blocks: [Block]) -> Int {
+  blocks.sum(block => block.measured_mm else block.target_mm else 0)
+    - design.rows.first_items(blocks.size).sum(row => row.length_mm.ideal)
+}
+
 fn sheet(design: Design, index: Size, claimed: Strip?) -> Sheet {
+  claim result.strip == progress(design, index, claimed)
+
+  // It has the master's patterns in order, with what was measured, and a target for all the rest.
   claim result.blocks.size == design.rows.size
   claim every at, block in result.blocks {
-    Row { length_mm, patterns } = design.rows[at]
-    block.pattern == patterns[index]
-      and if block.target_mm is some(target) { length_mm.min <= target <= length_mm.max }
+    block.number == at + 1
+      and block.pattern == design.rows[at].patterns[index]
+      and block.measured_mm == measured_of(claimed).get(at)
+      and (block.target_mm is none) == (block.measured_mm is not none)
+  }
+
+  // A target is the length in the master's range that best takes up the drift before it.
+  claim every at, block in result.blocks {
+    allowed = design.rows[at].length_mm
+    if block.target_mm is some(target) {
+      allowed.min <= target <= allowed.max
+        and targets.is_closest(target, allowed, drift_over(design, result.blocks[..at]))
+    }
+  }
+
+  // Following it never takes the strip further out of line.
+  claim every at, block in result.blocks {
+    if block.target_mm is not none {
+      drift_over(design, result.blocks[..at + 1]).abs()
+        <= drift_over(design, result.blocks[..at]).abs()
+    }
   }
 
   measured: List<Length> = claimed?.measured else []
@@ -70,6 +105,11 @@ fn sheet(design: Design, index: Size, claimed: Strip?) -> Sheet {
     measured_mm: measured.get(block),
     target_mm: remaining.get(block - measured.size),
   })
+
+  prove every done in 0..=remaining.size {
+    drift_over(design, blocks[..measured.size + done])
+      == targets.drift_after(design, measured, remaining[..done])
+  }
 
   Sheet { strip: progress(design, index, claimed), blocks }
 }
