@@ -4,13 +4,22 @@ import ./design { Length }
 import ./samples { design_of }
 import ./strip { Weaver }
 
-// Returns whether the rules let `user` make this edit. Nana is the master.
-fn allows(before: State, user: Str, make_edit: fn(edit State)) -> Bool {
+// Returns the first rule that `user` would break by this edit. Nana is the master.
+fn broken_rule(before: State, user: Str, make_edit: fn(edit State)) -> Text? {
   role = if user == "nana" { access.master_role } else { access.worker_role }
   var after = copy before, tx = saved_state.fake_tx(user, Moment.epoch(), role)
   make_edit(edit after)
   saved_state.run_rules(before, after, edit tx)
-  tx.broken_rule is none
+  tx.broken_rule.map(broken => "{broken.text()}")
+}
+
+fn allows(before: State, user: Str, make_edit: fn(edit State)) -> Bool {
+  broken_rule(before, user, make_edit) is none
+}
+
+// A test names the rule, so that it can't pass because some other rule refuses its edit.
+fn breaks(rule: Str, before: State, user: Str, make_edit: fn(edit State)) -> Bool {
+  broken_rule(before, user, make_edit) == rule
 }
 
 fn order_of(strips: [Str]) -> Order { Order { title: "Cloth", design: design_of(strips) } }
@@ -36,39 +45,45 @@ fn begun() -> State {
 }
 
 test "only the master enters an order" {
+  rule = "only the master enters an order"
   expect allows(entered(), "nana", state => state.orders.put("stole", order_of(["a"])))
-  expect not allows(entered(), "ama", state => state.orders.put("stole", order_of(["a"])))
+  expect breaks(rule, entered(), "ama", state => state.orders.put("stole", order_of(["a"])))
 }
 
 test "an order is never altered" {
-  expect not allows(entered(), "nana", state => state.orders.put("cloth", order_of(["ba", "ab"])))
-  expect not allows(entered(), "nana", state => state.orders.remove("cloth"))
+  rule = "an order is never altered"
+  expect breaks(rule, entered(), "nana", state => state.orders.put("cloth", order_of(["ba", "ab"])))
+  expect breaks(rule, entered(), "nana", state => state.orders.remove("cloth"))
 }
 
 test "only the master says who knows a pattern" {
+  rule = "only the master says who knows a pattern"
   skills = Skills { patterns: ["c"] }
   expect allows(entered(), "nana", state => state.skills.put("ama", skills))
-  expect not allows(entered(), "ama", state => state.skills.put("ama", skills))
+  expect breaks(rule, entered(), "ama", state => state.skills.put("ama", skills))
 }
 
 test "a weaver claims only what they know" {
+  rule = "a weaver claims only what they know"
   expect allows(entered(), "ama", state => state.strips.put(first_strip, strip_by("ama", [])))
-  expect not allows(entered(), "yaw", state => state.strips.put(first_strip, strip_by("yaw", [])))
+  expect breaks(rule, entered(), "yaw", state => state.strips.put(first_strip, strip_by("yaw", [])))
   missing: StripKey = each(("cloth", -1), ("cloth", 2), ("stole", 0))
-  expect not allows(entered(), "ama", state => state.strips.put(missing, strip_by("ama", [])))
+  expect breaks(rule, entered(), "ama", state => state.strips.put(missing, strip_by("ama", [])))
 }
 
 test "a strip is the work of one weaver" {
+  rule = "a strip is the work of one weaver"
   (longer, taken) = (strip_by("ama", [100, 99]), strip_by("kofi", [100]))
   expect allows(begun(), "ama", state => state.strips.put(first_strip, longer))
-  expect not allows(begun(), each("kofi", "nana"), state => state.strips.put(first_strip, longer))
-  expect not allows(begun(), each("kofi", "ama"), state => state.strips.put(first_strip, taken))
-  expect not allows(entered(), "ama", state => state.strips.put(first_strip, taken))
+  expect breaks(rule, begun(), each("kofi", "nana"), state => state.strips.put(first_strip, longer))
+  expect breaks(rule, begun(), each("kofi", "ama"), state => state.strips.put(first_strip, taken))
+  expect breaks(rule, entered(), "ama", state => state.strips.put(first_strip, taken))
 }
 
 test "woven work stays on record" {
-  expect not allows(begun(), each("ama", "nana"), state => state.strips.remove(first_strip))
-  expect not allows(begun(), "ama", state => state.strips.put(first_strip, strip_by("ama", [])))
+  rule = "woven work stays on record"
+  expect breaks(rule, begun(), each("ama", "nana"), state => state.strips.remove(first_strip))
+  expect breaks(rule, begun(), "ama", state => state.strips.put(first_strip, strip_by("ama", [])))
   expect allows(begun(), "nana", state => {
     state.strips.remove(first_strip)
     state.set_aside.put(first_strip, [strip_by("ama", [100])])
@@ -76,7 +91,7 @@ test "woven work stays on record" {
 
   var restarted = entered()
   restarted.set_aside.put(first_strip, [strip_by("ama", [100])])
-  expect not allows(restarted, "nana", state => state.set_aside.remove(first_strip))
+  expect breaks(rule, restarted, "nana", state => state.set_aside.remove(first_strip))
 }
 
 fn plan_crediting(name: Str) -> Plan { plan.make(design_of(["a"]), [strip_by(name, [100])]) }
@@ -90,16 +105,20 @@ fn issued() -> State {
 }
 
 test "only the master issues or withdraws a plan" {
-  user = each("nana", "ama")
+  rule = "only the master issues or withdraws a plan"
   var state = issued()
-  expect allows(state, user, after => after.plans.remove("stole")) == (user == "nana")
+  expect allows(state, "nana", after => after.plans.remove("stole"))
+  expect breaks(rule, state, "ama", after => after.plans.remove("stole"))
   state.plans.remove("stole")
-  expect allows(state, user, after => after.plans.put("stole", plan_crediting("ama")))
-    == (user == "nana")
+  expect allows(state, "nana", after => after.plans.put("stole", plan_crediting("ama")))
+  expect breaks(rule, state, "ama", after => after.plans.put("stole", plan_crediting("ama")))
 }
 
 test "an issued plan and its strips don't change" {
-  expect not allows(issued(), "nana", state => state.plans.put("stole", plan_crediting("kofi")))
-  expect not allows(issued(), "ama", state => state.strips.put(("stole", 0), strip_by("ama", [99])))
+  rule = "an issued plan and its strips don't change"
+  expect breaks(rule, issued(), "nana", state => state.plans.put("stole", plan_crediting("kofi")))
+  expect breaks(rule, issued(), "ama", state => state.strips.put(("stole", 0), strip_by("ama", [
+    99,
+  ])))
   expect allows(issued(), "ama", state => state.strips.put(first_strip, strip_by("ama", [])))
 }
