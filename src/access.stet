@@ -21,6 +21,12 @@ pub fn role_name(role: Int) -> Text {
 
 pub fn is_master(tx: Tx) -> Bool { tx.role >= master_role }
 
+// A route that takes a `Master` has checked this already, but the proofs of `State.rules` only see
+// what's checked inside the change.
+pub fn check_is_master(tx: Tx) {
+  if not is_master(tx) { fail error.forbidden() }
+}
+
 pub fn check_is_weaver(tx: Tx, strip: Strip) {
   if strip.weaver.id != tx.user_id {
     fail error.forbidden("That's another weaver's strip.", code: "not_your_strip")

@@ -52,6 +52,12 @@ fn State.is_qualified(self, member_id: Str, key: StripKey) -> Bool {
     and can_weave(@skills_of(member_id).patterns, order.design, index)
 }
 
+// Whether a strip has moved, just as it was, to the end of its set-aside record.
+fn State.has_set_aside(self, before: State, key: StripKey) -> Bool {
+  was = before.strips.get(key) else return false
+  not @strips.has(key) and @set_aside_for(key) == before.set_aside_for(key) + [was]
+}
+
 pub State is saved_state.Stored {
   keeps_members = true
 
@@ -85,10 +91,17 @@ pub State is saved_state.Stored {
     kept_weaver_acts = tx.keeps_rule("a strip is the work of one weaver", weaver_acts)
     proved require kept_weaver_acts
 
+    holder_lets_go = strips.all_changes(before.strips, (_, earlier, later) => {
+      later is not none or is_master or earlier?.weaver.id == tx.user_id
+    })
+
+    kept_holder = tx.keeps_rule("only its weaver or the master frees a strip", holder_lets_go)
+    proved require kept_holder
+
     work_is_credited = strips.all_changes(before.strips, (key, earlier, later) => {
       match (earlier, later) {
         (some(was), some(strip)) => strip.measured.size >= was.measured.size
-        (some(was), none) => was.measured.is_empty() or after.set_aside_for(key).has(was)
+        (some(was), none) => was.measured.is_empty() or after.has_set_aside(before, key)
         (none, _) => true
       }
     })
@@ -99,6 +112,23 @@ pub State is saved_state.Stored {
 
     kept_credit = tx.keeps_rule("woven work stays on record", work_is_credited and credit_lasts)
     proved require kept_credit
+
+    pieces_are_real =
+      set_aside.all_changes(before.set_aside, (key, _, _) => after.has_set_aside(before, key))
+    kept_pieces = tx.keeps_rule("a set-aside piece is the strip that was there", pieces_are_real)
+    proved require kept_pieces
+
+    master_sets_aside = set_aside.all_changes(before.set_aside, (_, _, _) => is_master)
+    kept_setter = tx.keeps_rule("only the master sets a strip aside", master_sets_aside)
+    proved require kept_setter
+
+    strips_fit = strips.all_changes(before.strips, ((order_id, _), _, later) => {
+      strip = later else return true
+      orders.get(order_id) is some(order) and strip.measured.size <= order.design.rows.size
+    })
+
+    kept_fit = tx.keeps_rule("a strip has no more blocks than its design", strips_fit)
+    proved require kept_fit
 
     master_issues = plans.all_changes(before.plans, (_, _, _) => is_master)
     tx.guard_rule("only the master issues or withdraws a plan", master_issues)

@@ -80,18 +80,69 @@ test "a strip is the work of one weaver" {
   expect breaks(rule, entered(), "ama", state => state.strips.put(first_strip, taken))
 }
 
+test "only its weaver or the master frees a strip" {
+  rule = "only its weaver or the master frees a strip"
+  var claimed = entered()
+  claimed.strips.insert(first_strip, strip_by("ama", []))
+  expect allows(claimed, each("ama", "nana"), state => state.strips.remove(first_strip))
+  expect breaks(rule, claimed, "kofi", state => state.strips.remove(first_strip))
+  expect breaks(rule, begun(), "kofi", state => set_aside(edit state, [amas_piece]))
+}
+
+const amas_piece = strip_by("ama", [100])
+
+// Frees the first strip, and leaves these pieces on its record.
+fn set_aside(edit state: State, pieces: List<Strip>) {
+  state.strips.remove(first_strip)
+  state.set_aside.put(first_strip, pieces)
+}
+
+// Ama's first try was set aside, and her second has come out just like it.
+fn begun_again() -> State {
+  var state = begun()
+  state.set_aside.put(first_strip, [amas_piece])
+  state
+}
+
 test "woven work stays on record" {
   rule = "woven work stays on record"
   expect breaks(rule, begun(), each("ama", "nana"), state => state.strips.remove(first_strip))
   expect breaks(rule, begun(), "ama", state => state.strips.put(first_strip, strip_by("ama", [])))
-  expect allows(begun(), "nana", state => {
-    state.strips.remove(first_strip)
-    state.set_aside.put(first_strip, [strip_by("ama", [100])])
-  })
+  expect allows(begun(), "nana", state => set_aside(edit state, [amas_piece]))
+  expect breaks(rule, begun(), "nana", state => set_aside(edit state, [strip_by("kofi", [100])]))
 
   var restarted = entered()
-  restarted.set_aside.put(first_strip, [strip_by("ama", [100])])
+  restarted.set_aside.put(first_strip, [amas_piece])
   expect breaks(rule, restarted, "nana", state => state.set_aside.remove(first_strip))
+
+  // Two pieces that look alike are both on record.
+  expect breaks(rule, begun_again(), "nana", state => state.strips.remove(first_strip))
+  expect allows(begun_again(), "nana", state => set_aside(edit state, [amas_piece, amas_piece]))
+}
+
+test "a set-aside piece is the strip that was there" {
+  rule = "a set-aside piece is the strip that was there"
+  before = each(entered(), begun())
+  expect breaks(rule, before, "nana", state => state.set_aside.put(first_strip, [amas_piece]))
+
+  // An unbegun strip may go without a record, but not with a false one.
+  var claimed = entered()
+  claimed.strips.insert(first_strip, strip_by("ama", []))
+  expect allows(claimed, "nana", state => set_aside(edit state, [strip_by("ama", [])]))
+  false_piece = each(amas_piece, strip_by("kofi", []))
+  expect breaks(rule, claimed, "nana", state => set_aside(edit state, [false_piece]))
+}
+
+test "only the master sets a strip aside" {
+  rule = "only the master sets a strip aside"
+  expect breaks(rule, begun(), "ama", state => set_aside(edit state, [amas_piece]))
+}
+
+test "a strip has no more blocks than its design" {
+  rule = "a strip has no more blocks than its design"
+  (before, too_long) = (each(entered(), begun()), strip_by("ama", [100, 100, 100]))
+  expect allows(before, "ama", state => state.strips.put(first_strip, strip_by("ama", [100, 100])))
+  expect breaks(rule, before, "ama", state => state.strips.put(first_strip, too_long))
 }
 
 fn plan_crediting(name: Str) -> Plan { plan.make(design_of(["a"]), [strip_by(name, [100])]) }

@@ -215,7 +215,8 @@ fn release(worker: Worker, request: Request, id: Str, number: Int) -> Response {
 // Frees a strip to be woven afresh, as when it's spoiled or its weaver has left. What was woven
 // stays on record under its weaver's name.
 fn set_aside(master: Master, request: Request, id: Str, number: Int) -> Response {
-  database.write(request, master, (state, _) => {
+  database.write(request, master, (state, tx) => {
+    access.check_is_master(tx)
     key = find(state, id, number).key
     strip = strip_to_change(state, key)
     state.set_aside.put(key, state.set_aside_for(key) + [strip])
