@@ -32,6 +32,7 @@ fn summarize(id: Str, order: Order) -> OrderSummary {
 fn create(master: Master, request: Request, new: NewOrder) -> Response {
   order = Order { title: new.title, design: new.design }
   database.write(request, master, (state, tx) => {
+    access.check_is_master(tx)
     id = tx.new_id()
     state.orders.insert(id, order)
     Created(summarize(id, order)).respond()

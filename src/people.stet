@@ -46,6 +46,7 @@ data Admission is Json { patterns: KnownPatterns }
 // Also replaces the patterns of someone who is already in, including the master.
 fn admit(master: Master, request: Request, id: Str, admission: Admission) -> Response {
   database.write(request, master, (state, tx) => {
+    access.check_is_master(tx)
     if error.found(tx.members.get(id)).role == access.newcomer_role {
       members.set_role(edit tx, id, access.worker_role, members.as_staff(master), database)
     }
@@ -57,6 +58,7 @@ fn admit(master: Master, request: Request, id: Str, admission: Admission) -> Res
 
 fn dismiss(master: Master, request: Request, id: Str) -> Response {
   database.write(request, master, (state, tx) => {
+    access.check_is_master(tx)
     members.set_role(edit tx, id, access.newcomer_role, members.as_staff(master), database)
     state.skills.remove(id)
     http.empty(204)

@@ -62,7 +62,8 @@ fn issue(master: Master, request: Request, id: Str) -> Response {
   // The search is done first, since every other writer waits for a change.
   woven = database.read(request, state => woven_order(state, id))
   made = request.compute(() => plan.make(woven.design, woven.strips))
-  database.write(request, master, (state, _) => {
+  database.write(request, master, (state, tx) => {
+    access.check_is_master(tx)
     state.check_not_issued(id)
     if woven_order(state, id) != woven {
       fail error.conflict("A strip has just changed. Look at the draft again.", code: "changed")
@@ -75,7 +76,8 @@ fn issue(master: Master, request: Request, id: Str) -> Response {
 
 // Reopens an order, as when a doubtful seam turns out to need a strip woven again.
 fn withdraw(master: Master, request: Request, id: Str) -> Response {
-  database.write(request, master, (state, _) => {
+  database.write(request, master, (state, tx) => {
+    access.check_is_master(tx)
     if not state.plans.has(id) {
       fail error.not_found("No plan has been issued for that order.")
     }

@@ -66,14 +66,16 @@ pub State is saved_state.Stored {
     is_master = access.is_master(tx)
 
     master_vouches = skills.all_changes(before.skills, (_, _, _) => is_master)
-    tx.guard_rule("only the master says who knows a pattern", master_vouches)
+    kept_vouching = tx.keeps_rule("only the master says who knows a pattern", master_vouches)
+    proved require kept_vouching
 
     orders_are_fixed = orders.all_old_rows(before.orders, _ => false)
     kept_orders_fixed = tx.keeps_rule("an order is never altered", orders_are_fixed)
     proved require kept_orders_fixed
 
     master_enters = orders.all_changes(before.orders, (_, _, _) => is_master)
-    tx.guard_rule("only the master enters an order", master_enters)
+    kept_entering = tx.keeps_rule("only the master enters an order", master_enters)
+    proved require kept_entering
 
     claims_are_qualified = strips.all_changes(before.strips, (key, earlier, _) => {
       earlier is not none or before.is_qualified(tx.user_id, key)
@@ -131,7 +133,8 @@ pub State is saved_state.Stored {
     proved require kept_fit
 
     master_issues = plans.all_changes(before.plans, (_, _, _) => is_master)
-    tx.guard_rule("only the master issues or withdraws a plan", master_issues)
+    kept_issuing = tx.keeps_rule("only the master issues or withdraws a plan", master_issues)
+    proved require kept_issuing
 
     plans_are_fixed =
       plans.all_changes(before.plans, (_, earlier, later) => earlier is none or later is none)
