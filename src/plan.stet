@@ -19,6 +19,62 @@ pub Plan is Json
 
 pub fn Plan.doubtful_seams(self) -> Size { @seams.count(seam => seam.fit.verdict is :doubtful) }
 
+// Whether it's safe to sew these strips by this plan. It needn't have them in the best order.
+pub fn Plan.is_true_to(self, design: Design, woven: [Strip]) -> Bool {
+  is_finished(design, woven)
+    and @uses_each_once(woven.size)
+    and @keeps_to(design, woven)
+    and @marks_seams(woven, design.tolerance_mm)
+}
+
+fn is_finished(design: Design, woven: [Strip]) -> Bool {
+  woven.size == design.strip_count() and woven.all(strip => strip.is_woven(design))
+}
+
+fn Plan.uses_each_once(self, strips: Size) -> Bool {
+  @places.size == strips
+    and every index in 0..strips { @places.count(place => place.strip == index + 1) == 1 }
+}
+
+fn Plan.keeps_to(self, design: Design, woven: [Strip]) -> Bool {
+  every at, place in @places {
+    woven.get(place.strip - 1)?.weaver == place.weaver
+      and design.sequence(place.strip - 1) == design.sequence(at)
+  }
+}
+
+fn Plan.marks_seams(self, woven: [Strip], tolerance: Tolerance) -> Bool {
+  @seams.size == @places.size - 1 and every at, seam in @seams {
+    (left, right) = (@places[at].strip, @places[at + 1].strip)
+    seam.left_strip == left
+      and seam.right_strip == right
+      and seam.fit == seams.fit(woven[left - 1].measured, woven[right - 1].measured, tolerance)
+  }
+}
+
+// `is_true_to` never says no. A type's claim can't call it directly, since it may panic.
+spec fn is_true(plan: Plan, design: Design, woven: [Strip]) -> Bool {
+  if plan.is_true_to(design, woven) returns passes { passes }
+}
+
+// A plan with all that it depends on, so that it can be made first and issued afterward.
+pub type Draft { design: Design, woven: List<Strip>, plan: Plan }
+  claim is_true(@plan, @design, @woven)
+
+pub fn Draft.new(design: Design, woven: [Strip]) -> Draft {
+  plan = make(design, woven)
+  prove plan.uses_each_once(woven.size)
+  Draft { design, woven, plan }
+}
+
+// Returns none if the draft was made for anything else, as when a strip has since been corrected.
+pub fn Draft.plan_for(self, design: Design, woven: [Strip]) -> Plan? {
+  claim (result is not none) == (design == @design and woven == @woven)
+  claim if result is some(plan) { is_true(plan, design, woven) }
+
+  if design == @design and woven == @woven { @plan } else { none }
+}
+
 // How many seams would be doubtful if these strips were sewn from left to right.
 spec fn doubtful_in(cloth: [Strip], tolerance: Int) -> Int {
   range_list(1, cloth.size)
@@ -71,6 +127,9 @@ pub fn make(design: Design, woven: [Strip]) -> Plan {
       and (seam.fit.verdict is :approved)
         == seams.lines_up(left.measured, right.measured, design.tolerance_mm)
   }
+
+  // Its marks are just what `seams.fit` gives for those two strips.
+  claim result.marks_seams(woven, design.tolerance_mm)
 
   // The order is no worse than the design's own, and no strip moves unless it's better.
   claim result.doubtful_seams() <= doubtful_in(woven, design.tolerance_mm)

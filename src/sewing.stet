@@ -6,7 +6,7 @@ import server/http { Request, Response }
 import server/verbs { Verbs }
 import ./access { Master, Worker }
 import ./design { Design }
-import ./plan { Place, Plan, Seam }
+import ./plan { Draft, Place, Plan, Seam }
 import ./state { database, State }
 import ./strip { Strip }
 
@@ -39,12 +39,10 @@ data WovenOrder { design: Design, strips: List<Strip> }
 
 fn woven_order(state: State, id: Str) -> WovenOrder {
   design = error.found(state.orders.get(id)).design
-  var strips = List<Strip>()
-  for index in 0..design.strip_count() {
-    match state.strips.get((id, index)) {
-      some(strip) if strip.is_woven(design) => strips.push(strip)
-      else => fail error.conflict("Strip {index + 1} isn't woven yet.", code: "not_woven")
-    }
+  strips = state.strips_of(id, design)
+  ready = strips.find_where(strip => not strip.is_woven(design)) else strips.size
+  if ready < design.strip_count() {
+    fail error.conflict("Strip {ready + 1} isn't woven yet.", code: "not_woven")
   }
 
   WovenOrder { design, strips }
@@ -61,14 +59,15 @@ fn show(_: Worker, request: Request, id: Str) -> PlanResponse {
 fn issue(master: Master, request: Request, id: Str) -> Response {
   // The search is done first, since every other writer waits for a change.
   woven = database.read(request, state => woven_order(state, id))
-  made = request.compute(() => plan.make(woven.design, woven.strips))
+  draft = request.compute(() => Draft(woven.design, woven.strips))
   database.write(request, master, (state, tx) => {
     access.check_is_master(tx)
     state.check_not_issued(id)
-    if woven_order(state, id) != woven {
-      fail error.conflict("A strip has just changed. Look at the draft again.", code: "changed")
-    }
-
+    now = woven_order(state, id)
+    made = draft.plan_for(now.design, now.strips) else fail error.conflict(
+      "A strip has just changed. Look at the draft again.",
+      code: "changed",
+    )
     state.plans.insert(id, made)
     http.json_of(201, describe(made, :issued))
   })

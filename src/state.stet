@@ -52,6 +52,17 @@ fn State.is_qualified(self, member_id: Str, key: StripKey) -> Bool {
     and can_weave(@skills_of(member_id).patterns, order.design, index)
 }
 
+// An order's strips from left to right, as far as the first that's unclaimed.
+pub fn State.strips_of(self, order_id: Str, design: Design) -> List<Strip> {
+  claim result.size <= design.strip_count()
+  claim every index, strip in result { @strips.row((order_id, index)) == strip }
+  claim result.size == design.strip_count() or @strips.row((order_id, result.size)) is none
+
+  var found = List<Strip>()
+  for index in 0..design.strip_count() { found.push(@strips.get((order_id, index)) else break) }
+  found
+}
+
 // Whether a strip has moved, just as it was, to the end of its set-aside record.
 fn State.has_set_aside(self, before: State, key: StripKey) -> Bool {
   was = before.strips.get(key) else return false
@@ -145,5 +156,15 @@ pub State is saved_state.Stored {
       plans_are_fixed and strips_are_fixed,
     )
     proved require kept_plan
+
+    // It stays true, since neither the order nor its strips can change while it's issued.
+    plans_are_true = plans.all_changes(before.plans, (order_id, _, later) => {
+      issued = later else return true
+      order = orders.get(order_id) else return false
+      issued.is_true_to(order.design, after.strips_of(order_id, order.design))
+    })
+
+    kept_true = tx.keeps_rule("an issued plan is true to its order's strips", plans_are_true)
+    proved require kept_true
   }
 }

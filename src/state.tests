@@ -1,6 +1,8 @@
 // These tests break each rule in `State.rules` on purpose. The routes never do, so nothing else
 // would notice if a rule were weakened or removed.
 import ./design { Length }
+import ./plan { Place, Seam }
+import ./seams
 import ./samples { design_of }
 import ./strip { Weaver }
 
@@ -172,4 +174,84 @@ test "an issued plan and its strips don't change" {
     99,
   ])))
   expect allows(issued(), "ama", state => state.strips.put(first_strip, strip_by("ama", [])))
+}
+
+// Ama and Kofi have woven a cloth of three strips. The first and last are interchangeable.
+fn woven() -> State {
+  var state = State {}
+  state.orders.insert("cloth", order_of(["ab", "ba", "ab"]))
+  state.strips.insert(("cloth", 0), strip_by("ama", [100, 100]))
+  state.strips.insert(("cloth", 1), strip_by("kofi", [101, 100]))
+  state.strips.insert(("cloth", 2), strip_by("ama", [106, 95]))
+  state
+}
+
+// A plan that has the strips in this order, with true seams and the right weavers.
+fn plan_of(state: State, order: [Int]) -> Plan {
+  strips = order.map(number => state.strips.get(("cloth", number - 1)) else panic("it's woven"))
+  places = List.filled_by(order.size, at => Place { strip: order[at], weaver: strips[at].weaver })
+  judged = List.filled_by(order.size - 1, at => Seam {
+    left_strip: order[at],
+    right_strip: order[at + 1],
+    fit: seams.fit(strips[at].measured, strips[at + 1].measured, 3),
+  })
+
+  Plan { places, seams: judged }
+}
+
+fn is_untrue(state: State, made: Plan, order_id: Str = "cloth") -> Bool {
+  rule = "an issued plan is true to its order's strips"
+  breaks(rule, state, "nana", after => after.plans.put(order_id, made))
+}
+
+test "an issued plan has each strip once, in a place that has its patterns" {
+  for order in [[1, 2, 3], [3, 2, 1]] {
+    expect allows(woven(), "nana", state => state.plans.put("cloth", plan_of(state, order)))
+  }
+
+  wrong: List<Int> = each([1, 2, 1], [2, 1, 3], [1, 2], [1, 2, 3, 1])
+  expect is_untrue(woven(), plan_of(woven(), wrong))
+}
+
+type Slip =
+  | wrong_weaver
+  | wrong_name
+  | no_such_strip
+  | approved
+  | smaller_offset
+  | unmarked
+  | wrong_left
+  | wrong_right
+  | missing_seam
+
+test "an issued plan has the right weavers and the right marks" {
+  var made = plan_of(woven(), [1, 2, 3])
+  match each(Slip.all) {
+    :wrong_weaver => made.places[1].weaver.id = "ama"
+    :wrong_name => made.places[1].weaver.name = "ama"
+    :no_such_strip => made.places[0].strip = each(Int.min_value(), 0, 4)
+    :approved => made.seams[1].fit.verdict = :approved
+    :smaller_offset => made.seams[1].fit.worst_offset_mm = 4
+    :unmarked => made.seams[1].fit.mismatches = []
+    :wrong_left => made.seams[1].left_strip = 1
+    :wrong_right => made.seams[0].right_strip = 3
+    :missing_seam => made.seams.truncate(1)
+  }
+
+  expect is_untrue(woven(), made)
+}
+
+test "an issued plan is for strips that are all woven, as they're measured now" {
+  made = plan_of(woven(), [1, 2, 3])
+  last: StripKey = ("cloth", 2)
+  expect is_untrue(woven(), made, "no such order")
+
+  var state = woven()
+  state.strips.put(last, strip_by("ama", [107, 95]))
+  expect is_untrue(state, made)
+  state.strips.remove(last)
+  expect is_untrue(state, made)
+
+  for index in 0..3 { state.strips.put(("cloth", index), strip_by("ama", [100])) }
+  expect is_untrue(state, plan_of(state, [1, 2, 3]))
 }
