@@ -137,7 +137,7 @@ pub State is saved_state.Stored {
 
     strips_fit = strips.all_changes(before.strips, ((order_id, _), _, later) => {
       strip = later else return true
-      orders.get(order_id) is some(order) and strip.measured.size <= order.design.rows.size
+      orders.read(order_id, order => strip.measured.size <= order.design.rows.size) else false
     })
 
     kept_fit = tx.keeps_rule("a strip has no more blocks than its design", strips_fit)
