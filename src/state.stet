@@ -104,6 +104,15 @@ pub State is saved_state.Stored {
     kept_weaver_acts = tx.keeps_rule("a strip is the work of one weaver", weaver_acts)
     proved require kept_weaver_acts
 
+    // The name is what a plan shows, so the right id isn't enough.
+    own_name = tx.members.get(tx.user_id)?.name
+    names_are_true = strips.all_changes(before.strips, (_, earlier, later) => {
+      earlier is not none or own_name is none or later?.weaver.name == own_name
+    })
+
+    kept_names = tx.keeps_rule("a strip is claimed in its weaver's own name", names_are_true)
+    proved require kept_names
+
     holder_lets_go = strips.all_changes(before.strips, (_, earlier, later) => {
       later is not none or is_master or earlier?.weaver.id == tx.user_id
     })

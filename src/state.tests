@@ -1,5 +1,6 @@
 // These tests break each rule in `State.rules` on purpose. The routes never do, so nothing else
 // would notice if a rule were weakened or removed.
+import server/members
 import ./design { Length }
 import ./plan { Place, Seam }
 import ./seams
@@ -80,6 +81,21 @@ test "a strip is the work of one weaver" {
   expect breaks(rule, begun(), each("kofi", "nana"), state => state.strips.put(first_strip, longer))
   expect breaks(rule, begun(), each("kofi", "ama"), state => state.strips.put(first_strip, taken))
   expect breaks(rule, entered(), "ama", state => state.strips.put(first_strip, taken))
+}
+
+test "a strip is claimed in its weaver's own name" {
+  var joining = saved_state.fake_tx("", Moment.epoch())
+  id = members.add_account(edit joining, "esi", members.no_password(), database).id
+  var before = entered(), tx = saved_state.fake_tx(id, Moment.epoch(), access.worker_role)
+  tx.members = joining.members
+  before.skills.put(id, Skills { patterns: ["a", "b"] })
+
+  name = each("esi", "kofi")
+  var after = copy before
+  after.strips.put(first_strip, Strip { weaver: Weaver { id, name } })
+  saved_state.run_rules(before, after, edit tx)
+  expect tx.broken_rule.map(broken => "{broken.text()}")
+    == if name == "esi" { none } else { "a strip is claimed in its weaver's own name" }
 }
 
 test "only its weaver or the master frees a strip" {
