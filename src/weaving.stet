@@ -2,6 +2,7 @@
 import error
 import json { Json }
 import server/http { Request, Response }
+import server/saved_state { Tx }
 import server/verbs { Verbs }
 import ./access { Master, Worker }
 import ./design { Design, Length }
@@ -184,17 +185,59 @@ fn report(
   measurement: Measurement,
 ) -> Response {
   database.write(request, worker.caller, (state, tx) => {
-    Found { key, design, index } = find(state, id, number)
-    if not (1 <= block <= design.rows.size) { fail error.not_found("There's no such block.") }
-    var strip = strip_to_change(state, key)
-    access.check_is_weaver(tx, strip)
-    if not strip.record(block - 1, measurement.measured_mm) {
-      fail error.conflict("Report block {strip.measured.size + 1} first.", code: "block_skipped")
-    }
-
-    state.strips.put(key, strip)
-    http.json_of(200, sheet(design, index, strip))
+    http.json_of(200, record_block(edit state, tx, id, number, block, measurement.measured_mm))
   })
+}
+
+// Whether this is the next block or an earlier one, of a strip that's theirs and isn't in a plan.
+spec fn may_report(state: State, user_id: Str, id: Str, number: Int, block: Int) -> Bool {
+  design = state.orders.row(id)?.design else return false
+  if not (1 <= number <= design.strip_count()) { return false }
+  strip = state.strips.row((id, number - 1)) else return false
+  strip.weaver.id == user_id
+    and state.plans.row(id) is none
+    and 1 <= block <= min(strip.measured.size + 1, design.rows.size)
+}
+
+fn record_block(
+  edit state: State,
+  tx: Tx,
+  id: Str,
+  number: Int,
+  block: Int,
+  length: Length,
+) -> Sheet {
+  claim succeeds == may_report(old state, tx.user_id, id, number, block)
+
+  // It saves that length for that block, and changes no other measurement.
+  claim if succeeds {
+    state.strips.differs_only_at((old state).strips, (id, number - 1))
+  }
+
+  claim if succeeds {
+    was = measured_of((old state).strips.row((id, number - 1)))
+    now = measured_of(state.strips.row((id, number - 1)))
+    every at: Int {
+      now.get(at) == if at == block - 1 { some(length) } else { was.get(at) }
+    }
+  }
+
+  // The weaver's new targets come from what was saved.
+  claim if succeeds {
+    state.orders.row(id) is some(order)
+      and result == sheet(order.design, number - 1, state.strips.row((id, number - 1)))
+  }
+
+  Found { key, design, index } = find(state, id, number)
+  if not (1 <= block <= design.rows.size) { fail error.not_found("There's no such block.") }
+  var strip = strip_to_change(state, key)
+  access.check_is_weaver(tx, strip)
+  if not strip.record(block - 1, length) {
+    fail error.conflict("Report block {strip.measured.size + 1} first.", code: "block_skipped")
+  }
+
+  state.strips.put(key, strip)
+  sheet(design, index, strip)
 }
 
 // Gives back a strip that hasn't been begun.
