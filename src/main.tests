@@ -4,6 +4,7 @@ import tasks
 import server/access_test { Customer }
 import server/request_search
 import server/scenarios { Reply, TestClient, anonymous, as_user, power_loss, start }
+import ./model { Action, Cloth, Person, Slot, Workshop }
 import ./samples { design_of }
 
 with scenarios
@@ -315,6 +316,97 @@ test "a correction that races with issuing the plan is either refused or in the 
     plan = ama.get("{order}/plan")
     expect (plan.text_at("status") == "issued") == (statuses[0] == 201)
     expect (plan.int_at("doubtful_seams") == 1) == (statuses[1] == 200)
+  })
+}
+
+// The clients are in the order of `Person`, and the orders' paths in that of `Cloth`.
+data Stage { clients: List<TestClient>, orders: List<Text> }
+
+fn Stage.order(self, cloth: Cloth) -> Str { @orders[Int(cloth)] }
+fn Stage.strip(self, slot: Slot) -> Text { "{@order(slot.cloth)}/strips/{slot.number}" }
+
+fn Stage.act(self, person: Person, action: Action) -> Reply {
+  (client, kofi) = (@clients[Int(person)], @clients[Int(Person.kofi)])
+  match action {
+    :claim_strip(slot) => client.post("{@strip(slot)}/claim", "")
+    :report(slot, block, length) => report(client, @strip(slot), block, length)
+    :release(slot) => client.delete("{@strip(slot)}/claim")
+    :set_aside(slot) => client.post("{@strip(slot)}/set-aside", "")
+    :issue(cloth) => client.post("{@order(cloth)}/plan", "")
+    :withdraw(cloth) => client.delete("{@order(cloth)}/plan")
+    :admit_kofi(true) => client.put(path_of(kofi), `{"patterns":["a","b","c"]}`)
+    :admit_kofi(false) => client.put(path_of(kofi), `{"patterns":["a","b"]}`)
+    :dismiss_kofi => client.delete(path_of(kofi))
+  }
+}
+
+// Takes one step on both the server and the model, and compares their replies.
+fn Stage.step(self, edit workshop: Workshop, person: Person, action: Action) {
+  reply = @act(person, action)
+  expect reply.status() == workshop.act(person, action)
+  if reply.status() >= 400 { return }
+  match action {
+    :claim_strip(slot) | :report(slot, _, _) =>
+      expect json.decode<model.Sheet>(reply.body) == workshop.sheet(slot)
+    :issue(cloth) => expect json.decode<model.Plan>(reply.body) == workshop.plan(cloth)
+    else => {}
+  }
+}
+
+fn Stage.expect_to_show(self, workshop: Workshop) {
+  ama = @clients[Int(Person.ama)]
+  for cloth in Cloth.all {
+    listing = ama.get("{@order(cloth)}/strips")
+    expect json.decode<model.Listing>(listing.body) == workshop.listing(cloth, :ama)
+    for slot in model.slots(cloth) {
+      expect json.decode<model.Sheet>(ama.get(@strip(slot)).body) == workshop.sheet(slot)
+    }
+
+    plan = ama.get("{@order(cloth)}/plan")
+    if workshop.is_woven(cloth) {
+      expect json.decode<model.Plan>(plan.body) == workshop.plan(cloth)
+    } else {
+      expect plan.text_at("error") == "not_woven"
+    }
+  }
+}
+
+type Actions = List<Action> where it.size <= 12
+
+test "the server agrees with a plain model, before and after a power loss" (
+  actions: Actions,
+  first_to_try: Person,
+) {
+  set_time_limit(5m)
+  with_server(() => {
+    master = log_in("nana")
+    stage = Stage {
+      clients: [master, hire(master, "ama", ["a", "b"]), join("kofi")],
+      orders: Cloth.all.map(cloth => enter(master, [cloth.first, cloth.second])),
+    }
+
+    // Random steps would seldom finish a cloth, so one starts out woven and the other is begun.
+    var workshop = Workshop.new()
+    stage.step(edit workshop, :nana, :admit_kofi(true))
+    for slot in model.slots(:plain) + [Slot { cloth: :mixed, number: 2 }] {
+      weaver: Person = if slot.number == 1 { :ama } else { :kofi }
+      stage.step(edit workshop, weaver, :claim_strip(slot))
+      stage.step(edit workshop, weaver, :report(slot, 1, 100 + slot.number))
+      if slot.cloth == :plain { stage.step(edit workshop, weaver, :report(slot, 2, 99)) }
+    }
+
+    // Everyone tries each action, so that it's both refused and allowed.
+    for action in actions {
+      for turn in 0..3 {
+        stage.step(edit workshop, Person.all[(Int(first_to_try) + turn) % 3], action)
+      }
+
+      stage.expect_to_show(workshop)
+    }
+
+    power_loss()
+    start([])
+    stage.expect_to_show(workshop)
   })
 }
 

@@ -1,0 +1,189 @@
+// A plain model of the workshop, written from README.md, for main.tests to compare the server with.
+// It shares no code with the server.
+import json { Json }
+
+// Nana is the master.
+pub type Person = nana | ama | kofi
+
+// Both cloths are two strips of two blocks, as `samples.design_of` makes them, so a plan never
+// gains by moving a strip.
+pub table Cloth | first: Str | second: Str {
+  plain         | "ab"       | "ab"
+  mixed         | "ba"       | "ac"
+}
+
+pub type Number = Int where 1 <= it <= 2
+pub type Measurement = Int where 85 <= it <= 115
+pub data Slot { cloth: Cloth, number: Number }
+
+pub type Action =
+  | claim_strip(Slot)
+  | report(Slot, Number, Measurement)
+  | release(Slot)
+  | set_aside(Slot)
+  | issue(Cloth)
+  | withdraw(Cloth)
+  | admit_kofi(knows_c: Bool)
+  | dismiss_kofi
+
+data Piece { weaver: Person, measured: List<Int> = [] }
+
+pub type Workshop {
+  known: Map<Person, Text> = Map.of_pairs([(:nana, ""), (:ama, "ab")]),  // just those let in
+  strips: Map<Slot, Piece> = Map(),
+  set_aside: List<(Slot, Piece)> = [],
+  issued: Set<Cloth> = Set(),
+}
+
+pub fn Workshop.new() -> Workshop { Workshop {} }
+
+pub fn slots(cloth: Cloth) -> List<Slot> { [Slot { cloth, number: 1 }, Slot { cloth, number: 2 }] }
+
+fn Slot.patterns(self) -> Str {
+  if @number == 1 { @cloth.first } else { @cloth.second }
+}
+
+fn Workshop.knows(self, person: Person, slot: Slot) -> Bool {
+  slot.patterns().bytes.all(pattern => (@known.get(person) else "").bytes.has(pattern))
+}
+
+fn Workshop.measured(self, slot: Slot) -> List<Int> { @strips.get(slot)?.measured else [] }
+
+pub fn Workshop.is_woven(self, cloth: Cloth) -> Bool {
+  slots(cloth).all(slot => @measured(slot).size == 2)
+}
+
+// Returns the status that the server should reply with.
+pub fn Workshop.act(edit self, person: Person, action: Action) -> Int {
+  is_open_to_workers = action is :claim_strip(_) | :report(_, _, _) | :release(_)
+  if not @known.has(person) or not (is_open_to_workers or person == :nana) { return 403 }
+
+  match action {
+    :claim_strip(slot) => {
+      if @strips.has(slot) { return 409 }
+      if not @knows(person, slot) { return 403 }
+      @strips[slot] = Piece { weaver: person }
+      201
+    }
+    :report(slot, block, length) => {
+      if @issued.has(slot.cloth) { return 409 }
+      edit piece = @strips.get(slot) else return 409
+      if piece.weaver != person { return 403 }
+      if block > piece.measured.size + 1 { return 409 }
+      piece.measured.grow_to(block, 0)
+      piece.measured[block - 1] = length
+      200
+    }
+    :release(slot) => {
+      if @issued.has(slot.cloth) { return 409 }
+      piece = @strips.get(slot) else return 409
+      if person != piece.weaver and person != :nana { return 403 }
+      if not piece.measured.is_empty() { return 409 }
+      _ = @strips.swap_remove(slot)
+      204
+    }
+    :set_aside(slot) => {
+      if @issued.has(slot.cloth) { return 409 }
+      @set_aside.push((slot, @strips.swap_remove(slot) else return 409))
+      204
+    }
+    :issue(cloth) => if @is_woven(cloth) and @issued.add(cloth) { 201 } else { 409 }
+    :withdraw(cloth) => if @issued.swap_remove(cloth) { 204 } else { 404 }
+    :admit_kofi(knows_c) => {
+      @known[:kofi] = if knows_c { "abc" } else { "ab" }
+      200
+    }
+    :dismiss_kofi => {
+      _ = @known.swap_remove(:kofi)
+      204
+    }
+  }
+}
+
+// What the server should show. Only a weaver's id is left out.
+pub data Progress { number: Int, status: Text, weaver: Text?, blocks_measured: Int, drift_mm: Int }
+pub data Listing { strips: List<Progress>, claimable: List<Int>, set_aside: List<Progress> }
+pub data Block { number: Int, pattern: Text, measured_mm: Int?, target_mm: Int? }
+pub data Sheet { strip: Progress, blocks: List<Block> }
+pub data Weaver { name: Text }
+pub data Place { strip: Int, weaver: Weaver }
+pub data Mismatch { block: Int, offset_mm: Int }
+pub data Fit { verdict: Text, worst_offset_mm: Int, mismatches: List<Mismatch> }
+pub data Seam { left_strip: Int, right_strip: Int, fit: Fit }
+pub data Plan { status: Text, doubtful_seams: Int, places: List<Place>, seams: List<Seam> }
+pub Listing is Json
+pub Sheet is Json
+pub Plan is Json
+
+fn progress(slot: Slot, piece: Piece?) -> Progress {
+  measured: List<Int> = piece?.measured else []
+  Progress {
+    number: slot.number,
+    status: if piece is none {
+      "unclaimed"
+    } else if measured.size < 2 {
+      "weaving"
+    } else {
+      "woven"
+    },
+    weaver: piece.map(held => "{held.weaver.name}"),
+    blocks_measured: measured.size,
+    drift_mm: measured.sum() - 100 * measured.size,
+  }
+}
+
+pub fn Workshop.listing(self, cloth: Cloth, viewer: Person) -> Listing {
+  var listing = Listing { strips: [], claimable: [], set_aside: [] }
+  for slot in slots(cloth) {
+    listing.strips.push(progress(slot, @strips.get(slot)))
+    if not @strips.has(slot) and @knows(viewer, slot) { listing.claimable.push(slot.number) }
+    for (from, piece) in @set_aside {
+      if from == slot { listing.set_aside.push(progress(slot, piece)) }
+    }
+  }
+
+  listing
+}
+
+pub fn Workshop.sheet(self, slot: Slot) -> Sheet {
+  var blocks = List<Block>(), woven = 0
+  for at in 0..2 {
+    measured_mm = @measured(slot).get(at)
+    length = measured_mm else (100 * (at + 1) - woven).clamp(90, 110)
+    target_mm = if measured_mm is none { some(length) } else { none }
+    blocks.push(Block {
+      number: at + 1,
+      pattern: slot.patterns()[at..at + 1],
+      measured_mm,
+      target_mm,
+    })
+
+    woven += length
+  }
+
+  Sheet { strip: progress(slot, @strips.get(slot)), blocks }
+}
+
+pub fn Workshop.plan(self, cloth: Cloth) -> Plan {
+  [left, right] = slots(cloth).filter_map(slot => @strips.get(slot)) else panic("it's woven")
+  boundaries = [
+    Mismatch { block: 1, offset_mm: right.measured[0] - left.measured[0] },
+    Mismatch { block: 2, offset_mm: right.measured.sum() - left.measured.sum() },
+  ]
+  mismatches = boundaries.filter(boundary => boundary.offset_mm.abs() > 3)
+  fit = Fit {
+    verdict: if mismatches.is_empty() { "approved" } else { "doubtful" },
+    worst_offset_mm: max(boundaries[0].offset_mm.abs(), boundaries[1].offset_mm.abs()),
+    mismatches,
+  }
+
+  Plan {
+    status: if @issued.has(cloth) { "issued" } else { "draft" },
+    doubtful_seams: if fit.verdict == "doubtful" { 1 } else { 0 },
+    places: [
+      Place { strip: 1, weaver: Weaver { name: left.weaver.name } },
+      Place { strip: 2, weaver: Weaver { name: right.weaver.name } },
+    ],
+    seams: [Seam { left_strip: 1, right_strip: 2, fit }],
+  }
+}
