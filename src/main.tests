@@ -4,6 +4,7 @@ import tasks
 import server/access_test { Customer }
 import server/request_search
 import server/scenarios { Reply, TestClient, anonymous, as_user, power_loss, start }
+import server/two_worlds
 import ./model { Action, Cloth, Person, Slot, Workshop }
 import ./samples { design_of }
 
@@ -91,6 +92,21 @@ test "someone sees the orders only while the master has them in the workshop" {
     expect ama.get(order).status() == 403
     expect master.put("/people/nobody", `{"patterns":[]}`).status() == 404
     expect master.delete("/people/nobody").status() == 404
+  })
+}
+
+test "someone outside the workshop can't tell what it's weaving, even from a refusal" {
+  set_time_limit(5m)
+  two_worlds.run(with_server, worlds => {
+    master = log_in("nana")
+    (leaver, newcomer) = (hire(master, "ama", ["a"]), join("kofi"))
+    expect master.put(path_of(master), `{"patterns":["a"]}`).status() == 200
+    expect master.delete(path_of(leaver)).status() == 204
+    _ = worlds.secretly(owner: master, outsiders: [leaver, newcomer, anonymous()], () => {
+      order = enter(master, ["a"])
+      _ = weave(master, order, 1, [100])
+      master.post("{order}/plan", "")
+    })
   })
 }
 
