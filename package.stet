@@ -8,3 +8,7 @@ limits src/main.stet
   may edit ($DATA or data) including $MORE_DATA
   // Every change is covered by the proofs of `State.rules`.
   nobody may use saved_state.Tx.skip_proof
+  // The routes in every other module have to ask for a role.
+  only src/accounts may use http.Anyone.admit
+  only src/accounts, src/people may use http.SignedIn.admit
+  nobody may use http.IfSignedIn.admit, http.Visitor.admit, http.MaybeStaff.admit
