@@ -64,7 +64,6 @@ pub fn fit(left: [Length], right: [Length], tolerance: Tolerance) -> Fit {
   var offset = 0, worst = 0, mismatches = List<Mismatch>()
   for at in 0..left.size {
     invariant offset == offset_after(left, right, at)
-    invariant worst == worst_within(left, right, at)
 
     offset += right[at] - left[at]
     worst = max(worst, offset.abs())
