@@ -14,10 +14,13 @@
    further out of line.
 3. A seam is approved only if every block boundary along it matches within my tolerance.
 4. The plan uses each strip exactly once.
-5. A strip is credited to the weaver who wove it. Nobody else can take it or report on it, and
-   nobody claims a strip without knowing its patterns.
+5. A strip is credited to the weaver who wove it, even once I've set it aside. Nobody else can take
+   it or report on it, only they or I can free it, and nobody claims a strip without knowing its
+   patterns.
 6. A measurement that the service has acknowledged isn't lost.
-7. Once I've issued a plan, it doesn't change under the sewer's hands unless I withdraw it.
+7. A plan that I issue is for the strips as they're measured, all of them woven. It doesn't change
+   under the sewer's hands unless I withdraw it.
+8. Nobody sees the workshop's orders unless I've let them in.
 
 ## Other rules
 - Pattern names that differ only in case or outer spaces are one pattern. They're shown as typed.
@@ -28,3 +31,4 @@
   the smallest total of the seams' worst offsets wins. If nothing is better, no strip moves.
 - A weaver keeps a strip that they've claimed, even if the master later takes its patterns off
   their list.
+- A strip that's set aside before its first block is measured goes on record too, with no blocks.

@@ -81,28 +81,47 @@ an `idempotency-key` header with a write to make it safe to retry.
 
 ## What's proved, and what isn't
 
-Proved of every plan and target that's worked out:
+Proved of every plan and weaver's sheet that's worked out:
 - Each place in a plan has a strip with the master's sequence of patterns for that place.
 - A plan uses each strip exactly once, and names that strip's weaver.
 - A seam is approved if all of its block boundaries match within the tolerance, and only then.
+- A seam shows its exact worst offset, and lists just the blocks that end out of tolerance, each
+  with its offset. `doubtful_seams` counts the seams that aren't approved.
+- A plan has no more doubtful seams than the design's own order. No strip moves unless that gives
+  fewer of them, or as many with a smaller total of worst offsets.
+- A sheet shows the strip's patterns, measurements and drift, and a target for every other block.
 - Each target is in the master's range, and ends its block as near the design's boundary as that
   range allows. Following one never takes a strip further out of line.
 
-Proved of every route, trusting the library's store, and checked again at each change:
+Proved of every route, trusting the library's store and its record of who is calling, and checked
+again at each change:
+- Only the master enters orders, records patterns, sets strips aside, and issues or withdraws plans.
 - An order is never altered.
-- A strip is claimed only by someone who's on record as knowing its patterns. It stays in their
-  name, and only they can change its measurements.
-- A begun strip stays on record, even if it's set aside.
+- A strip is claimed only by someone who's on record as knowing its patterns, and in their own name.
+  It stays in their name, only they can change its measurements, and only they or the master can
+  free it.
+- A strip has no more measurements than its design has blocks.
+- A begun strip stays on record, even if it's set aside. That record only gains the strip that was
+  there, just as it was.
+- A plan is issued only once every strip is woven. It uses each of its order's strips once, keeps
+  the master's patterns, names the right weavers, and marks the seams by the latest measurements.
 - While a plan is issued, neither it nor its strips change.
 
-Checked at each change, and tested: only the master enters orders, records patterns, and issues or
-withdraws plans.
+Proved of the change that records a measurement: it accepts just the weaver's own next or earlier
+block, while no plan is issued. It sets that length and no other, and makes the sheet from the result.
+
+The proofs stop in these places:
+- They say nothing of a request that panics or runs out of time.
+- They end at a reply's values. Reading a request and writing its JSON are only tested.
+- They take the library's word for which pattern names are the same.
+- The rules on routes cover changes, and don't look back at rows that were saved before them.
 
 Only tested:
-- How good the strips' order is. The search matches trying every order on the small cloths in the
-  tests, and is tested to give no more doubtful seams than the design's own order. It may miss the
-  best order.
-- Which blocks a doubtful seam lists.
-- That the routes work from the right order's latest measurements, and send what was worked out.
-- Who may use each route.
+- That the routes accept valid requests, and that the ones that read show the right order's latest
+  state, including the draft plan and what you could claim. A plain model of the workshop is
+  compared with the server over generated requests.
+- How much better the strips' order is than the design's own. The search matches trying every order
+  on the small cloths in the tests, but it may miss the best one.
+- Who may use each route, and that nobody outside the workshop can tell what it's weaving. The
+  compiler does make every route for orders, strips and plans ask for a role.
 - That an acknowledged measurement survives a crash, a power loss or a full disk.

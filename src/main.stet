@@ -4,11 +4,16 @@
 // - The master's design is altered. `State.rules` refuses that.
 // - A weaver is given a target outside the master's range, or one that adds to the drift. The
 //   claims on `targets.remaining` and `weaving.sheet` rule that out.
-// - A strip is credited to someone who didn't weave it, or claimed by someone who doesn't know its
-//   patterns. `State.rules` refuses that.
-// - A plan alters the sequence of patterns, drops or repeats a strip, or approves a seam that's out
-//   of tolerance. The claims on `plan.make` rule that out.
-// - An issued plan, or a strip that's in it, changes. `State.rules` refuses that.
+// - A strip is credited to someone who didn't weave it, freed by another weaver, or claimed by
+//   someone who doesn't know its patterns. `State.rules` refuses that.
+// - A measurement is saved differently from how it was reported. The claims on
+//   `weaving.record_block` rule that out.
+// - A plan alters the sequence of patterns, drops or repeats a strip, approves a seam that's out of
+//   tolerance, or marks one wrongly. The claims on `plan.make` and `seams.fit` rule that out.
+// - A plan is worse than the design's own order. The claims on `plan.make` rule that out too.
+// - A plan is issued that isn't true to its order's strips, or it or one of them changes afterward.
+//   `State.rules` refuses that.
+// - An outsider sees an order. Each handler names a role, as the limits in package.stet require.
 
 import cores
 import settings
