@@ -118,6 +118,16 @@ test "the master can record their own patterns, and can't lose the workshop" {
   })
 }
 
+test "a weaver can know 500 patterns, even if the master's client escapes their Twi letters" {
+  with_server(() => {
+    master = log_in("nana")
+    patterns = List.filled_by(500, number => "{"ɛ".repeat(30)} {number}")
+    skills = json.object().put("patterns", patterns).finish().replace("ɛ", `\u025b`)
+    reply = master.put(path_of(master), skills)
+    expect reply.status() == 200 and reply.json_at("patterns") == json.encode(patterns)
+  })
+}
+
 test "orders are listed in pages, newest first" {
   with_server(() => {
     master = log_in("nana")
