@@ -51,6 +51,22 @@ fn largest_order() -> Order {
   Order { title: "t".repeat(400), design: Design { tolerance_mm: 3, rows } }
 }
 
+// The same ASCII JSON, as long as a client could reasonably make it. It's deeply indented, and
+// every character of every string is escaped.
+fn at_its_longest(compact: Str) -> Text {
+  var longest = "", is_in_string = false
+  for byte in json.pretty(compact, " ".repeat(8)).replace("\n", "\r\n").bytes {
+    if byte == '"' { is_in_string = not is_in_string }
+    if is_in_string and byte != '"' {
+      longest.add(`\u` + byte.hex(4))
+    } else {
+      longest.push_char(Char(byte))
+    }
+  }
+
+  longest
+}
+
 fn put(api: web.Client, path: Url, body: Str) {
   _ = api.request(path, web.Request { method: "PUT", body: :bytes("application/json", body) })
 }
@@ -69,12 +85,13 @@ fn main() {
   var api = web.Client { site: web.site(url) }, server = start()
   master = api.post_json<Account>("/login", json.encode(Login { name: "nana", password }))
   api.auth = web.bearer_from_secret(copy master.token, url)
-  put(api, "/people/{master.id}", json.encode(Skills { patterns: List.filled_by(500, pattern) }))
-  order = api.post_json<Entered>("/orders", json.encode(largest_order()))
+  skills = Skills { patterns: List.filled_by(500, pattern) }
+  put(api, "/people/{master.id}", at_its_longest(json.encode(skills)))
+  order = api.post_json<Entered>("/orders", at_its_longest(json.encode(largest_order())))
   if order.strips != strip_count { panic("the order has the wrong number of strips") }
 
   _ = tasks.map_index(strip_count, index => weave(api, order.id, index + 1))
-  _ = api.get("/orders/{order.id}")
+  if api.get_json<Order>("/orders/{order.id}") != largest_order() { panic("the order has changed") }
   _ = api.get("/orders/{order.id}/strips")
   draft = api.get_json<Plan>("/orders/{order.id}/plan")
   if draft.doubtful_seams != 1 { panic("the strips aren't in the best order") }
