@@ -15,8 +15,15 @@ pub const max_length = 10_000
 pub type Length = Int where 1 <= it <= max_length
 pub type Tolerance = Int where 0 <= it <= max_length
 
+const max_pattern_bytes = 120
+
 pub type Pattern = Text
-  where it.size <= 120 and not unicode.trim(it).is_empty(), "must be a name of up to 120 bytes"
+  where it.size <= max_pattern_bytes and not unicode.trim(it).is_empty(),
+    "must be a name of up to 120 bytes"
+
+// How much of a request's body to allow for each pattern. JSON may escape a byte as six, and the
+// rest is for indentation and the request's other fields.
+pub const body_bytes_per_pattern = 6 * max_pattern_bytes + 80
 
 // The length that the master wants for a block, and the range within which it may be adjusted.
 pub data Allowance { ideal: Length, min: Length, max: Length }

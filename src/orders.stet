@@ -4,7 +4,7 @@ import json { Json }
 import server/http { Created, Reply, Request, Response }
 import server/verbs { Verbs }
 import ./access { Master, Worker }
-import ./design { Design }
+import ./design { body_bytes_per_pattern, Design, max_blocks, max_strips }
 import ./paging { PageQuery }
 import ./state { database, Order, Title }
 
@@ -12,10 +12,8 @@ pub fn add_routes(edit router: http.Router<Text>) {
   router.read("GET /orders", list)
   router.read("GET /orders/:id", show)
 
-  // The largest design takes about 1.6 MB.
-  router.with(http.Options { max_body: 4 << 20, cpu: 2s }, group => {
-    group.write("POST /orders", create)
-  })
+  max_body = max_strips * max_blocks * body_bytes_per_pattern
+  router.with(http.Options { max_body, cpu: 2s }, group => { group.write("POST /orders", create) })
 }
 
 data NewOrder is Json { title: Title, design: Design }

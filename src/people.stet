@@ -6,14 +6,18 @@ import server/http { Request, Response, SignedIn }
 import server/members { Member }
 import server/verbs { Verbs }
 import ./access { Master }
+import ./design { body_bytes_per_pattern }
 import ./paging { PageQuery }
-import ./state { database, KnownPatterns, Skills, State }
+import ./state { database, KnownPatterns, max_known_patterns, Skills, State }
 
 pub fn add_routes(edit router: http.Router<Text>) {
   router.read("GET /me", show_self)
   router.read("GET /people", list)
-  router.write("PUT /people/:id", admit)
   router.write("DELETE /people/:id", dismiss)
+
+  router.with(http.Options { max_body: max_known_patterns * body_bytes_per_pattern }, group => {
+    group.write("PUT /people/:id", admit)
+  })
 }
 
 data Person is Json { id: Text, name: Text, role: Text, patterns: List<Text> }

@@ -13,7 +13,9 @@ pub type Title = Text
 
 pub data Order { title: Title, design: Design }
 
-pub type KnownPatterns = List<Pattern> where it.size <= 500
+pub const max_known_patterns = 500
+
+pub type KnownPatterns = List<Pattern> where it.size <= max_known_patterns
 
 // A sewer needn't know any patterns.
 pub data Skills { patterns: KnownPatterns }
