@@ -1,5 +1,6 @@
 // These tests break each rule in `State.rules` on purpose. The routes never do, so nothing else
 // would notice if a rule were weakened or removed.
+import tasks
 import server/members
 import ./design { Length }
 import ./plan { Place, Seam }
@@ -136,6 +137,24 @@ test "woven work stays on record" {
   // Two pieces that look alike are both on record.
   expect breaks(rule, begun_again(), "nana", state => state.strips.remove(first_strip))
   expect allows(begun_again(), "nana", state => set_aside(edit state, [amas_piece, amas_piece]))
+}
+
+// The first strip has been set aside 20,000 times, and is begun again.
+fn long_record() -> State {
+  var state = begun()
+  state.set_aside.put(first_strip, List.filled_by(20_000, at => strip_by("ama", [1 + at / 2])))
+  state
+}
+
+// Every other writer waits while the rules run, and the store gives a change about a second.
+fn is_allowed_in_time(before: State, user: Str, make_edit: fn(edit State)) -> Bool {
+  tasks.isolated(limits: tasks.Limits { cpu: :total(1s) }, () => allows(before, user, make_edit))
+}
+
+test "a strip can be set aside again, however long its record is" {
+  expect is_allowed_in_time(long_record(), "nana", state => {
+    set_aside(edit state, state.set_aside_for(first_strip) + [amas_piece])
+  })
 }
 
 test "a set-aside piece is the strip that was there" {
