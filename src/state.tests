@@ -2,7 +2,7 @@
 // would notice if a rule were weakened or removed.
 import tasks
 import server/members
-import ./design { Length }
+import ./design { Length, max_blocks, max_strips }
 import ./plan { Place, Seam }
 import ./seams
 import ./samples { design_of }
@@ -139,24 +139,6 @@ test "woven work stays on record" {
   expect allows(begun_again(), "nana", state => set_aside(edit state, [amas_piece, amas_piece]))
 }
 
-// The first strip has been set aside 20,000 times, and is begun again.
-fn long_record() -> State {
-  var state = begun()
-  state.set_aside.put(first_strip, List.filled_by(20_000, at => strip_by("ama", [1 + at / 2])))
-  state
-}
-
-// Every other writer waits while the rules run, and the store gives a change about a second.
-fn is_allowed_in_time(before: State, user: Str, make_edit: fn(edit State)) -> Bool {
-  tasks.isolated(limits: tasks.Limits { cpu: :total(1s) }, () => allows(before, user, make_edit))
-}
-
-test "a strip can be set aside again, however long its record is" {
-  expect is_allowed_in_time(long_record(), "nana", state => {
-    set_aside(edit state, state.set_aside_for(first_strip) + [amas_piece])
-  })
-}
-
 test "a set-aside piece is the strip that was there" {
   rule = "a set-aside piece is the strip that was there"
   before = each(entered(), begun())
@@ -289,4 +271,45 @@ test "an issued plan is for strips that are all woven, as they're measured now" 
 
   for index in 0..3 { state.strips.put(("cloth", index), strip_by("ama", [100])) }
   expect is_untrue(state, plan_of(state, [1, 2, 3]))
+}
+
+// Every other writer waits while the rules run, and the store gives a change about a second.
+fn is_allowed_in_time(before: State, user: Str, make_edit: fn(edit State)) -> Bool {
+  tasks.isolated(limits: tasks.Limits { cpu: :total(1s) }, () => allows(before, user, make_edit))
+}
+
+fn change_in_time(edit state: State, user: Str, make_edit: fn(edit State)) {
+  expect is_allowed_in_time(state, user, make_edit)
+  make_edit(edit state)
+}
+
+fn long_record() -> List<Strip> { List.filled_by(20_000, at => strip_by("ama", [1 + at / 2])) }
+
+test "a strip can be set aside again, however long its record is" {
+  var before = begun()
+  before.set_aside.put(first_strip, long_record())
+  expect is_allowed_in_time(before, "nana", state => {
+    set_aside(edit state, long_record() + [amas_piece])
+  })
+}
+
+test "every kind of change is checked in time, for the largest order and a long record" {
+  column = "a".repeat(max_blocks)
+  order = order_of(List.filled(max_strips, column[..]))
+  skills = Skills { patterns: List.filled(max_known_patterns, "a") }
+  (unbegun, finished) = (strip_by("ama", []), strip_by("ama", List.filled(max_blocks, 100)))
+  var state = State {}
+  state.set_aside.put(first_strip, long_record())
+  for index in 1..max_strips { state.strips.put(("cloth", index), finished) }
+
+  change_in_time(edit state, "nana", after => after.orders.put("cloth", order))
+  change_in_time(edit state, "nana", after => after.skills.put("ama", skills))
+  change_in_time(edit state, "ama", after => after.strips.put(first_strip, unbegun))
+  change_in_time(edit state, "ama", after => after.strips.remove(first_strip))
+  change_in_time(edit state, "ama", after => after.strips.put(first_strip, finished))
+
+  made = plan_of(state, List.filled_by(max_strips, index => index + 1))
+  change_in_time(edit state, "nana", after => after.plans.put("cloth", made))
+  change_in_time(edit state, "nana", after => after.plans.remove("cloth"))
+  change_in_time(edit state, "nana", after => set_aside(edit after, long_record() + [finished]))
 }
