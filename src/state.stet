@@ -131,7 +131,8 @@ pub State is saved_state.Stored {
     })
 
     credit_lasts = set_aside.all_changes(before.set_aside, (key, _, _) => {
-      before.set_aside_for(key).all(piece => after.set_aside_for(key).has(piece))
+      pieces = before.set_aside_for(key)
+      after.set_aside_for(key).first_items(pieces.size) == pieces
     })
 
     kept_credit = tx.keeps_rule("woven work stays on record", work_is_credited and credit_lasts)
