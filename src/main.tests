@@ -443,23 +443,28 @@ fn set_up_workshop(name: Str) -> Customer {
   weaver = hire(master, "{name}-weaver", ["a", "b"])
   leaver = hire(master, "{name}-leaver", ["a", "b"])
   newcomer = join("{name}-newcomer")
-  order = enter(master, ["ab", "ab", "ab"], "Cloth for {name}")
+  order = enter(master, ["ab", "ab", "ab", "ab"], "Cloth for {name}")
   _ = weave(weaver, order, 1, [101])
   _ = weave(leaver, order, 2, [99])
+  _ = weave(hire(master, "{name}-fellow", ["a", "b"]), order, 3, [100])
   finished = enter(master, ["a", "a"], "Stole for {name}")
   for number in 1..=2 { _ = weave(weaver, finished, number, [100]) }
   _ = master.post("{finished}/plan", "")
   _ = weaver.get("{finished}/plan")
+
+  // `leavers` may still use what's shared, which here is everything. So this one is `refused`.
+  expect master.delete(path_of(leaver)).status() == 204
+  outside = "/* except /me /join /login /logout /healthz"
   Customer {
     people: [master, weaver],
     refused: [
-      (newcomer, "/* except /me /join /login /logout /healthz"),
+      (newcomer, outside),
+      (leaver, outside),
       (weaver, "/people/*"),
       (weaver, "POST /orders"),
       (weaver, "/orders/:id/strips/:number/set-aside"),
       (weaver, "POST DELETE /orders/:id/plan"),
     ],
-    leavers: [(leaver, master.new_request("DELETE", path_of(leaver), ""))],
   }
 }
 
