@@ -43,7 +43,12 @@ pub data Design { tolerance_mm: Tolerance, rows: Rows }
 
 pub Design is Json
 
-pub fn Design.strip_count(self) -> Size { @rows[0].patterns.size }
+pub fn Design.strip_count(self) -> Size {
+  // The plan's claims rest on this, so it mustn't leave out a column that the master drew.
+  claim every row in @rows { row.patterns.size == result }
+
+  @rows[0].patterns.size
+}
 
 // How far from a strip's start its first `blocks` blocks should end.
 pub fn Design.boundary(self, blocks: Size) -> Int {
