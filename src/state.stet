@@ -50,8 +50,8 @@ pub fn State.check_not_issued(self, order_id: Str) {
 fn State.is_qualified(self, member_id: Str, key: StripKey) -> Bool {
   (order_id, index) = key
   order = @orders.get(order_id) else return false
-  0 <= index < order.design.strip_count()
-    and can_weave(@skills_of(member_id).patterns, order.design, index)
+  skills = @skills.get(member_id) else return false
+  0 <= index < order.design.strip_count() and can_weave(skills.patterns, order.design, index)
 }
 
 // An order's strips from left to right, as far as the first that's unclaimed.
@@ -76,7 +76,9 @@ pub State is saved_state.Stored {
 
   fn rules(before: State, after: State, edit tx: Tx) {
     State { skills, orders, strips, set_aside, plans } = after
-    is_master = access.is_master(tx)
+
+    // The rules read roles and skills for themselves, so a slip in a route's helper fails a proof.
+    is_master = tx.role >= access.master_role
 
     master_vouches = skills.all_changes(before.skills, (_, _, _) => is_master)
     kept_vouching = tx.keeps_rule("only the master says who knows a pattern", master_vouches)
