@@ -21,10 +21,14 @@ pub fn role_name(role: Int) -> Text {
 
 pub fn is_master(tx: Tx) -> Bool { tx.role >= master_role }
 
-// A route that takes a `Master` has checked this already, but the proofs of `State.rules` only see
-// what's checked inside the change.
+// A route that takes a `Master` or a `Worker` has checked these already, but the proofs of
+// `State.rules` only see what's checked inside the change.
 pub fn check_is_master(tx: Tx) {
   if not is_master(tx) { fail error.forbidden() }
+}
+
+pub fn check_is_worker(tx: Tx) {
+  if tx.role < worker_role { fail error.forbidden() }
 }
 
 pub fn check_is_weaver(tx: Tx, strip: Strip) {

@@ -92,6 +92,10 @@ pub State is saved_state.Stored {
     kept_entering = tx.keeps_rule("only the master enters an order", master_enters)
     proved require kept_entering
 
+    workers_only = strips.all_changes(before.strips, (_, _, _) => tx.role >= access.worker_role)
+    kept_workers = tx.keeps_rule("only someone in the workshop changes a strip", workers_only)
+    proved require kept_workers
+
     claims_are_qualified = strips.all_changes(before.strips, (key, earlier, _) => {
       earlier is not none or before.is_qualified(tx.user_id, key)
     })
@@ -108,7 +112,8 @@ pub State is saved_state.Stored {
     kept_weaver_acts = tx.keeps_rule("a strip is the work of one weaver", weaver_acts)
     proved require kept_weaver_acts
 
-    // The name is what a plan shows, so the right id isn't enough.
+    // The name is what a plan shows, so the right id isn't enough. Only a test can have a worker's
+    // role without an account.
     own_name = tx.members.get(tx.user_id)?.name
     names_are_true = strips.all_changes(before.strips, (_, earlier, later) => {
       earlier is not none or own_name is none or later?.weaver.name == own_name

@@ -8,10 +8,16 @@ import ./seams
 import ./samples { design_of }
 import ./strip { Weaver }
 
-// Returns the first rule that `user` would break by this edit. Nana is the master.
+// Nana is the master, and Abena has been dismissed.
+table role_of(user: Str) -> Int {
+  "nana"  => access.master_role
+  "abena" => access.newcomer_role
+  else    => access.worker_role
+}
+
+// Returns the first rule that `user` would break by this edit.
 fn broken_rule(before: State, user: Str, make_edit: fn(edit State)) -> Text? {
-  role = if user == "nana" { access.master_role } else { access.worker_role }
-  var after = copy before, tx = saved_state.fake_tx(user, Moment.epoch(), role)
+  var after = copy before, tx = saved_state.fake_tx(user, Moment.epoch(), role_of(user))
   make_edit(edit after)
   saved_state.run_rules(before, after, edit tx)
   tx.broken_rule.map(broken => "{broken.text()}")
@@ -65,6 +71,19 @@ test "only the master says who knows a pattern" {
   skills = Skills { patterns: ["c"] }
   expect allows(entered(), "nana", state => state.skills.put("ama", skills))
   expect breaks(rule, entered(), "ama", state => state.skills.put("ama", skills))
+}
+
+test "only someone in the workshop changes a strip, even their own" {
+  rule = "only someone in the workshop changes a strip"
+  (unbegun, measured) = (strip_by("abena", []), strip_by("abena", [100]))
+  var before = entered()
+  before.skills.insert("abena", Skills { patterns: ["a", "b"] })
+  expect breaks(rule, before, "abena", state => state.strips.put(first_strip, unbegun))
+
+  before.strips.insert(first_strip, unbegun)
+  expect breaks(rule, before, "abena", state => state.strips.put(first_strip, measured))
+  expect breaks(rule, before, "abena", state => state.strips.remove(first_strip))
+  expect allows(before, "nana", state => state.strips.remove(first_strip))
 }
 
 test "a weaver claims only what they know" {

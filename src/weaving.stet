@@ -151,6 +151,7 @@ fn show(_: Worker, request: Request, id: Str, number: Int) -> Sheet {
 
 fn claim_strip(worker: Worker, request: Request, id: Str, number: Int) -> Response {
   database.write(request, worker.caller, (state, tx) => {
+    access.check_is_worker(tx)
     Found { key, design, index } = find(state, id, number)
     state.check_not_issued(id)
     if state.strips.has(key) {
@@ -185,6 +186,7 @@ fn report(
   measurement: Measurement,
 ) -> Response {
   database.write(request, worker.caller, (state, tx) => {
+    access.check_is_worker(tx)
     http.json_of(200, record_block(edit state, tx, id, number, block, measurement.measured_mm))
   })
 }
@@ -243,6 +245,7 @@ fn record_block(
 // Gives back a strip that hasn't been begun.
 fn release(worker: Worker, request: Request, id: Str, number: Int) -> Response {
   database.write(request, worker.caller, (state, tx) => {
+    access.check_is_worker(tx)
     key = find(state, id, number).key
     strip = strip_to_change(state, key)
     if not access.is_master(tx) { access.check_is_weaver(tx, strip) }
