@@ -12,3 +12,6 @@ limits src/main.stet
   only src/accounts may use http.Anyone.admit
   only src/accounts, src/people may use http.SignedIn.admit
   nobody may use http.IfSignedIn.admit, http.Visitor.admit, http.MaybeStaff.admit
+  // The rules trust a caller's role, so only the master may give one or take it away.
+  only src/people may use members.set_role
+  nobody may use members.allowed_by_app
