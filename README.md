@@ -97,6 +97,7 @@ Proved of every route, trusting the library's store and its record of who is cal
 again at each change:
 - Only the master enters orders, records patterns, sets strips aside, and issues or withdraws plans.
 - An order is never altered.
+- Only someone who's in the workshop changes a strip, so a dismissed weaver can't.
 - A strip is claimed only by someone who's on record as knowing its patterns, and in their own name.
   It stays in their name, only they can change its measurements, and only they or the master can
   free it.
@@ -121,7 +122,10 @@ Only tested:
   state, including the draft plan and what you could claim. A plain model of the workshop is
   compared with the server over generated requests.
 - How much better the strips' order is than the design's own. The search matches trying every order
-  on the small cloths in the tests, but it may miss the best one.
+  on the small cloths in the tests, but it may miss the best one, and often does at 64 strips.
 - Who may use each route, and that nobody outside the workshop can tell what it's weaving. The
-  compiler does make every route for orders, strips and plans ask for a role.
+  compiler does make every route ask for a role, outside the modules for accounts and people, but
+  not for the right one. It also keeps a route from giving a role without the master.
+- That the largest order and list of patterns are accepted, even if their JSON is indented and
+  escaped, and that the rules check each change to them in time.
 - That an acknowledged measurement survives a crash, a power loss or a full disk.

@@ -15,6 +15,7 @@
 // - A plan is issued that isn't true to its order's strips, or it or one of them changes afterward.
 //   `State.rules` refuses that.
 // - An outsider sees an order. Each handler names a role, as the limits in package.stet require.
+// - Someone gets a role without the master. Those limits refuse that too.
 
 import cores
 import settings

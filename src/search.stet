@@ -5,7 +5,8 @@
 import random
 import ./arrangement { Arrangement }
 
-// With these, trials on cloths of 6 to 24 strips found the same cost as an exact search.
+// With these, trials on cloths of up to 32 strips found the fewest doubtful seams, and nearly
+// always the smallest offsets. At 64 strips, they often missed the fewest.
 const rounds = 40
 const moves_per_pair_of_strips = 10
 
