@@ -1,24 +1,7 @@
 # Notes
 
 ## Open questions
-- **What should a drifting strip line up with?** We steer it back to the design's boundaries, and
-  not towards its neighbours, because those aren't known until the strips are put in order.
-- **May a measured length be outside the master's range?** We take the range to limit the targets.
-  A measurement is a fact about the cloth, so it's recorded as it is, and the seams show the result.
-- **Who says which patterns a weaver knows?** We let only the master say.
-- **Is a better order enough, or must it be the best?** We take "reduce mismatch" to mean better.
-  The widest cloths can get doubtful seams that another order would avoid. A longer search would
-  find fewer, but each draft would take longer.
-- **What if a password is lost or stolen?** Nobody can change one. A weaver can be dismissed and
-  join under a new name, but can't then finish their old strips. A master can't be dismissed at all,
-  even by a second master. The alternative is a way to change passwords and to replace a master.
-- **May anyone join?** We let them, and they see nothing until they're let in. But a stranger can
-  take a weaver's name, or one that looks just like it, so the master should ask a weaver for their
-  id. Accounts are never removed, and have no cap. The alternative is to join by invitation.
-- **May a second weaver finish a strip, or the master correct it?** We let neither, so that a strip
-  has one weaver. If its weaver has left, it has to be set aside and woven afresh.
-- **Should a strip with no measurements go on record when it's set aside?** We record it, with no
-  blocks, since its first block may be on the loom. The alternative is to treat that as a release.
+None.
 
 ## Rules that must always hold
 1. My sequence of patterns is never altered: every place in the cloth gets a strip with the
@@ -34,6 +17,11 @@
 7. A plan that I issue is for the strips as they're measured, all of them woven. It doesn't change
    under the sewer's hands unless I withdraw it.
 8. Nobody sees the workshop's orders unless I've let them in.
+9. Once a password is changed or set, neither the old password nor any earlier token gets anyone in,
+   even after a crash.
+10. Only its owner, or a master who outranks them, changes a password. No request makes anyone a
+    master, or leaves the workshop without one.
+11. A new password changes nobody's role, patterns, strips or credit.
 
 ## Other rules
 - Pattern names that differ only in case, in outer spaces or in how an accent was typed are one
@@ -46,4 +34,21 @@
 - A weaver keeps a strip that they've claimed, even if the master later takes its patterns off
   their list.
 - Dismissing someone clears their patterns.
-- Starting the server with a new `MASTER_NAME` adds another master, and the first one stays.
+- Starting the server with a new `MASTER_NAME` adds a master who outranks all of the earlier ones,
+  and they stay. A name that has been used before changes nobody's role, rank or password.
+- Masters who were saved before there were ranks are each other's equals.
+- A master dismisses, or sets the password of, only someone whom they outrank, so never themselves.
+  In all else masters are alike.
+- A dismissed master is a newcomer, and can be let in again only as a worker. Their orders and
+  issued plans stay.
+- A new password has to be one that joining would accept, so it can't be its owner's name.
+
+Settled by the owner:
+- Targets steer a strip to the design's boundaries, and not towards its neighbours.
+- A measurement outside the master's range is recorded as it is.
+- Only a master says who knows a pattern.
+- A better order of strips is enough. It needn't be the best.
+- Anyone may join. Accounts are never removed, and have no cap.
+- A strip has one weaver, and only that weaver reports on it or corrects it.
+- A strip with no measurements goes on record when it's set aside.
+- A master who sets someone's password could sign in as them until they change it.
