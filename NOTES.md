@@ -1,7 +1,9 @@
 # Notes
 
 ## Open questions
-None.
+- **May a new password be the same as the old one?** We let it, since joining would accept it.
+  Earlier tokens end, but whoever knows that password can log in again. Refusing it would tell a
+  master who sets a password when they've guessed the owner's.
 
 ## Rules that must always hold
 1. My sequence of patterns is never altered: every place in the cloth gets a strip with the

@@ -58,6 +58,7 @@ A worker is the master, or anyone whom the master has let in. A sewer needs no p
 |-|-|-|
 | `POST /join`, `POST /login` | anyone | Takes a `name` and a `password`, and gives a bearer `token` |
 | `GET /me`, `POST /logout` | signed in | Shows your role and patterns, or ends your session |
+| `POST /me/password` | signed in | Takes `old_password` and `new_password`, ends all your tokens, and gives a fresh `token` |
 | `GET /people` | master | Lists everyone who has joined |
 | `PUT /people/:id` | master | Lets someone in, and sets the `patterns` that they know |
 | `DELETE /people/:id` | master | Dismisses someone. Their strips stay in their name |

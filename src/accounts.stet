@@ -1,4 +1,8 @@
-// Joining, and logging in and out.
+// Joining, logging in and out, and changing your own password.
+import error
+import json { Json }
+import unicode
+import server/account { Password }
 import server/http { Anyone, NoLimit, Request, Response, SignedIn }
 import server/members
 import server/verbs { Verbs }
@@ -11,6 +15,7 @@ pub fn add_routes(edit router: http.Router<Text>) {
   router.with(members.slow, group => {
     group.write("POST /join", join)
     group.write("POST /login", log_in)
+    group.write("POST /me/password", change_password)
   })
 }
 
@@ -25,4 +30,29 @@ fn log_in(_: Anyone<NoLimit>, request: Request) -> Response {
 
 fn log_out(caller: SignedIn<Text>, request: Request) -> Response {
   members.log_out(request, caller, database)
+}
+
+// The new password is a Text because a `Password` can't be compared with a name.
+data PasswordChange is Json { old_password: Password, new_password: Text }
+
+// server/members slows wrong guesses, ends the caller's sessions and adds a new token to the reply.
+fn change_password(caller: SignedIn<Text>, request: Request, change: PasswordChange) -> Response {
+  new = Password(change.new_password)
+  members.new_password(request, caller, change.old_password, new, database, (_, member) => {
+    check_is_not_name(change.new_password, member.name)
+    http.json(200, `{}`)
+  })
+}
+
+// server/members holds every new password to its other rules, but to this one only at joining.
+fn check_is_not_name(password: Str, name: Str) {
+  if loose_spelling(password) == loose_spelling(name) {
+    fail error.bad_request("A password can't be its owner's name.", code: "bad_password")
+  }
+}
+
+// Joining takes more spellings for the same than `unicode.name_key` does.
+fn loose_spelling(text: Str) -> Text {
+  folded = unicode.fold_simple(unicode.nfc(unicode.trim(text)))
+  folded.replace("ß", "ss").replace("İ", "i").replace("ı", "i")
 }

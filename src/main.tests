@@ -1,9 +1,10 @@
 // These tests run the real server on a simulated network, disk and clock.
 import json
 import tasks
+import unicode
 import server/access_test { Customer }
 import server/request_search
-import server/scenarios { Reply, TestClient, anonymous, as_user, power_loss, start }
+import server/scenarios { Reply, TestClient, anonymous, as_user, power_loss, start, wait }
 import server/two_worlds
 import ./model { Action, Cloth, Person, Slot, Workshop }
 import ./samples { design_of }
@@ -345,6 +346,115 @@ test "a correction that races with issuing the plan is either refused or in the 
   })
 }
 
+fn try_login(name: Str, password: Str) -> Reply {
+  anonymous().post("/login", json.object().put("name", name).put("password", password).finish())
+}
+
+fn try_join(name: Str, password: Str) -> Reply {
+  anonymous().post("/join", json.object().put("name", name).put("password", password).finish())
+}
+
+fn change_password(person: TestClient, old_password: Str, new_password: Str) -> Reply {
+  change = json.object().put("old_password", old_password).put("new_password", new_password)
+  person.post("/me/password", change.finish())
+}
+
+test "changing a password takes the old one, and ends it and every earlier token" {
+  with_server(() => {
+    (first, second) = (hire(log_in("nana"), "ama", ["a"]), log_in("ama"))
+    shown = first.get("/me").body
+    expect change_password(first, "a wrong one", "a second long one").status() == 403
+    expect change_password(first, "ama password", "short").status() == 400
+    expect change_password(anonymous(), "ama password", "a second long one").status() == 401
+    for earlier in [first, second] { expect earlier.get("/me").status() == 200 }
+
+    changed = change_password(first, "ama password", "a second long one")
+    expect changed.status() == 200
+    for earlier in [first, second] { expect earlier.get("/me").status() == 401 }
+    expect as_user("ama").with_login(changed).get("/me").body == shown
+    expect try_login("ama", "ama password").status() == 401
+    expect try_login("ama", "a second long one").status() == 200
+  })
+}
+
+const long_name = "Ɛsi Kwéssi"
+
+// Joining refuses each of these from someone called `long_name`.
+fn bad_passwords() -> List<Text> {
+  spellings: List<Text> = [long_name, " ɛSI KWÉSSI ", unicode.nfd(long_name), "Ɛsı Kwéßİ"]
+  spellings + ["", "short", "iloveyou", "ɛ".repeat(2049)]
+}
+
+test "a password that joining refuses is refused as a new one, and nothing changes" {
+  with_server(() => {
+    for password in bad_passwords() { expect try_join(long_name, password).status() == 400 }
+    esi = as_user("esi").with_login(try_join(long_name, "her first one"))
+    for password in bad_passwords() {
+      expect change_password(esi, "her first one", password).status() == 400
+    }
+
+    expect esi.get("/me").status() == 200
+    expect try_login(long_name, "her first one").status() == 200
+  })
+}
+
+test "repeated guesses at the old password are slowed" {
+  with_server(() => {
+    (thief, began) = (join("ama"), Clock.monotonic())
+    for guess in 0..10 {
+      expect change_password(thief, "guess {guess}", "the thief's own").status() == 403
+    }
+
+    // The last five came 1.5 s apart, and from now on there's one try every 30 s.
+    expect Clock.monotonic() - began >= 7.5s
+    expect change_password(thief, "ama password", "the thief's own").status() == 429
+    wait(30s)
+    expect change_password(thief, "one more guess", "the thief's own").status() == 403
+  })
+}
+
+test "when a password is changed twice at once, just one change is made" {
+  set_time_limit(5m)
+  with_server(() => {
+    clients = [join("ama"), log_in("ama")]
+    statuses = simulate(only: [], () => tasks.map_index(2, at => {
+      change_password(clients[at], "ama password", "new password {at}").status()
+    }))
+
+    // The loser finds either that their token has ended, or that their old password is now wrong.
+    expect statuses.sorted() is [200, 401] | [200, 403]
+    winner = statuses.find(200) else panic("one change succeeded")
+    expect try_login("ama", "new password {winner}").status() == 200
+    expect try_login("ama", "new password {1 - winner}").status() == 401
+  })
+}
+
+test "whatever fails, a new password shuts out a thief, even one who is logging in just then" {
+  set_time_limit(5m)
+  with_server(() => {
+    ama = join("ama")
+    (change, theft) = simulate(
+      () => tasks.all(
+        () => change_password(ama, "ama password", "a second long one"),
+        () => try_login("ama", "ama password"),
+      )
+    )
+
+    power_loss()
+    start([])
+
+    // A change whose reply was lost is saved either whole or not at all.
+    is_changed = try_login("ama", "a second long one").status() == 200
+    if change.end is :status(200) { expect is_changed }
+    expected = if is_changed { 401 } else { 200 }
+    expect try_login("ama", "ama password").status() == expected
+    expect ama.get("/me").status() == expected
+    if theft.end is :status(200) {
+      expect as_user("thief").with_login(theft).get("/me").status() == expected
+    }
+  })
+}
+
 // The clients are in the order of `Person`, and the orders' paths in that of `Cloth`.
 data Stage { clients: List<TestClient>, orders: List<Text> }
 
@@ -440,7 +550,9 @@ test "the server agrees with a plain model, before and after a power loss" (
 // by themselves. If they can't make a request work, send that route one here.
 fn set_up_workshop(name: Str) -> Customer {
   master = log_in("nana")
-  weaver = hire(master, "{name}-weaver", ["a", "b"])
+  hired = hire(master, "{name}-weaver", ["a", "b"])
+  password = "{hired.name} password"  // It stays the same, so that the request can be replayed.
+  weaver = as_user(hired.name).with_login(change_password(hired, password, password))
   leaver = hire(master, "{name}-leaver", ["a", "b"])
   newcomer = join("{name}-newcomer")
   order = enter(master, ["ab", "ab", "ab", "ab"], "Cloth for {name}")
@@ -454,7 +566,7 @@ fn set_up_workshop(name: Str) -> Customer {
 
   // `leavers` may still use what's shared, which here is everything. So this one is `refused`.
   expect master.delete(path_of(leaver)).status() == 204
-  outside = "/* except /me /join /login /logout /healthz"
+  outside = "/* except /me /me/password /join /login /logout /healthz"
   Customer {
     people: [master, weaver],
     refused: [
