@@ -62,6 +62,7 @@ A worker is the master, or anyone whom the master has let in. A sewer needs no p
 | `GET /people` | master | Lists everyone who has joined |
 | `PUT /people/:id` | master | Lets someone in, and sets the `patterns` that they know |
 | `DELETE /people/:id` | master | Dismisses someone. Their strips stay in their name |
+| `PUT /people/:id/password` | master | Sets someone's `password`, and ends all their tokens |
 | `POST /orders` | master | Enters an order, which can't be edited or removed afterward |
 | `GET /orders`, `GET /orders/:id` | worker | Lists the orders, newest first, or shows a design |
 | `GET /orders/:id/strips` | worker | Shows progress, what you could claim, and what was set aside |

@@ -15,3 +15,6 @@ limits src/main.stet
   // The rules trust a caller's role, so only the master may give one or take it away.
   only src/people may use members.set_role
   nobody may use members.allowed_by_app
+  // Only a master sets someone else's password, and no token outlives a password.
+  only src/people may use members.set_password
+  nobody may use members.keep_session_after_new_password

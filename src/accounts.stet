@@ -45,7 +45,7 @@ fn change_password(caller: SignedIn<Text>, request: Request, change: PasswordCha
 }
 
 // server/members holds every new password to its other rules, but to this one only at joining.
-fn check_is_not_name(password: Str, name: Str) {
+pub fn check_is_not_name(password: Str, name: Str) {
   if loose_spelling(password) == loose_spelling(name) {
     fail error.bad_request("A password can't be its owner's name.", code: "bad_password")
   }

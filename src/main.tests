@@ -4,7 +4,7 @@ import tasks
 import unicode
 import server/access_test { Customer }
 import server/request_search
-import server/scenarios { Reply, TestClient, anonymous, as_user, power_loss, start, wait }
+import server/scenarios { Reply, TestClient, anonymous, as_user, kill, power_loss, start, wait }
 import server/two_worlds
 import ./model { Action, Cloth, Person, Slot, Workshop }
 import ./samples { design_of }
@@ -377,6 +377,63 @@ test "changing a password takes the old one, and ends it and every earlier token
   })
 }
 
+fn set_password(master: TestClient, person_path: Str, password: Str) -> Reply {
+  master.put("{person_path}/password", json.object().put("password", password).finish())
+}
+
+test "only a master sets a password, and not their own" {
+  with_server(() => {
+    master = log_in("nana")
+    (ama, kofi) = (hire(master, "ama", ["a"]), hire(master, "kofi", ["a"]))
+    for (setter, owner) in [(kofi, ama), (kofi, kofi), (kofi, join("yaw")), (master, master)] {
+      expect set_password(setter, path_of(owner), "a third long one").status() == 403
+      expect owner.get("/me").status() == 200
+      expect try_login(owner.name, "{owner.name} password").status() == 200
+    }
+
+    expect set_password(master, "/people/nobody", "a third long one").status() == 404
+  })
+}
+
+test "a weaver who forgot her password gets a new one, and finishes her strip" {
+  with_server(() => {
+    master = log_in("nana")
+    ama = hire(master, "ama", ["a"])
+    design = order_json(["aa", "aa"]).replace(`"min":90,"max":110`, `"min":95,"max":105`)
+    strip = weave(ama, "/orders/{master.post("/orders", design).text_at("id")}", 1, [107])
+    shown = ama.get("/me").body
+    expect set_password(master, path_of(ama), "a third long one").status() == 204
+    kill()
+    start([])
+    expect ama.get("/me").status() == 401
+    expect try_login("ama", "ama password").status() == 401
+
+    back = as_user("ama").with_login(try_login("ama", "a third long one"))
+    expect back.get("/me").body == shown
+    sheet = back.get(strip)
+    expect sheet.text_at("strip.weaver") == "ama"
+    expect sheet.int_at("blocks.0.measured_mm") == 107 and sheet.int_at("blocks.1.target_mm") == 95
+    finished = report(back, strip, 2, 95)
+    expect finished.text_at("strip.status") == "woven" and finished.int_at("strip.drift_mm") == 2
+  })
+}
+
+test "someone who was dismissed stays dismissed with a new password" {
+  with_server(() => {
+    master = log_in("nana")
+    path = path_of(hire(master, "kofi", ["a"]))
+    expect master.delete(path).status() == 204
+    expect set_password(master, path, "a second long one").status() == 204
+    kofi = as_user("kofi").with_login(try_login("kofi", "a second long one"))
+    shown = kofi.get("/me")
+    expect shown.text_at("role") == "newcomer" and shown.json_at("patterns") == "[]"
+    expect kofi.get("/orders").status() == 403
+
+    changed = change_password(kofi, "a second long one", "a third long one")
+    expect as_user("kofi").with_login(changed).get("/me").body == shown.body
+  })
+}
+
 const long_name = "Ɛsi Kwéssi"
 
 // Joining refuses each of these from someone called `long_name`.
@@ -388,9 +445,11 @@ fn bad_passwords() -> List<Text> {
 test "a password that joining refuses is refused as a new one, and nothing changes" {
   with_server(() => {
     for password in bad_passwords() { expect try_join(long_name, password).status() == 400 }
+    master = log_in("nana")
     esi = as_user("esi").with_login(try_join(long_name, "her first one"))
     for password in bad_passwords() {
       expect change_password(esi, "her first one", password).status() == 400
+      expect set_password(master, path_of(esi), password).status() == 400
     }
 
     expect esi.get("/me").status() == 200
@@ -432,10 +491,15 @@ test "when a password is changed twice at once, just one change is made" {
 test "whatever fails, a new password shuts out a thief, even one who is logging in just then" {
   set_time_limit(5m)
   with_server(() => {
-    ama = join("ama")
+    (master, ama) = (log_in("nana"), join("ama"))
+    (path, is_set_by_master) = (path_of(ama), each(false, true))
     (change, theft) = simulate(
       () => tasks.all(
-        () => change_password(ama, "ama password", "a second long one"),
+        () => if is_set_by_master {
+          set_password(master, path, "a second long one")
+        } else {
+          change_password(ama, "ama password", "a second long one")
+        },
         () => try_login("ama", "ama password"),
       )
     )
@@ -445,7 +509,7 @@ test "whatever fails, a new password shuts out a thief, even one who is logging 
 
     // A change whose reply was lost is saved either whole or not at all.
     is_changed = try_login("ama", "a second long one").status() == 200
-    if change.end is :status(200) { expect is_changed }
+    if change.end is :status(200 | 204) { expect is_changed }
     expected = if is_changed { 401 } else { 200 }
     expect try_login("ama", "ama password").status() == expected
     expect ama.get("/me").status() == expected

@@ -1,11 +1,12 @@
-// The routes by which the master lets people into the workshop, and records the patterns that each
-// of them knows.
+// The routes by which the master lets people into the workshop, records the patterns that each of
+// them knows, and sets a password that they've lost.
 import error
 import json { Json }
 import server/http { Request, Response, SignedIn }
 import server/members { Member }
 import server/verbs { Verbs }
 import ./access { Master }
+import ./accounts
 import ./design { body_bytes_per_pattern }
 import ./paging { PageQuery }
 import ./state { database, KnownPatterns, max_known_patterns, Skills, State }
@@ -14,6 +15,7 @@ pub fn add_routes(edit router: http.Router<Text>) {
   router.read("GET /me", show_self)
   router.read("GET /people", list)
   router.write("DELETE /people/:id", dismiss)
+  router.with(members.slow, group => { group.write("PUT /people/:id/password", set_password) })
 
   router.with(http.Options { max_body: max_known_patterns * body_bytes_per_pattern }, group => {
     group.write("PUT /people/:id", admit)
@@ -65,6 +67,17 @@ fn dismiss(master: Master, request: Request, id: Str) -> Response {
     access.check_is_master(tx)
     members.set_role(edit tx, id, access.newcomer_role, members.as_staff(master), database)
     state.skills.remove(id)
+    http.empty(204)
+  })
+}
+
+data NewPassword is Json { password: Text }
+
+fn set_password(master: Master, request: Request, id: Str, new: NewPassword) -> Response {
+  hash = members.hash_password(new.password, database)
+  database.write(request, master, (_, tx) => {
+    members.set_password(edit tx, id, hash, members.as_staff(master), database)
+    accounts.check_is_not_name(new.password, error.found(tx.members.get(id)).name)
     http.empty(204)
   })
 }
