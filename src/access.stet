@@ -2,6 +2,7 @@
 // role that may call it.
 import error
 import server/http
+import server/members { Member }
 import server/saved_state { Tx }
 import server/verbs
 import ./strip { Strip }
@@ -9,7 +10,19 @@ import ./strip { Strip }
 // Anyone may join, but a newcomer sees nothing until the master lets them in.
 pub const newcomer_role = 0
 pub const worker_role = 1
+
+// Every role from this one up is a master's, and is also their rank. `members.as_staff` lets a
+// master dismiss, or set the password of, only someone whose role is lower.
 pub const master_role = 2
+
+pub fn next_master_role(everyone: [Member]) -> Int {
+  claim result >= master_role
+  claim every member in everyone { member.role < result }
+
+  var role = master_role
+  for member in everyone { role = max(role, member.role + 1) }
+  role
+}
 
 // A weaver, a sewer or the master. They all see everything in the workshop.
 pub type Worker = verbs.HasRole<Text, worker_role>

@@ -59,7 +59,9 @@ fn main() {
   // Check the settings first, since opening the data may upgrade it, and that can't be undone.
   http_config.validate(host)
   with saved_state.Store = database.open() {
-    members.add_admin_from_env("MASTER_NAME", "MASTER_PASSWORD", database, access.master_role)
+    // This adds nobody, and changes nothing, if the name has been used before.
+    role = access.next_master_role(database.members().list().items)
+    members.add_admin_from_env("MASTER_NAME", "MASTER_PASSWORD", database, role)
     cores.each(config.core_count(port), _ => {
       http.serve(
         host,
