@@ -15,6 +15,9 @@ limits src/main.stet
   // The rules trust a caller's role, so only the master may give one or take it away.
   only src/people may use members.set_role
   nobody may use members.allowed_by_app
+  only src/main may use members.add_admin_from_env, members.add_admin_from_env_with
+  // The rules see only roles, so a master mustn't be lost in another way.
+  nobody may use members.disable, members.remove_account, members.delete_account
   // Only a master sets someone else's password, and no token outlives a password.
   only src/people may use members.set_password
   nobody may use members.keep_session_after_new_password

@@ -41,6 +41,8 @@ data PasswordChange is Json { old_password: Password, new_password: Text }
 
 // server/members slows wrong guesses, ends the caller's sessions and adds a new token to the reply.
 fn change_password(caller: SignedIn<Text>, request: Request, change: PasswordChange) -> Response {
+  claim members.set_role never called
+
   new = Password(change.new_password)
   members.new_password(request, caller, change.old_password, new, database, (_, member) => {
     check_is_not_name(change.new_password, member.name)

@@ -16,6 +16,13 @@
 //   `State.rules` refuses that.
 // - An outsider sees an order. Each handler names a role, as the limits in package.stet require.
 // - Someone gets a role without the master. Those limits refuse that too.
+// - A request makes a master, or leaves the workshop without one. `State.rules` and those limits
+//   refuse that, and the claim below rules out a promotion.
+// - A password is changed by someone who neither owns it nor is a master who outranks its owner.
+//   `members.as_staff` refuses that, and the limits allow no wider permission.
+// - An old password or token outlives a new password. server/members ends them in the same change.
+// - A new password changes a role, or anyone's patterns, strips or credit. The claims on its two
+//   handlers rule out the first, and neither one touches the State.
 
 import cores
 import settings
@@ -32,6 +39,8 @@ import ./people
 import ./sewing
 import ./state { database }
 import ./weaving
+
+claim before members.set_role(_, _, role, _, _) { role < access.master_role }
 
 fn add_routes(edit router: http.Router<Text>) {
   accounts.add_routes(edit router)

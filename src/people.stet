@@ -74,6 +74,8 @@ fn dismiss(master: Master, request: Request, id: Str) -> Response {
 data NewPassword is Json { password: Text }
 
 fn set_password(master: Master, request: Request, id: Str, new: NewPassword) -> Response {
+  claim members.set_role never called
+
   hash = members.hash_password(new.password, database)
   database.write(request, master, (_, tx) => {
     members.set_password(edit tx, id, hash, members.as_staff(master), database)

@@ -80,6 +80,14 @@ pub State is saved_state.Stored {
     // The rules read roles and skills for themselves, so a slip in a route's helper fails a proof.
     is_master = tx.role >= access.master_role
 
+    // These two are only guarded, since the prover couldn't show them even of a change that sets no
+    // role. The second means that the workshop always has a master left.
+    no_new_master = tx.members.new_roles().all(given => given.role < access.master_role)
+    tx.guard_rule("nobody is promoted to master", no_new_master)
+
+    master_stays = tx.members.new_roles().all(given => is_master and given.id != tx.user_id)
+    tx.guard_rule("only a master sets a role, and never their own", master_stays)
+
     master_vouches = skills.all_changes(before.skills, (_, _, _) => is_master)
     kept_vouching = tx.keeps_rule("only the master says who knows a pattern", master_vouches)
     proved require kept_vouching

@@ -54,6 +54,32 @@ fn begun() -> State {
   state
 }
 
+// Returns the first rule that a caller would break by giving a role, to themselves or to another.
+fn rule_broken_by_giving(role: Int, caller_role: Int, is_own: Bool = false) -> Text? {
+  var joining = saved_state.fake_tx("", Moment.epoch())
+  id = members.add_account(edit joining, "esi", members.no_password(), database).id
+  var tx = saved_state.fake_tx(if is_own { id } else { "another" }, Moment.epoch(), caller_role)
+  tx.members = joining.members
+  members.set_role(edit tx, id, role, members.allowed_by_app(), database)
+  saved_state.run_rules(State {}, State {}, edit tx)
+  tx.broken_rule.map(broken => "{broken.text()}")
+}
+
+test "nobody is promoted to master" {
+  master = access.master_role + each(0, 1)
+  expect rule_broken_by_giving(access.worker_role, master) is none
+  expect rule_broken_by_giving(each(access.master_role, master), master)
+    == "nobody is promoted to master"
+}
+
+test "only a master sets a role, and never their own" {
+  rule = "only a master sets a role, and never their own"
+  role = each(access.newcomer_role, access.worker_role)
+  expect rule_broken_by_giving(role, access.master_role) is none
+  expect rule_broken_by_giving(role, access.master_role, is_own: true) == rule
+  expect rule_broken_by_giving(role, access.worker_role) == rule
+}
+
 test "only the master enters an order" {
   rule = "only the master enters an order"
   expect allows(entered(), "nana", state => state.orders.put("stole", order_of(["a"])))
