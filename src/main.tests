@@ -683,11 +683,15 @@ fn Stage.act(self, person: Person, action: Action) -> Reply {
     :admit_kofi(true) => client.put(path_of(kofi), `{"patterns":["a","b","c"]}`)
     :admit_kofi(false) => client.put(path_of(kofi), `{"patterns":["a","b"]}`)
     :dismiss_kofi => client.delete(path_of(kofi))
+    // These keep the password that `log_in` uses, but still replace its hash and end its tokens.
+    :change_password => change_password(client, "{person.name} password", "{person.name} password")
+    :set_password(owner) =>
+      set_password(client, path_of(@clients[Int(owner)]), "{owner.name} password")
   }
 }
 
 // Takes one step on both the server and the model, and compares their replies.
-fn Stage.step(self, edit workshop: Workshop, person: Person, action: Action) {
+fn Stage.step(edit self, edit workshop: Workshop, person: Person, action: Action) {
   reply = @act(person, action)
   expect reply.status() == workshop.act(person, action)
   if reply.status() >= 400 { return }
@@ -695,8 +699,15 @@ fn Stage.step(self, edit workshop: Workshop, person: Person, action: Action) {
     :claim_strip(slot) | :report(slot, _, _) =>
       expect json.decode<model.Sheet>(reply.body) == workshop.sheet(slot)
     :issue(cloth) => expect json.decode<model.Plan>(reply.body) == workshop.plan(cloth)
+    :change_password => @log_in_again(person)
+    :set_password(owner) => @log_in_again(owner)
     else => {}
   }
+}
+
+fn Stage.log_in_again(edit self, person: Person) {
+  expect @clients[Int(person)].get("/me").status() == 401
+  @clients[Int(person)] = log_in(person.name)
 }
 
 fn Stage.expect_to_show(self, workshop: Workshop) {
@@ -726,7 +737,7 @@ test "the server agrees with a plain model, before and after a power loss" (
   set_time_limit(5m)
   with_server(() => {
     master = log_in("nana")
-    stage = Stage {
+    var stage = Stage {
       clients: [master, hire(master, "ama", ["a", "b"]), join("kofi")],
       orders: Cloth.all.map(cloth => enter(master, [cloth.first, cloth.second])),
     }

@@ -25,6 +25,8 @@ pub type Action =
   | withdraw(Cloth)
   | admit_kofi(knows_c: Bool)
   | dismiss_kofi
+  | change_password
+  | set_password(Person)
 
 data Piece { weaver: Person, measured: List<Int> = [] }
 
@@ -56,7 +58,8 @@ pub fn Workshop.is_woven(self, cloth: Cloth) -> Bool {
 // Returns the status that the server should reply with.
 pub fn Workshop.act(edit self, person: Person, action: Action) -> Int {
   is_open_to_workers = action is :claim_strip(_) | :report(_, _, _) | :release(_)
-  if not @known.has(person) or not (is_open_to_workers or person == :nana) { return 403 }
+  has_role = @known.has(person) and (is_open_to_workers or person == :nana)
+  if not has_role and action is not :change_password { return 403 }
 
   match action {
     :claim_strip(slot) => {
@@ -97,6 +100,8 @@ pub fn Workshop.act(edit self, person: Person, action: Action) -> Int {
       _ = @known.swap_remove(:kofi)
       204
     }
+    :change_password => 200
+    :set_password(owner) => if owner == person { 403 } else { 204 }
   }
 }
 

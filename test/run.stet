@@ -1,4 +1,4 @@
-// Takes the largest order that the limits allow through the built server.
+// Takes the largest order and password that the limits allow through the built server.
 import exec
 import json { Json }
 import settings
@@ -8,6 +8,8 @@ import web
 
 data Login is Json { name: Text, password: Text }
 data Account is Json { id: Text, token: Text }
+data PasswordChange is Json { old_password: Text, new_password: Text }
+data NewPassword is Json { password: Text }
 data Allowance { ideal: Int = 100, min: Int = 90, max: Int = 110 }
 data Row { length_mm: Allowance, patterns: List<Text> }
 data Design { tolerance_mm: Int, rows: List<Row> }
@@ -80,11 +82,28 @@ fn weave(api: web.Client, order_id: Str, number: Int) {
   }
 }
 
+// A password has up to 4,096 bytes.
+fn replace_longest_passwords(as_master: web.Client, url: Url) {
+  (given, chosen) = ("ab".repeat(2048), "cd".repeat(2048))
+  var api = web.Client { site: web.site(url) }
+  id = api.post_json<Account>("/join", json.encode(Login { name: "ama", password })).id
+  put(as_master, "/people/{id}/password", at_its_longest(json.encode(NewPassword {
+    password: given,
+  })))
+
+  ama = api.post_json<Account>("/login", json.encode(Login { name: "ama", password: given }))
+  api.auth = web.bearer_from_secret(copy ama.token, url)
+  change = json.encode(PasswordChange { old_password: given, new_password: chosen })
+  _ = api.post("/me/password", :bytes("application/json", at_its_longest(change)))
+  _ = api.post_json<Account>("/login", json.encode(Login { name: "ama", password: chosen }))
+}
+
 fn main() {
   url = settings.url("URL") else panic("URL isn't set")
   var api = web.Client { site: web.site(url) }, server = start()
   master = api.post_json<Account>("/login", json.encode(Login { name: "nana", password }))
   api.auth = web.bearer_from_secret(copy master.token, url)
+  replace_longest_passwords(api, url)
   skills = Skills { patterns: List.filled_by(500, pattern) }
   put(api, "/people/{master.id}", at_its_longest(json.encode(skills)))
   order = api.post_json<Entered>("/orders", at_its_longest(json.encode(largest_order())))
