@@ -50,9 +50,48 @@ them. In this seam, block 1 ends 6 mm earlier on the right than on the left:
 {"left_strip":1,"right_strip":2,"fit":{"verdict":"doubtful","worst_offset_mm":6,"mismatches":[{"block":1,"offset_mm":-6}]}}
 ```
 
+## People and passwords
+
+Anyone may join, and names can look alike. So let a weaver in by the `id` that they read out to you
+from `GET /me`, and not by finding their name in the list.
+
+Starting the server with a new `MASTER_NAME` adds a master, who outranks all of the earlier ones, and
+so may dismiss them or set their passwords. In all else masters are alike. Those who were saved
+before there were ranks are equals, and can't do that to each other. A name that anyone has used
+before changes nobody's role, rank or password.
+
+A password has from 8 characters to 4,096 bytes, and can't be a common one or its owner's name.
+Changing or setting one ends all of its owner's tokens. **A master who sets someone's password could
+sign in as them until they change it.**
+
+**If a weaver forgets theirs:**
+1. The master finds their id in `GET /people`, sets a password with `PUT /people/:id/password`, and
+   tells them what it is.
+2. The weaver logs in with it, and chooses their own with `POST /me/password`. They keep their role,
+   patterns and strips.
+
+**If a weaver's is stolen:**
+1. The weaver changes it with `POST /me/password`. If the thief has changed it first, or has used up
+   the tries so that it gets 429, follow the steps for a forgotten one. Don't reuse the stolen one.
+2. The weaver checks their strips, and corrects any false measurements.
+
+**If a master forgets theirs:**
+1. Unless a later master can help, start the server again with a name that nobody has used:
+   `MASTER_NAME=kwaku MASTER_PASSWORD='yet another long one' tmp/main`.
+2. That master logs in, and the two follow the steps for a weaver. Both are still masters, so keep
+   the new one's password safe too.
+
+**If a master's is stolen:**
+1. The master changes it with `POST /me/password`. If they can't, add a new master as above.
+2. The new master sets the old one's password. To retire that account, also dismiss it with
+   `DELETE /people/:id`. Its orders and plans stay, but it can be let in again only as a worker.
+3. Go through `GET /people`. Dismiss anyone whom the thief let in, and put back anyone's place or
+   patterns that they took. Set a password for anyone who can't log in, since the thief may have
+   set theirs. Then check the orders, strips and plans.
+
 ## Routes
 
-A worker is the master, or anyone whom the master has let in. A sewer needs no patterns.
+A worker is a master, or anyone whom a master has let in. A sewer needs no patterns.
 
 | Route | Who | What it does |
 |-|-|-|
@@ -61,8 +100,8 @@ A worker is the master, or anyone whom the master has let in. A sewer needs no p
 | `POST /me/password` | signed in | Takes `old_password` and `new_password`, ends all your tokens, and gives a fresh `token` |
 | `GET /people` | master | Lists everyone who has joined |
 | `PUT /people/:id` | master | Lets someone in, and sets the `patterns` that they know |
-| `DELETE /people/:id` | master | Dismisses someone. Their strips stay in their name |
-| `PUT /people/:id/password` | master | Sets someone's `password`, and ends all their tokens |
+| `DELETE /people/:id` | master | Dismisses someone whom you outrank. Their strips stay in their name |
+| `PUT /people/:id/password` | master | Sets the `password` of someone whom you outrank, and ends all their tokens |
 | `POST /orders` | master | Enters an order, which can't be edited or removed afterward |
 | `GET /orders`, `GET /orders/:id` | worker | Lists the orders, newest first, or shows a design |
 | `GET /orders/:id/strips` | worker | Shows progress, what you could claim, and what was set aside |
@@ -79,7 +118,8 @@ A worker is the master, or anyone whom the master has let in. A sewer needs no p
 Strips and blocks count from 1. Lengths are whole millimeters, up to 10,000. A design has up to 64
 strips of 200 blocks, and a weaver knows up to 500 patterns. The lists of people and orders take
 `limit`, and the last page's `next` as `from`. A refusal has an `error` code and a `message`. Send
-an `idempotency-key` header with a write to make it safe to retry.
+an `idempotency-key` header with a write to make it safe to retry. A repeat of setting a password
+gets 409 `already_done`. If the reply to changing your own is lost, log in with the new one.
 
 ## What's proved, and what isn't
 
@@ -97,11 +137,12 @@ Proved of every plan and weaver's sheet that's worked out:
 
 Proved of every route, trusting the library's store and its record of who is calling, and checked
 again at each change:
-- Only the master enters orders, records patterns, sets strips aside, and issues or withdraws plans.
+- Nobody who has joined or been dismissed is promoted to master.
+- Only a master enters orders, records patterns, sets strips aside, and issues or withdraws plans.
 - An order is never altered.
 - Only someone who's in the workshop changes a strip, so a dismissed weaver can't.
 - A strip is claimed only by someone who's on record as knowing its patterns, and in their own name.
-  It stays in their name, only they can change its measurements, and only they or the master can
+  It stays in their name, only they can change its measurements, and only they or a master can
   free it.
 - A strip has no more measurements than its design has blocks.
 - A begun strip stays on record, even if it's set aside. That record only gains the strip that was
@@ -112,6 +153,12 @@ again at each change:
 
 Proved of the change that records a measurement: it accepts just the weaver's own next or earlier
 block, while no plan is issued. It sets that length and no other, and makes the sheet from the result.
+
+Proved of passwords and ranks: neither route for a new password sets anyone's role, and the rank
+that's worked out for a new master is above those of all the people that it's worked out from.
+
+Checked at each change, but not proved: only a master sets a role, and never their own, so the
+workshop always has a master left. The compiler keeps every route from removing an account.
 
 The proofs stop in these places:
 - They say nothing of a request that panics or runs out of time.
@@ -131,3 +178,8 @@ Only tested:
 - That the largest order and list of patterns are accepted, even if their JSON is indented and
   escaped, and that the rules check each change to them in time.
 - That an acknowledged measurement survives a crash, a power loss or a full disk.
+- That a new password ends the old one and every earlier token, through those same failures, and
+  leaves everyone's patterns, strips and credit alone.
+- That only its owner, or a master who outranks them, changes a password, that guesses are slowed,
+  and that a new one is held to the rules for joining.
+- That starting the server gives a new master their rank, and changes nothing for a used name.
