@@ -346,6 +346,19 @@ test "a correction that races with issuing the plan is either refused or in the 
   })
 }
 
+test "the master has the strip that the plan names woven again" {
+  with_server(() => {
+    master = log_in("nana")
+    (ama, order) = (hire(master, "ama", ["a", "b"]), enter(master, ["aa", "bb"]))
+    _ = weave(ama, order, 1, [100, 100])
+    astray = weave(ama, order, 2, [105, 100])
+    expect ama.get("{order}/plan").json_at("reweave") == "[2]"
+    expect master.post("{astray}/set-aside", "").status() == 204
+    _ = weave(ama, order, 2, [101, 100])
+    expect master.post("{order}/plan", "").json_at("reweave") == "[]"
+  })
+}
+
 fn try_login(name: Str, password: Str) -> Reply {
   anonymous().post("/login", json.object().put("name", name).put("password", password).finish())
 }

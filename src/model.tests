@@ -115,7 +115,15 @@ pub data Place { strip: Int, weaver: Weaver }
 pub data Mismatch { block: Int, offset_mm: Int }
 pub data Fit { verdict: Text, worst_offset_mm: Int, mismatches: List<Mismatch> }
 pub data Seam { left_strip: Int, right_strip: Int, fit: Fit }
-pub data Plan { status: Text, doubtful_seams: Int, places: List<Place>, seams: List<Seam> }
+
+pub data Plan {
+  status: Text,
+  doubtful_seams: Int,
+  places: List<Place>,
+  seams: List<Seam>,
+  reweave: List<Int>,
+}
+
 pub Listing is Json
 pub Sheet is Json
 pub Plan is Json
@@ -169,6 +177,10 @@ pub fn Workshop.sheet(self, slot: Slot) -> Sheet {
   Sheet { strip: progress(slot, @strips.get(slot)), blocks }
 }
 
+fn Piece.stray(self) -> Int {
+  max((@measured[0] - 100).abs(), (@measured.sum() - 200).abs())
+}
+
 pub fn Workshop.plan(self, cloth: Cloth) -> Plan {
   [left, right] = slots(cloth).filter_map(slot => @strips.get(slot)) else panic("it's woven")
   boundaries = [
@@ -182,6 +194,7 @@ pub fn Workshop.plan(self, cloth: Cloth) -> Plan {
     mismatches,
   }
 
+  further_astray = if right.stray() > left.stray() { 2 } else { 1 }
   Plan {
     status: if @issued.has(cloth) { "issued" } else { "draft" },
     doubtful_seams: if fit.verdict == "doubtful" { 1 } else { 0 },
@@ -190,5 +203,6 @@ pub fn Workshop.plan(self, cloth: Cloth) -> Plan {
       Place { strip: 2, weaver: Weaver { name: right.weaver.name } },
     ],
     seams: [Seam { left_strip: 1, right_strip: 2, fit }],
+    reweave: if fit.verdict == "doubtful" { [further_astray] } else { [] },
   }
 }

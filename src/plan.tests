@@ -1,12 +1,8 @@
 import ./design { Length }
-import ./samples { design_of }
+import ./samples { design_of, strips_of }
 
 fn plan_for(patterns: [Str], lengths: [List<Length>]) -> Plan {
-  woven = List.filled_by(lengths.size, at => {
-    Strip { weaver: Weaver { id: "{at}", name: "weaver {at + 1}" }, measured: lengths[at] }
-  })
-
-  make(design_of(patterns), woven)
+  make(design_of(patterns), strips_of(lengths))
 }
 
 fn Plan.order(self) -> List<Int> { @places.map(place => place.strip) }

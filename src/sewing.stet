@@ -7,6 +7,7 @@ import server/verbs { Verbs }
 import ./access { Master, Worker }
 import ./design { Design }
 import ./plan { Draft, Place, Plan, Seam }
+import ./reweave
 import ./state { database, State }
 import ./strip { Strip }
 
@@ -23,15 +24,22 @@ data PlanResponse is Json {
   doubtful_seams: Int,
   places: List<Place>,
   seams: List<Seam>,
+  reweave: List<Int>,
 }
 
-fn describe(sewing_plan: Plan, status: Status) -> PlanResponse {
+fn describe(sewing_plan: Plan, woven: WovenOrder, status: Status) -> PlanResponse {
   claim result.status == status
   claim result.places == sewing_plan.places and result.seams == sewing_plan.seams
   claim result.doubtful_seams == result.seams.count(seam => seam.fit.verdict is not :approved)
 
   Plan { places, seams } = sewing_plan
-  PlanResponse { status, doubtful_seams: sewing_plan.doubtful_seams(), places, seams }
+  PlanResponse {
+    status,
+    doubtful_seams: sewing_plan.doubtful_seams(),
+    places,
+    seams,
+    reweave: reweave.advise(woven.design, woven.strips, seams),
+  }
 }
 
 // All that a plan depends on.
@@ -50,9 +58,10 @@ fn woven_order(state: State, id: Str) -> WovenOrder {
 
 fn show(_: Worker, request: Request, id: Str) -> PlanResponse {
   database.read(request, state => {
-    if state.plans.get(id) is some(issued) { return describe(issued, :issued) }
+    // None of this can change while a plan is issued, so it's what that plan was made from.
     woven = woven_order(state, id)
-    describe(plan.make(woven.design, woven.strips), :draft)
+    if state.plans.get(id) is some(issued) { return describe(issued, woven, :issued) }
+    describe(plan.make(woven.design, woven.strips), woven, :draft)
   })
 }
 
@@ -69,7 +78,7 @@ fn issue(master: Master, request: Request, id: Str) -> Response {
       code: "changed",
     )
     state.plans.insert(id, made)
-    http.json_of(201, describe(made, :issued))
+    http.json_of(201, describe(made, now, :issued))
   })
 }
 
