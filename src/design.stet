@@ -15,6 +15,11 @@ pub const max_length = 10_000
 pub type Length = Int where 1 <= it <= max_length
 pub type Tolerance = Int where 0 <= it <= max_length
 
+pub const max_stagger = 50
+
+// How uneven a cloth's starting edge may be.
+pub type Stagger = Int where 0 <= it <= max_stagger
+
 const max_pattern_bytes = 120
 
 pub type Pattern = Text

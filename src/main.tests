@@ -359,6 +359,35 @@ test "the master has the strip that the plan names woven again" {
   })
 }
 
+fn set_stagger(master: TestClient, order: Str, stagger: Int) -> Reply {
+  master.put("{order}/stagger", json.object().put("stagger_mm", stagger).finish())
+}
+
+test "only a master sets a stagger, from 0 to 50, and not while the plan is issued" {
+  with_server(() => {
+    master = log_in("nana")
+    (ama, order, other) = (hire(master, "ama", ["a"]), enter(master, ["a"]), enter(master, ["a"]))
+    for refused in [ama, join("kofi")] { expect set_stagger(refused, order, 5).status() == 403 }
+    expect set_stagger(master, "/orders/nothing", 5).status() == 404
+    for wrong in ["51", "-1", "2.5", `"5"`, "null", "true"] {
+      expect master.put("{order}/stagger", `{"stagger_mm":` + wrong + `}`).status() == 400
+    }
+
+    expect master.put("{order}/stagger", `{}`).status() == 400
+    expect ama.get(order).int_at("stagger_mm") == 0
+    expect set_stagger(master, order, 50).status() == 204
+    expect ama.get(order).int_at("stagger_mm") == 50 and ama.get(other).int_at("stagger_mm") == 0
+
+    _ = weave(ama, order, 1, [100])
+    expect set_stagger(master, order, 7).status() == 204
+    expect master.post("{order}/plan", "").int_at("stagger_mm") == 7
+    late = set_stagger(master, order, 7)
+    expect late.status() == 409 and late.text_at("error") == "plan_issued"
+    expect master.delete("{order}/plan").status() == 204
+    expect ama.get("{order}/plan").int_at("stagger_mm") == 7
+  })
+}
+
 fn try_login(name: Str, password: Str) -> Reply {
   anonymous().post("/login", json.object().put("name", name).put("password", password).finish())
 }
@@ -790,6 +819,7 @@ fn set_up_workshop(name: Str) -> Customer {
   leaver = hire(master, "{name}-leaver", ["a", "b"])
   newcomer = join("{name}-newcomer")
   order = enter(master, ["ab", "ab", "ab", "ab"], "Cloth for {name}")
+  _ = set_stagger(master, order, 5)
   _ = weave(weaver, order, 1, [101])
   _ = weave(leaver, order, 2, [99])
   _ = weave(hire(master, "{name}-fellow", ["a", "b"]), order, 3, [100])
@@ -808,6 +838,7 @@ fn set_up_workshop(name: Str) -> Customer {
       (leaver, outside),
       (weaver, "/people/*"),
       (weaver, "POST /orders"),
+      (weaver, "/orders/:id/stagger"),
       (weaver, "/orders/:id/strips/:number/set-aside"),
       (weaver, "POST DELETE /orders/:id/plan"),
     ],

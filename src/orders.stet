@@ -1,16 +1,18 @@
-// The routes by which the master enters orders, and the workshop reads them.
+// The routes by which the master enters orders and sets their staggers, and the workshop reads
+// them.
 import error
 import json { Json }
 import server/http { Created, Reply, Request, Response }
 import server/verbs { Verbs }
 import ./access { Master, Worker }
-import ./design { body_bytes_per_pattern, Design, max_blocks, max_strips }
+import ./design { body_bytes_per_pattern, Design, max_blocks, max_strips, Stagger }
 import ./paging { PageQuery }
 import ./state { database, Order, Title }
 
 pub fn add_routes(edit router: http.Router<Text>) {
   router.read("GET /orders", list)
   router.read("GET /orders/:id", show)
+  router.write("PUT /orders/:id/stagger", set_stagger)
 
   max_body = max_strips * max_blocks * body_bytes_per_pattern
   router.with(http.Options { max_body, cpu: 2s }, group => { group.write("POST /orders", create) })
@@ -18,7 +20,8 @@ pub fn add_routes(edit router: http.Router<Text>) {
 
 data NewOrder is Json { title: Title, design: Design }
 data OrderSummary is Json { id: Text, title: Text, strips: Int }
-data OrderResponse is Json { id: Text, title: Text, design: Design }
+data OrderResponse is Json { id: Text, title: Text, stagger_mm: Stagger, design: Design }
+data NewStagger is Json { stagger_mm: Stagger }
 
 data OrdersResponse { orders: List<OrderSummary>, next: Text? }
 OrdersResponse is Json { writes_null = true }
@@ -49,6 +52,16 @@ fn list(_: Worker, request: Request, query: PageQuery) -> OrdersResponse {
 fn show(_: Worker, request: Request, id: Str) -> OrderResponse {
   database.read(request, state => {
     Order { title, design } = error.found(state.orders.get(id))
-    OrderResponse { id, title, design }
+    OrderResponse { id, title, stagger_mm: state.stagger_of(id), design }
+  })
+}
+
+fn set_stagger(master: Master, request: Request, id: Str, new: NewStagger) -> Response {
+  database.write(request, master, (state, tx) => {
+    access.check_is_master(tx)
+    if not state.orders.has(id) { fail error.not_found() }
+    state.check_not_issued(id)
+    state.staggers.put(id, new.stagger_mm)
+    http.empty(204)
   })
 }

@@ -5,7 +5,7 @@ import json { Json }
 import server/http { Request, Response }
 import server/verbs { Verbs }
 import ./access { Master, Worker }
-import ./design { Design }
+import ./design { Design, Stagger }
 import ./plan { Draft, Place, Plan, Seam }
 import ./reweave
 import ./state { database, State }
@@ -21,6 +21,7 @@ type Status = draft | issued
 
 data PlanResponse is Json {
   status: Status,
+  stagger_mm: Stagger,
   doubtful_seams: Int,
   places: List<Place>,
   seams: List<Seam>,
@@ -28,13 +29,14 @@ data PlanResponse is Json {
 }
 
 fn describe(sewing_plan: Plan, woven: WovenOrder, status: Status) -> PlanResponse {
-  claim result.status == status
+  claim result.status == status and result.stagger_mm == woven.stagger
   claim result.places == sewing_plan.places and result.seams == sewing_plan.seams
   claim result.doubtful_seams == result.seams.count(seam => seam.fit.verdict is not :approved)
 
   Plan { places, seams } = sewing_plan
   PlanResponse {
     status,
+    stagger_mm: woven.stagger,
     doubtful_seams: sewing_plan.doubtful_seams(),
     places,
     seams,
@@ -43,7 +45,7 @@ fn describe(sewing_plan: Plan, woven: WovenOrder, status: Status) -> PlanRespons
 }
 
 // All that a plan depends on.
-data WovenOrder { design: Design, strips: List<Strip> }
+data WovenOrder { design: Design, strips: List<Strip>, stagger: Stagger }
 
 fn woven_order(state: State, id: Str) -> WovenOrder {
   design = error.found(state.orders.get(id)).design
@@ -53,7 +55,7 @@ fn woven_order(state: State, id: Str) -> WovenOrder {
     fail error.conflict("Strip {ready + 1} isn't woven yet.", code: "not_woven")
   }
 
-  WovenOrder { design, strips }
+  WovenOrder { design, strips, stagger: state.stagger_of(id) }
 }
 
 fn show(_: Worker, request: Request, id: Str) -> PlanResponse {

@@ -4,7 +4,7 @@ import unicode
 import server/saved_state { Tx }
 import server/store
 import ./access
-import ./design { Design, Pattern }
+import ./design { Design, Pattern, Stagger }
 import ./plan { Plan }
 import ./strip { can_weave, Strip }
 
@@ -29,6 +29,7 @@ pub type State {
   pub strips: store.Table<StripKey, Strip> = store.Table(),           // only those that are claimed
   pub set_aside: store.Table<StripKey, List<Strip>> = store.Table(),  // earlier tries at a strip
   pub plans: store.Table<Text, Plan> = store.Table(),                 // by order, once issued
+  pub staggers: store.Table<Text, Stagger> = store.Table(),           // by order, once set
 }
 
 pub State is store.Tables
@@ -40,6 +41,8 @@ pub fn State.skills_of(self, member_id: Str) -> Skills {
 }
 
 pub fn State.set_aside_for(self, key: StripKey) -> List<Strip> { @set_aside.get(key) else [] }
+
+pub fn State.stagger_of(self, order_id: Str) -> Stagger { @staggers.get(order_id) else 0 }
 
 pub fn State.check_not_issued(self, order_id: Str) {
   if @plans.has(order_id) {
@@ -75,7 +78,7 @@ pub State is saved_state.Stored {
   keeps_members = true
 
   fn rules(before: State, after: State, edit tx: Tx) {
-    State { skills, orders, strips, set_aside, plans } = after
+    State { skills, orders, strips, set_aside, plans, staggers } = after
 
     // The rules read roles and skills for themselves, so a slip in a route's helper fails a proof.
     is_master = tx.role >= access.master_role
@@ -184,7 +187,16 @@ pub State is saved_state.Stored {
     )
     proved require kept_plan
 
-    // It stays true, since neither the order nor its strips can change while it's issued.
+    master_staggers = staggers.all_changes(before.staggers, (_, _, _) => is_master)
+    kept_staggering = tx.keeps_rule("only the master sets a stagger", master_staggers)
+    proved require kept_staggering
+
+    staggers_are_fixed =
+      staggers.all_changes(before.staggers, (order_id, _, _) => not plans.has(order_id))
+    kept_stagger = tx.keeps_rule("an issued plan's stagger doesn't change", staggers_are_fixed)
+    proved require kept_stagger
+
+    // It stays true, since the order, its strips and its stagger can't change while it's issued.
     plans_are_true = plans.all_changes(before.plans, (order_id, _, later) => {
       issued = later else return true
       order = orders.get(order_id) else return false

@@ -238,6 +238,22 @@ test "an issued plan and its strips don't change" {
   expect allows(issued(), "ama", state => state.strips.put(first_strip, strip_by("ama", [])))
 }
 
+test "only the master sets a stagger" {
+  rule = "only the master sets a stagger"
+  expect allows(entered(), "nana", state => state.staggers.put("cloth", 5))
+  expect breaks(rule, entered(), "ama", state => state.staggers.put("cloth", 5))
+}
+
+test "an issued plan's stagger doesn't change" {
+  rule = "an issued plan's stagger doesn't change"
+  var before = issued()
+  expect allows(before, "nana", state => state.staggers.put("cloth", 5))
+  expect breaks(rule, before, "nana", state => state.staggers.put("stole", 5))
+  before.staggers.put("stole", 5)
+  expect breaks(rule, before, "nana", state => state.staggers.put("stole", 4))
+  expect breaks(rule, before, "nana", state => state.staggers.remove("stole"))
+}
+
 // Ama and Kofi have woven a cloth of three strips. The first and last are interchangeable.
 fn woven() -> State {
   var state = State {}
@@ -348,6 +364,7 @@ test "every kind of change is checked in time, for the largest order and a long 
   for index in 1..max_strips { state.strips.put(("cloth", index), finished) }
 
   change_in_time(edit state, "nana", after => after.orders.put("cloth", order))
+  change_in_time(edit state, "nana", after => after.staggers.put("cloth", 50))
   change_in_time(edit state, "nana", after => after.skills.put("ama", skills))
   change_in_time(edit state, "ama", after => after.strips.put(first_strip, unbegun))
   change_in_time(edit state, "ama", after => after.strips.remove(first_strip))
