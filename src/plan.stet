@@ -1,15 +1,17 @@
-// The sewer's plan: which strip goes where, who wove it, and which seams are doubtful.
+// The sewer's plan: which strip goes where, how far it's shifted, who wove it, and which seams are
+// doubtful.
 part proofs/plan
 
 import json { Json }
 import ./arrangement
-import ./design { Design, max_blocks, max_length, max_strips, Tolerance }
+import ./design { Design, max_blocks, max_length, max_strips, Stagger, Tolerance }
 import ./seams { Fit }
 import ./search
 import ./strip { Strip, Weaver }
 
-// `strip` is the number that it was woven under.
-pub data Place { strip: Int, weaver: Weaver }
+// `strip` is the number that it was woven under. Its starting end lies `shift_mm` further along.
+// Plans that were saved before there were shifts read as level.
+pub data Place { strip: Int, weaver: Weaver, shift_mm: Int = 0 }
 
 pub data Seam { left_strip: Int, right_strip: Int, fit: Fit }
 
@@ -19,11 +21,13 @@ pub Plan is Json
 
 pub fn Plan.doubtful_seams(self) -> Size { @seams.count(seam => seam.fit.verdict is :doubtful) }
 
-// Whether it's safe to sew these strips by this plan. It needn't have them in the best order.
-pub fn Plan.is_true_to(self, design: Design, woven: [Strip]) -> Bool {
+// Whether it's safe to sew these strips by this plan. It needn't have them in the best order, or
+// with the best shifts.
+pub fn Plan.is_true_to(self, design: Design, woven: [Strip], stagger: Stagger) -> Bool {
   is_finished(design, woven)
     and @uses_each_once(woven.size)
     and @keeps_to(design, woven)
+    and @slides_within(stagger, design.tolerance_mm)
     and @marks_seams(woven, design.tolerance_mm)
 }
 
@@ -43,48 +47,56 @@ fn Plan.keeps_to(self, design: Design, woven: [Strip]) -> Bool {
   }
 }
 
+fn Plan.slide_at(self, seam: Size) -> Int { @places[seam + 1].shift_mm - @places[seam].shift_mm }
+
+fn Plan.slides_within(self, stagger: Stagger, tolerance: Tolerance) -> Bool {
+  @places.all(place => 0 <= place.shift_mm <= stagger)
+    and every at in 0..@places.size - 1 { @slide_at(at).abs() <= tolerance }
+}
+
 fn Plan.marks_seams(self, woven: [Strip], tolerance: Tolerance) -> Bool {
   @seams.size == @places.size - 1 and every at, seam in @seams {
     (left, right) = (@places[at].strip, @places[at + 1].strip)
     seam.left_strip == left
       and seam.right_strip == right
-      and seam.fit == seams.fit(woven[left - 1].measured, woven[right - 1].measured, tolerance)
+      and seam.fit
+        == seams.fit(woven[left - 1].measured, woven[right - 1].measured, tolerance, @slide_at(at))
   }
 }
 
 // `is_true_to` never says no. A type's claim can't call it directly, since it may panic.
-spec fn is_true(plan: Plan, design: Design, woven: [Strip]) -> Bool {
-  if plan.is_true_to(design, woven) returns passes { passes }
+spec fn is_true(plan: Plan, design: Design, woven: [Strip], stagger: Stagger) -> Bool {
+  if plan.is_true_to(design, woven, stagger) returns passes { passes }
 }
 
 // A plan with all that it depends on, so that it can be made first and issued afterward.
-pub type Draft { design: Design, woven: List<Strip>, plan: Plan }
-  claim is_true(@plan, @design, @woven)
+pub type Draft { design: Design, woven: List<Strip>, stagger: Stagger, plan: Plan }
+  claim is_true(@plan, @design, @woven, @stagger)
 
-pub fn Draft.new(design: Design, woven: [Strip]) -> Draft {
+pub fn Draft.new(design: Design, woven: [Strip], stagger: Stagger) -> Draft {
   plan = make(design, woven)
   prove plan.uses_each_once(woven.size)
-  Draft { design, woven, plan }
+  Draft { design, woven, stagger, plan }
 }
 
 // Returns none if the draft was made for anything else, as when a strip has since been corrected.
-pub fn Draft.plan_for(self, design: Design, woven: [Strip]) -> Plan? {
-  claim (result is not none) == (design == @design and woven == @woven)
-  claim if result is some(plan) { is_true(plan, design, woven) }
+pub fn Draft.plan_for(self, design: Design, woven: [Strip], stagger: Stagger) -> Plan? {
+  claim (result is not none) == (design == @design and woven == @woven and stagger == @stagger)
+  claim if result is some(plan) { is_true(plan, design, woven, stagger) }
 
-  if design == @design and woven == @woven { @plan } else { none }
+  if design == @design and woven == @woven and stagger == @stagger { @plan } else { none }
 }
 
 // How many seams would be doubtful if these strips were sewn from left to right.
 spec fn doubtful_in(cloth: [Strip], tolerance: Int) -> Int {
   range_list(1, cloth.size)
-    .count(at => not seams.lines_up(cloth[at - 1].measured, cloth[at].measured, tolerance))
+    .count(at => not seams.lines_up(cloth[at - 1].measured, cloth[at].measured, tolerance, 0))
 }
 
 // The total of those seams' worst offsets.
 spec fn offsets_in(cloth: [Strip]) -> Int {
   range_list(1, cloth.size)
-    .sum(at => seams.worst_offset(cloth[at - 1].measured, cloth[at].measured))
+    .sum(at => seams.worst_offset(cloth[at - 1].measured, cloth[at].measured, 0))
 }
 
 spec fn is_better(cloth: [Strip], other: [Strip], tolerance: Int) -> Bool {
@@ -124,8 +136,12 @@ pub fn make(design: Design, woven: [Strip]) -> Plan {
     (left, right) = (woven[seam.left_strip - 1], woven[seam.right_strip - 1])
     seam.left_strip == result.places[at].strip
       and seam.right_strip == result.places[at + 1].strip
-      and (seam.fit.verdict is :approved)
-        == seams.lines_up(left.measured, right.measured, design.tolerance_mm)
+      and (seam.fit.verdict is :approved) == seams.lines_up(
+        left.measured,
+        right.measured,
+        design.tolerance_mm,
+        result.places[at + 1].shift_mm - result.places[at].shift_mm,
+      )
   }
 
   // Its marks are just what `seams.fit` gives for those two strips.

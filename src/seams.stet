@@ -1,4 +1,5 @@
-// Judges the seam between two woven strips, which are laid with their starting ends level.
+// Judges the seam between two woven strips. Its `slide` is the right strip's shift less the left
+// one's, and the size of that is its step.
 import json { Json }
 import ./design { Length, max_length, Tolerance }
 
@@ -11,47 +12,48 @@ pub data Mismatch { block: Int, offset_mm: Int }
 pub data Fit { verdict: Verdict, worst_offset_mm: Int, mismatches: List<Mismatch> }
 pub Fit is Json
 
-spec fn offset_after(left: [Length], right: [Length], blocks: Int) -> Int {
-  right[..blocks].sum() - left[..blocks].sum()
+spec fn offset_after(left: [Length], right: [Length], blocks: Int, slide: Int) -> Int {
+  slide + right[..blocks].sum() - left[..blocks].sum()
 }
 
-// Every block boundary, including the strips' far ends, matches within the tolerance.
-pub spec fn lines_up(left: [Length], right: [Length], tolerance: Int) -> Bool {
-  left.size == right.size
-    and every blocks in 1..=left.size { offset_after(left, right, blocks).abs() <= tolerance }
+// Every boundary, including both ends of the strips, matches within the tolerance.
+pub spec fn lines_up(left: [Length], right: [Length], tolerance: Int, slide: Int) -> Bool {
+  left.size == right.size and every blocks in 0..=left.size {
+    offset_after(left, right, blocks, slide).abs() <= tolerance
+  }
 }
 
-// The largest offset, either way, at the ends of the first `blocks` blocks.
-spec fn worst_within(left: [Length], right: [Length], blocks: Int) -> Int {
-  claim 0 <= result <= left.size * max_length
+// The largest offset, either way, from the starting ends through the first `blocks` blocks.
+spec fn worst_within(left: [Length], right: [Length], blocks: Int, slide: Int) -> Int {
+  claim 0 <= result <= left.size * max_length + slide.abs()
 
-  if not (1 <= blocks <= min(left.size, right.size)) { return 0 }
-  max(worst_within(left, right, blocks - 1), offset_after(left, right, blocks).abs())
+  if not (1 <= blocks <= min(left.size, right.size)) { return slide.abs() }
+  max(worst_within(left, right, blocks - 1, slide), offset_after(left, right, blocks, slide).abs())
 }
 
-pub spec fn worst_offset(left: [Length], right: [Length]) -> Int {
-  worst_within(left, right, left.size)
+pub spec fn worst_offset(left: [Length], right: [Length], slide: Int) -> Int {
+  worst_within(left, right, left.size, slide)
 }
 
-pub fn fit(left: [Length], right: [Length], tolerance: Tolerance) -> Fit {
-  require left.size == right.size
-  claim (result.verdict is :approved) == lines_up(left, right, tolerance)
+pub fn fit(left: [Length], right: [Length], tolerance: Tolerance, slide: Int = 0) -> Fit {
+  require left.size == right.size and slide.abs() <= tolerance
+  claim (result.verdict is :approved) == lines_up(left, right, tolerance, slide)
 
   // The sewer never meets a worse offset than the one that's shown.
-  claim lines_up(left, right, result.worst_offset_mm)
+  claim lines_up(left, right, result.worst_offset_mm, slide)
 
   // And some boundary really is that far out.
-  claim result.worst_offset_mm == worst_offset(left, right)
+  claim result.worst_offset_mm == worst_offset(left, right, slide)
 
   // It lists just the blocks that end out of tolerance, in order, each with its offset.
   claim every block in 1..=left.size {
     result.mismatches.any(mismatch => mismatch.block == block)
-      == (offset_after(left, right, block).abs() > tolerance)
+      == (offset_after(left, right, block, slide).abs() > tolerance)
   }
 
   claim every mismatch in result.mismatches {
     1 <= mismatch.block <= left.size
-      and mismatch.offset_mm == offset_after(left, right, mismatch.block)
+      and mismatch.offset_mm == offset_after(left, right, mismatch.block, slide)
   }
 
   claim every at in 1..result.mismatches.size {
@@ -61,9 +63,9 @@ pub fn fit(left: [Length], right: [Length], tolerance: Tolerance) -> Fit {
   // A doubtful seam always says where to look.
   claim result.mismatches.is_empty() == (result.verdict is :approved)
 
-  var offset = 0, worst = 0, mismatches = List<Mismatch>()
+  var offset = slide, worst = slide.abs(), mismatches = List<Mismatch>()
   for at in 0..left.size {
-    invariant offset == offset_after(left, right, at)
+    invariant offset == offset_after(left, right, at, slide)
 
     offset += right[at] - left[at]
     worst = max(worst, offset.abs())

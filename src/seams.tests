@@ -16,3 +16,9 @@ test "strips of the same length can be out of line in the middle" {
     mismatches: [Mismatch { block: 2, offset_mm: -5 }],
   }
 }
+
+test "a seam is judged as it's slid, and its starting ends count" {
+  expect fit([100], [105], 3, -2) == Fit { verdict: :approved, worst_offset_mm: 3, mismatches: [] }
+  expect fit([105], [104], 3, 2).worst_offset_mm == 2
+  expect fit([100, 100], [105, 93], 3, -2).mismatches == [Mismatch { block: 2, offset_mm: -4 }]
+}

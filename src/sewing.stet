@@ -70,13 +70,13 @@ fn show(_: Worker, request: Request, id: Str) -> PlanResponse {
 fn issue(master: Master, request: Request, id: Str) -> Response {
   // The search is done first, since every other writer waits for a change.
   woven = database.read(request, state => woven_order(state, id))
-  draft = request.compute(() => Draft(woven.design, woven.strips))
+  draft = request.compute(() => Draft(woven.design, woven.strips, woven.stagger))
   database.write(request, master, (state, tx) => {
     access.check_is_master(tx)
     state.check_not_issued(id)
     now = woven_order(state, id)
-    made = draft.plan_for(now.design, now.strips) else fail error.conflict(
-      "A strip has just changed. Look at the draft again.",
+    made = draft.plan_for(now.design, now.strips, now.stagger) else fail error.conflict(
+      "A strip or the stagger has just changed. Look at the draft again.",
       code: "changed",
     )
     state.plans.insert(id, made)

@@ -200,7 +200,11 @@ pub State is saved_state.Stored {
     plans_are_true = plans.all_changes(before.plans, (order_id, _, later) => {
       issued = later else return true
       order = orders.get(order_id) else return false
-      issued.is_true_to(order.design, after.strips_of(order_id, order.design))
+      issued.is_true_to(
+        order.design,
+        after.strips_of(order_id, order.design),
+        after.stagger_of(order_id),
+      )
     })
 
     kept_true = tx.keeps_rule("an issued plan is true to its order's strips", plans_are_true)

@@ -255,9 +255,11 @@ test "an issued plan's stagger doesn't change" {
 }
 
 // Ama and Kofi have woven a cloth of three strips. The first and last are interchangeable.
+// Its stagger is 4.
 fn woven() -> State {
   var state = State {}
   state.orders.insert("cloth", order_of(["ab", "ba", "ab"]))
+  state.staggers.insert("cloth", 4)
   state.strips.insert(("cloth", 0), strip_by("ama", [100, 100]))
   state.strips.insert(("cloth", 1), strip_by("kofi", [101, 100]))
   state.strips.insert(("cloth", 2), strip_by("ama", [106, 95]))
@@ -265,13 +267,18 @@ fn woven() -> State {
 }
 
 // A plan that has the strips in this order, with true seams and the right weavers.
-fn plan_of(state: State, order: [Int]) -> Plan {
+fn plan_of(state: State, order: [Int], shifts: [Int] = [0; max_strips]) -> Plan {
   strips = order.map(number => state.strips.get(("cloth", number - 1)) else panic("it's woven"))
-  places = List.filled_by(order.size, at => Place { strip: order[at], weaver: strips[at].weaver })
+  places = List.filled_by(order.size, at => Place {
+    strip: order[at],
+    weaver: strips[at].weaver,
+    shift_mm: shifts[at],
+  })
+
   judged = List.filled_by(order.size - 1, at => Seam {
     left_strip: order[at],
     right_strip: order[at + 1],
-    fit: seams.fit(strips[at].measured, strips[at + 1].measured, 3),
+    fit: seams.fit(strips[at].measured, strips[at + 1].measured, 3, shifts[at + 1] - shifts[at]),
   })
 
   Plan { places, seams: judged }
@@ -301,6 +308,7 @@ type Slip =
   | wrong_left
   | wrong_right
   | missing_seam
+  | shifted_after_judging
 
 test "an issued plan has the right weavers and the right marks" {
   var made = plan_of(woven(), [1, 2, 3])
@@ -314,8 +322,31 @@ test "an issued plan has the right weavers and the right marks" {
     :wrong_left => made.seams[1].left_strip = 1
     :wrong_right => made.seams[0].right_strip = 3
     :missing_seam => made.seams.truncate(1)
+    :shifted_after_judging => made.places[0].shift_mm = 2
   }
 
+  expect is_untrue(woven(), made)
+}
+
+test "an issued plan shifts no strip beyond the stagger" {
+  expect allows(
+    woven(),
+    "nana",
+    state => state.plans.put("cloth", plan_of(state, [1, 2, 3], [4, 3, 0])),
+  )
+  for shifts in [[5, 3, 0], [0, 0, -1]] {
+    expect is_untrue(woven(), plan_of(woven(), [1, 2, 3], shifts))
+  }
+
+  var unset = woven()
+  unset.staggers.remove("cloth")
+  expect is_untrue(unset, plan_of(unset, [1, 2, 3], [1, 0, 0]))
+}
+
+test "an issued plan has no step beyond the tolerance, even at a seam that it calls doubtful" {
+  var made = plan_of(woven(), [1, 2, 3])
+  made.places[0].shift_mm = 4
+  made.seams[0].fit = seams.Fit { verdict: :doubtful, worst_offset_mm: 4, mismatches: [] }
   expect is_untrue(woven(), made)
 }
 

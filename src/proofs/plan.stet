@@ -2,8 +2,8 @@
 part of plan
 
 spec fn cost_between(left: Strip, right: Strip, tolerance: Int) -> Int {
-  seams.worst_offset(left.measured, right.measured)
-    + if seams.lines_up(left.measured, right.measured, tolerance) { 0 } else { doubtful_cost }
+  seams.worst_offset(left.measured, right.measured, 0)
+    + if seams.lines_up(left.measured, right.measured, tolerance, 0) { 0 } else { doubtful_cost }
 }
 
 spec fn cost_in(cloth: [Strip], tolerance: Int) -> Int {
@@ -33,7 +33,7 @@ proof fn marks_are_counted(judged: [Seam], cloth: [Strip], tolerance: Int) {
   require judged.size == cloth.size - 1
   require every at, seam in judged {
     (seam.fit.verdict is :approved)
-      == seams.lines_up(cloth[at].measured, cloth[at + 1].measured, tolerance)
+      == seams.lines_up(cloth[at].measured, cloth[at + 1].measured, tolerance, 0)
   }
 
   claim judged.count(seam => seam.fit.verdict is :doubtful) == doubtful_in(cloth, tolerance)
