@@ -1,4 +1,5 @@
 // Designs and strips for the tests to share.
+import random
 import ./design { Allowance, Design, Length, Pattern, Row }
 import ./strip { Strip, Weaver }
 
@@ -18,5 +19,17 @@ pub fn design_of(strips: [Str]) -> Design {
 pub fn strips_of(lengths: [List<Length>]) -> List<Strip> {
   List.filled_by(lengths.size, at => {
     Strip { weaver: Weaver { id: "{at}", name: "weaver {at + 1}" }, measured: lengths[at] }
+  })
+}
+
+// The weavers follow their targets, and miss each by 2 mm or so, and at most by 4.
+pub fn random_lengths(strips: Size, blocks: Size, edit rng: random.Rng) -> List<List<Length>> {
+  List.filled_by(strips, _ => {
+    var measured = List<Length>()
+    for block in 1..=blocks {
+      measured.push(100 * block - measured.sum() + rng.between(-2, 2) + rng.between(-2, 2))
+    }
+
+    measured
   })
 }

@@ -77,3 +77,21 @@ pub fn fit(left: [Length], right: [Length], tolerance: Tolerance, slide: Int = 0
   verdict: Verdict = if worst <= tolerance { :approved } else { :doubtful }
   Fit { verdict, worst_offset_mm: worst, mismatches }
 }
+
+// The range of a seam's offsets when its strips are level.
+pub data Spread { lowest: Int, highest: Int }
+
+pub fn Spread.worst_offset(self, slide: Int) -> Int { max(@highest + slide, -(@lowest + slide)) }
+
+pub fn spread(left: [Length], right: [Length]) -> Spread {
+  require left.size == right.size
+
+  var offset = 0, lowest = 0, highest = 0
+  for at in 0..left.size {
+    offset += right[at] - left[at]
+    lowest = min(lowest, offset)
+    highest = max(highest, offset)
+  }
+
+  Spread { lowest, highest }
+}
