@@ -1,12 +1,11 @@
 // The sewer's plan: which strip goes where, how far it's shifted, who wove it, and which seams are
 // doubtful.
-part proofs/plan
-
 import json { Json }
-import ./arrangement
-import ./design { Design, max_blocks, max_length, max_strips, Stagger, Tolerance }
+import ./arrangement { Arrangement }
+import ./design { Design, Stagger, Tolerance }
 import ./seams { Fit }
 import ./search
+import ./sliding
 import ./strip { Strip, Weaver }
 
 // `strip` is the number that it was woven under. Its starting end lies `shift_mm` further along.
@@ -105,17 +104,6 @@ spec fn is_better(cloth: [Strip], other: [Strip], tolerance: Int) -> Bool {
     or (doubtful == other_doubtful and offsets_in(cloth) < offsets_in(other))
 }
 
-// This is more than all of a cloth's offsets could add up to. So the search wants fewer doubtful
-// seams first, and smaller offsets after that.
-const doubtful_cost = max_strips * max_blocks * max_length
-
-fn seam_cost(left: Strip, right: Strip, tolerance: Tolerance) -> u32 {
-  claim result == cost_between(left, right, tolerance)
-
-  fit = seams.fit(left.measured, right.measured, tolerance)
-  u32(fit.worst_offset_mm + if fit.verdict is :doubtful { doubtful_cost } else { 0 })
-}
-
 // `woven` has a finished strip for each of the design's columns.
 pub fn make(design: Design, woven: [Strip]) -> Plan {
   require woven.size == design.strip_count() and woven.all(strip => strip.is_woven(design))
@@ -153,31 +141,49 @@ pub fn make(design: Design, woven: [Strip]) -> Plan {
     is_better(result.places.map(place => woven[place.strip - 1]), woven, design.tolerance_mm)
   }
 
-  costs = woven.map(left => woven.map(right => seam_cost(left, right, design.tolerance_mm)))
-  designed = arrangement.as_designed(design)
-  order = search.improve(designed, costs).strips
-  places = order.map(index => Place { strip: index + 1, weaver: woven[index].weaver })
-  prove every index in 0..woven.size {
-    places.count(place => place.strip == index + 1) == order.count(each => each == index)
-  }
-
-  spec cloth = order.map(index => woven[index])
-  prove places.map(place => woven[place.strip - 1]) == cloth
-  prove designed.strips.map(index => woven[index]) == woven
-  proof cost_follows_seams(woven, order, costs, design.tolerance_mm)
-  proof cost_follows_seams(woven, designed.strips, costs, design.tolerance_mm)
-  proof doubt_outweighs_offsets(cloth, design.tolerance_mm)
-  proof doubt_outweighs_offsets(woven, design.tolerance_mm)
-
-  judged = List.filled_by(order.size - 1, at => {
-    seam_between(woven, order[at], order[at + 1], design.tolerance_mm)
-  })
-
-  proof marks_are_counted(judged, cloth, design.tolerance_mm)
-  Plan { places, seams: judged }
+  level = arrange(arrangement.as_designed(design), woven, design.tolerance_mm)
+  lay_out(level.strips, woven, design.tolerance_mm, 0)
 }
 
-fn seam_between(woven: [Strip], left: Size, right: Size, tolerance: Tolerance) -> Seam {
-  fit = seams.fit(woven[left].measured, woven[right].measured, tolerance)
-  Seam { left_strip: left + 1, right_strip: right + 1, fit }
+fn arrange(start: Arrangement, woven: [Strip], tolerance: Tolerance) -> Arrangement {
+  costs = woven.map(
+    left => woven.map(
+      right => sliding.seam_cost(seams.spread(left.measured, right.measured), 0, tolerance)
+    )
+  )
+  search.improve(
+    start,
+    order => {
+      var total = 0
+      for at in 1..order.size { total += costs[order[at - 1]][order[at]] }
+      total
+    },
+    order => cost_of(order, woven, tolerance, 0),
+  )
+}
+
+fn cost_of(order: [Size], woven: [Strip], tolerance: Tolerance, stagger: Stagger) -> Int {
+  sliding.least_cost(order.map(index => woven[index]), tolerance, stagger)
+}
+
+// Gives the strips their best shifts for this order, and judges the seams.
+fn lay_out(order: [Size], woven: [Strip], tolerance: Tolerance, stagger: Stagger) -> Plan {
+  cloth = order.map(index => woven[index])
+  shifts = sliding.best_shifts(cloth, tolerance, stagger)
+  places = List.filled_by(order.size, at => {
+    Place { strip: order[at] + 1, weaver: cloth[at].weaver, shift_mm: shifts[at] }
+  })
+
+  judged = List.filled_by(order.size - 1, at => Seam {
+    left_strip: places[at].strip,
+    right_strip: places[at + 1].strip,
+    fit: seams.fit(
+      cloth[at].measured,
+      cloth[at + 1].measured,
+      tolerance,
+      shifts[at + 1] - shifts[at],
+    ),
+  })
+
+  Plan { places, seams: judged }
 }

@@ -13,44 +13,41 @@ const moves_per_pair_of_strips = 10
 // It's fixed so that the same measurements always give the same plan.
 const seed = 1
 
-// `costs[left][right]` is the cost of a seam between those two strips.
-pub spec fn cost_of(strips: [Size], costs: [List<u32>]) -> Int {
-  range_list(1, strips.size).sum(at => costs.get(strips[at - 1])?.get(strips[at]) else 0)
-}
-
-fn total_cost(strips: [Size], costs: [List<u32>]) -> Int {
-  claim result == cost_of(strips, costs)
-
-  var total = 0
-  for place in 1..strips.size { total += costs[strips[place - 1]][strips[place]] }
-  total
-}
-
-// Returns `start` itself unless something costs less, so strips don't move for nothing.
-pub fn improve(start: Arrangement, costs: [List<u32>]) -> Arrangement {
+// Returns `start` itself unless something costs less, so strips don't move for nothing. Moves are
+// judged by `estimate`, which has to be quick, and only the end of each round by its real `cost`.
+pub fn improve(
+  start: Arrangement,
+  estimate: fn([Size]) -> Int,
+  cost: fn([Size]) -> Int,
+) -> Arrangement {
   require not start.strips.is_empty()
   claim result.kinds == start.kinds
-  claim result == start or cost_of(result.strips, costs) < cost_of(start.strips, costs)
+  claim result == start or cost(result.strips) < cost(start.strips)
 
-  var best = copy start, rng = random.new(seed)
+  var best = copy start, least = cost(start.strips), rng = random.new(seed)
   for _ in 0..rounds {
     var shuffled = copy best
     for _ in 0..start.strips.size { move_at_random(edit shuffled, edit rng) }
-    found = descend(shuffled, costs, edit rng)
-    if total_cost(found.strips, costs) < total_cost(best.strips, costs) { best = found }
+    found = descend(shuffled, estimate, edit rng)
+    found_cost = cost(found.strips)
+    if found_cost < least {
+      best = found
+      least = found_cost
+    }
   }
 
   best
 }
 
-fn descend(start: Arrangement, costs: [List<u32>], edit rng: random.Rng) -> Arrangement {
+fn descend(start: Arrangement, estimate: fn([Size]) -> Int, edit rng: random.Rng) -> Arrangement {
   claim result.kinds == start.kinds
 
-  var current = copy start, cost = total_cost(start.strips, costs)
+  var current = copy start, cost = estimate(start.strips)
   for _ in 0..moves_per_pair_of_strips * start.strips.size.pow(2) {
     var moved = copy current
     move_at_random(edit moved, edit rng)
-    moved_cost = total_cost(moved.strips, costs)
+    if moved.strips == current.strips { continue }
+    moved_cost = estimate(moved.strips)
 
     // Many orders tie, and a better one often lies beyond them.
     if moved_cost <= cost {

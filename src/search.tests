@@ -18,6 +18,17 @@ fn random_costs(size: Size, edit rng: random.Rng) -> List<List<u32>> {
   costs
 }
 
+// `costs[left][right]` is the cost of a seam between those two strips.
+fn total_cost(strips: [Size], costs: [List<u32>]) -> Int {
+  var total = 0
+  for place in 1..strips.size { total += costs[strips[place - 1]][strips[place]] }
+  total
+}
+
+fn improve_by(start: Arrangement, costs: [List<u32>]) -> Arrangement {
+  improve(start, strips => total_cost(strips, costs), strips => total_cost(strips, costs))
+}
+
 // Tries every way to fill the places after `placed`, and returns the least that their seams cost.
 fn least_cost(layout: Str, costs: [List<u32>], placed: List<Size>) -> Int {
   if placed.size == layout.size { return 0 }
@@ -35,7 +46,8 @@ test "on small cloths, it does as well as trying every order" {
   layout = each("a", "ab", "aaa", "aaaaaaa", "ababababa", "abcabcabc", "abbacabba", "aabbaabb")
   var rng = random.new(each(0..10))
   costs = random_costs(layout.size, edit rng)
-  expect total_cost(improve(cloth_of(layout), costs).strips, costs) == least_cost(layout, costs, [])
+  expect total_cost(improve_by(cloth_of(layout), costs).strips, costs)
+    == least_cost(layout, costs, [])
 }
 
 test "in a cloth of 24 alternating strips, it finds the one order in which neighbours are closest" {
@@ -45,9 +57,16 @@ test "in a cloth of 24 alternating strips, it finds the one order in which neigh
   rng.shuffle(edit odds)
   lengths = List.filled_by(24, at => if at % 2 == 0 { evens[at / 2] } else { odds[at / 2] })
   costs = lengths.map(left => lengths.map(right => u32((left - right).abs())))
-  expect improve(cloth_of("ab".repeat(12)), costs).strips.map(strip => lengths[strip]).is_sorted()
+  expect improve_by(cloth_of("ab".repeat(12)), costs).strips
+    .map(strip => lengths[strip])
+    .is_sorted()
 }
 
 test "strips stay where they were designed if moving them gains nothing" {
-  expect improve(cloth_of("aaaa"), List.filled(4, List.filled(4, u32(2)))).strips == [0, 1, 2, 3]
+  expect improve_by(cloth_of("aaaa"), List.filled(4, List.filled(4, u32(2)))).strips == [0, 1, 2, 3]
+}
+
+test "a misleading estimate can't make the order worse" {
+  found = improve(cloth_of("aaaa"), estimate: strips => -strips[0], cost: strips => strips[0])
+  expect found.strips == [0, 1, 2, 3]
 }

@@ -9,7 +9,7 @@ import ./strip { Strip }
 const step_cost = max_strips * max_blocks * max_length
 const doubtful_cost = max_strips * max_stagger * step_cost
 
-fn seam_cost(spread: Spread, slide: Int, tolerance: Tolerance) -> Int {
+pub fn seam_cost(spread: Spread, slide: Int, tolerance: Tolerance) -> Int {
   worst = spread.worst_offset(slide)
   worst + step_cost * slide.abs() + if worst > tolerance { doubtful_cost } else { 0 }
 }
@@ -52,4 +52,16 @@ pub fn best_shifts(cloth: [Strip], tolerance: Tolerance, stagger: Stagger) -> Li
   }
 
   shifts
+}
+
+// What a cloth's seams cost with its best shifts.
+pub fn least_cost(cloth: [Strip], tolerance: Tolerance, stagger: Stagger) -> Int {
+  shifts = best_shifts(cloth, tolerance, stagger)
+  var total = 0
+  for at in 1..cloth.size {
+    spread = seams.spread(cloth[at - 1].measured, cloth[at].measured)
+    total += seam_cost(spread, shifts[at] - shifts[at - 1], tolerance)
+  }
+
+  total
 }
