@@ -388,6 +388,43 @@ test "only a master sets a stagger, from 0 to 50, and not while the plan is issu
   })
 }
 
+fn shifts_in(plan: Reply) -> List<Int> {
+  List.filled_by(plan.int_at("places.size"), at => plan.int_at("places.{at}.shift_mm"))
+}
+
+const five_out = `{"verdict":"doubtful","worst_offset_mm":5,"mismatches":`
+  + `[{"block":1,"offset_mm":5},{"block":2,"offset_mm":5}]}`
+
+test "a stagger closes a seam, in the draft and in the issued plan, until it's taken away" {
+  with_server(() => {
+    master = log_in("nana")
+    (ama, order) = (hire(master, "ama", ["a", "b"]), enter(master, ["aa", "bb"]))
+    for at, first in [100, 105] { _ = weave(ama, order, at + 1, [first, 100]) }
+    plan = "{order}/plan"
+    level = ama.get(plan)
+    expect level.int_at("stagger_mm") == 0 and shifts_in(level) == [0, 0]
+    expect level.json_at("seams.0.fit") == five_out and level.json_at("reweave") == "[2]"
+    expect set_stagger(master, order, 1).status() == 204
+    expect ama.get(plan).body == level.body.replace(`"stagger_mm":0`, `"stagger_mm":1`)
+
+    expect set_stagger(master, order, 10).status() == 204
+    slid = ama.get(plan)
+    expect shifts_in(slid) == [2, 0] and slid.json_at("reweave") == "[]"
+    expect slid.json_at("seams.0.fit")
+      == `{"verdict":"approved","worst_offset_mm":3,"mismatches":[]}`
+    issued = master.post(plan, "")
+    expect issued.body == slid.body.replace("draft", "issued")
+    expect set_stagger(master, order, 0).text_at("error") == "plan_issued"
+    kill()
+    start([])
+    expect ama.get(plan).body == issued.body
+
+    expect master.delete(plan).status() == 204
+    expect set_stagger(master, order, 0).status() == 204
+    expect ama.get(plan).body == level.body
+  })
+}
+
 fn try_login(name: Str, password: Str) -> Reply {
   anonymous().post("/login", json.object().put("name", name).put("password", password).finish())
 }

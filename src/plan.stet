@@ -3,6 +3,7 @@
 import json { Json }
 import ./arrangement { Arrangement }
 import ./design { Design, Stagger, Tolerance }
+import ./estimate { Estimator }
 import ./seams { Fit }
 import ./search
 import ./sliding
@@ -73,7 +74,7 @@ pub type Draft { design: Design, woven: List<Strip>, stagger: Stagger, plan: Pla
   claim is_true(@plan, @design, @woven, @stagger)
 
 pub fn Draft.new(design: Design, woven: [Strip], stagger: Stagger) -> Draft {
-  plan = make(design, woven)
+  plan = make(design, woven, stagger)
   prove plan.uses_each_once(woven.size)
   Draft { design, woven, stagger, plan }
 }
@@ -105,7 +106,7 @@ spec fn is_better(cloth: [Strip], other: [Strip], tolerance: Int) -> Bool {
 }
 
 // `woven` has a finished strip for each of the design's columns.
-pub fn make(design: Design, woven: [Strip]) -> Plan {
+pub fn make(design: Design, woven: [Strip], stagger: Stagger) -> Plan {
   require woven.size == design.strip_count() and woven.all(strip => strip.is_woven(design))
 
   // Each strip is used once.
@@ -141,24 +142,30 @@ pub fn make(design: Design, woven: [Strip]) -> Plan {
     is_better(result.places.map(place => woven[place.strip - 1]), woven, design.tolerance_mm)
   }
 
-  level = arrange(arrangement.as_designed(design), woven, design.tolerance_mm)
-  lay_out(level.strips, woven, design.tolerance_mm, 0)
+  (designed, tolerance) = (arrangement.as_designed(design), design.tolerance_mm)
+  level_order = arrange(designed, woven, tolerance, 0)
+  level = lay_out(level_order.strips, woven, tolerance, 0)
+  if stagger == 0 or level.doubtful_seams() == 0 { return level }
+
+  // The search starts from whichever order slides better, and the design's own wins a tie.
+  level_order_wins = cost_of(level_order.strips, woven, tolerance, stagger)
+    < cost_of(designed.strips, woven, tolerance, stagger)
+  start = if level_order_wins { level_order } else { designed }
+  slid = lay_out(arrange(start, woven, tolerance, stagger).strips, woven, tolerance, stagger)
+  if slid.doubtful_seams() < level.doubtful_seams() { slid } else { level }
 }
 
-fn arrange(start: Arrangement, woven: [Strip], tolerance: Tolerance) -> Arrangement {
-  costs = woven.map(
-    left => woven.map(
-      right => sliding.seam_cost(seams.spread(left.measured, right.measured), 0, tolerance)
-    )
-  )
+fn arrange(
+  start: Arrangement,
+  woven: [Strip],
+  tolerance: Tolerance,
+  stagger: Stagger,
+) -> Arrangement {
+  estimator = Estimator(woven, tolerance, stagger)
   search.improve(
     start,
-    order => {
-      var total = 0
-      for at in 1..order.size { total += costs[order[at - 1]][order[at]] }
-      total
-    },
-    order => cost_of(order, woven, tolerance, 0),
+    order => estimator.cost(order),
+    order => cost_of(order, woven, tolerance, stagger),
   )
 }
 

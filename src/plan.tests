@@ -1,11 +1,13 @@
 import ./design { Length }
-import ./samples { design_of, strips_of }
+import ./samples { design_of, random_lengths, strips_of }
 
-fn plan_for(patterns: [Str], lengths: [List<Length>]) -> Plan {
-  make(design_of(patterns), strips_of(lengths))
+fn plan_for(patterns: [Str], lengths: [List<Length>], stagger: Stagger = 0) -> Plan {
+  make(design_of(patterns), strips_of(lengths), stagger)
 }
 
 fn Plan.order(self) -> List<Int> { @places.map(place => place.strip) }
+fn Plan.shifts(self) -> List<Int> { @places.map(place => place.shift_mm) }
+fn Plan.worst_offsets(self) -> List<Int> { @seams.map(seam => seam.fit.worst_offset_mm) }
 fn Plan.verdicts(self) -> List<seams.Verdict> { @seams.map(seam => seam.fit.verdict) }
 
 test "interchangeable strips change places, and take their weavers' names with them" {
@@ -87,4 +89,46 @@ test "a plan for four alike strips is as good as any order of them" (
   for (first, second) in strips { lengths.push([first, second]) }
   plan = plan_for(["ab", "ab", "ab", "ab"], lengths)
   expect score(plan.order().map(strip => lengths[strip - 1])) == best_score(lengths, 0)
+}
+
+// No two of the strips are alike, and each one's second block is 100 mm long.
+fn plan_for_unlike(first_blocks: [Length], stagger: Stagger) -> Plan {
+  patterns: [Str] = ["aa", "bb", "cc", "dd"]
+  var lengths = List<List<Length>>()
+  for first in first_blocks { lengths.push([first, 100]) }
+  plan_for(patterns[..lengths.size], lengths, stagger)
+}
+
+test "sliding closes a seam only if a step within the tolerance matches all of its boundaries" {
+  near = plan_for_unlike([100, 106], 10)
+  expect near.shifts() == [3, 0] and near.verdicts() == [:approved]
+  far = plan_for_unlike([100, 107], 10)
+  expect far.shifts() == [0, 0] and far.verdicts() == [:doubtful] and far.worst_offsets() == [7]
+  both_ways = plan_for(["aa", "bb"], [[100, 100], [104, 92]], 10)
+  expect both_ways.shifts() == [0, 0] and both_ways.verdicts() == [:doubtful]
+  expect both_ways.seams[0].fit.mismatches.map(mismatch => mismatch.offset_mm) == [4, -4]
+}
+
+test "steps add up only as far as the stagger" {
+  roomy = plan_for_unlike([100, 105, 110], 4)
+  expect roomy.shifts() == [4, 2, 0] and roomy.verdicts() == [:approved, :approved]
+  tight = plan_for_unlike([100, 105, 110], 3)
+  expect tight.shifts() == [2, 0, 0] and tight.verdicts() == [:approved, :doubtful]
+  expect tight.worst_offsets() == [3, 5]
+}
+
+test "a good seam steps back to make room for the next" {
+  plan = plan_for_unlike([100, 105, 104, 109], 2)
+  expect plan.shifts() == [2, 0, 2, 0] and plan.doubtful_seams() == 0
+  expect plan.worst_offsets() == [3, 2, 3]
+}
+
+test "the order is chosen with sliding in mind" {
+  lengths: List<List<Length>> = [[105, 95], [104, 93], [100, 100]]
+  level = plan_for(["aa", "aa", "bb"], lengths)
+  expect level.order() == [1, 2, 3] and level.verdicts() == [:approved, :doubtful]
+  expect level.seams[1].fit.mismatches == [seams.Mismatch { block: 1, offset_mm: -4 }]
+  slid = plan_for(["aa", "aa", "bb"], lengths, 10)
+  expect slid.order() == [2, 1, 3] and slid.shifts() == [0, 0, 2]
+  expect slid.doubtful_seams() == 0 and slid.worst_offsets() == [3, 3]
 }

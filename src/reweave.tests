@@ -1,9 +1,10 @@
+import ./design { Stagger }
 import ./plan
 import ./samples { design_of, strips_of }
 
-fn advice_for(patterns: [Str], lengths: [List<Length>]) -> List<Int> {
+fn advice_for(patterns: [Str], lengths: [List<Length>], stagger: Stagger = 0) -> List<Int> {
   (design, woven) = (design_of(patterns), strips_of(lengths))
-  advise(design, woven, plan.make(design, woven).seams)
+  advise(design, woven, plan.make(design, woven, stagger).seams)
 }
 
 test "a strip strays by its worst boundary, even if it ends in the right place" {
@@ -15,6 +16,7 @@ test "a strip strays by its worst boundary, even if it ends in the right place" 
 test "each strip is listed once, with the furthest astray first" {
   expect advice_for(["aa", "bb", "cc"], [[108, 100], [100, 100], [110, 100]]) == [3, 1]
   expect advice_for(["aa", "bb", "cc"], [[100, 100], [110, 100], [100, 100]]) == [2]
+  expect advice_for(["aa", "aa", "bb"], [[105, 95], [104, 93], [100, 100]]) == [2]
 }
 
 test "a tie goes to the lower number, wherever the plan has put that strip" {
@@ -30,4 +32,11 @@ test "a tie goes to the lower number, wherever the plan has put that strip" {
 test "strips that stray together needn't be woven again" {
   expect advice_for(["a", "b"], [[110], [109]]).is_empty()
   expect advice_for(["a"], [[110]]).is_empty()
+}
+
+test "a seam that sliding closes needs no strip woven again, and shifts don't count as straying" {
+  expect advice_for(["aa", "bb", "cc"], [[100, 100], [105, 100], [110, 100]], 3) == [3]
+
+  // Strip 2 is shifted by 3, which would put it nearer the design than strip 3.
+  expect advice_for(["a", "b", "c"], [[100], [94], [105]], 3) == [2]
 }

@@ -63,7 +63,7 @@ fn show(_: Worker, request: Request, id: Str) -> PlanResponse {
     // None of this can change while a plan is issued, so it's what that plan was made from.
     woven = woven_order(state, id)
     if state.plans.get(id) is some(issued) { return describe(issued, woven, :issued) }
-    describe(plan.make(woven.design, woven.strips), woven, :draft)
+    describe(plan.make(woven.design, woven.strips, woven.stagger), woven, :draft)
   })
 }
 

@@ -6,7 +6,7 @@ import ./strip { Strip }
 // A millimeter of step costs more than all of a cloth's offsets could add up to, and a doubtful
 // seam costs more than all of its steps and offsets. So the cheapest cloth has the fewest doubtful
 // seams, then the smallest steps, and then the smallest offsets.
-const step_cost = max_strips * max_blocks * max_length
+pub const step_cost = max_strips * max_blocks * max_length
 const doubtful_cost = max_strips * max_stagger * step_cost
 
 pub fn seam_cost(spread: Spread, slide: Int, tolerance: Tolerance) -> Int {

@@ -209,7 +209,7 @@ test "a strip has no more blocks than its design" {
   expect breaks(rule, before, "ama", state => state.strips.put(first_strip, too_long))
 }
 
-fn plan_crediting(name: Str) -> Plan { plan.make(design_of(["a"]), [strip_by(name, [100])]) }
+fn plan_crediting(name: Str) -> Plan { plan.make(design_of(["a"]), [strip_by(name, [100])], 0) }
 
 fn issued() -> State {
   var state = entered()
