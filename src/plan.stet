@@ -164,9 +164,17 @@ fn arrange(
   estimator = Estimator(woven, tolerance, stagger)
   search.improve(
     start,
+    search_rounds(woven.size, stagger),
     order => estimator.cost(order),
     order => cost_of(order, woven, tolerance, stagger),
   )
+}
+
+// Judging a move takes several times as long with sliding. So that the largest order is planned
+// well within two seconds, a cloth of over 32 strips then gets only as many moves as one of 32.
+fn search_rounds(strips: Size, stagger: Stagger) -> Int {
+  if stagger == 0 or strips <= 32 { return search.full_rounds }
+  search.full_rounds * 32 * 32 / strips.pow(2)
 }
 
 fn cost_of(order: [Size], woven: [Strip], tolerance: Tolerance, stagger: Stagger) -> Int {

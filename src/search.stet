@@ -7,7 +7,7 @@ import ./arrangement { Arrangement }
 
 // With these, trials on cloths of up to 32 strips found the fewest doubtful seams, and nearly
 // always the smallest offsets. At 64 strips, they often missed the fewest.
-const rounds = 40
+pub const full_rounds = 40
 const moves_per_pair_of_strips = 10
 
 // It's fixed so that the same measurements always give the same plan.
@@ -17,6 +17,7 @@ const seed = 1
 // judged by `estimate`, which has to be quick, and only the end of each round by its real `cost`.
 pub fn improve(
   start: Arrangement,
+  rounds: Int,
   estimate: fn([Size]) -> Int,
   cost: fn([Size]) -> Int,
 ) -> Arrangement {

@@ -26,7 +26,12 @@ fn total_cost(strips: [Size], costs: [List<u32>]) -> Int {
 }
 
 fn improve_by(start: Arrangement, costs: [List<u32>]) -> Arrangement {
-  improve(start, strips => total_cost(strips, costs), strips => total_cost(strips, costs))
+  improve(
+    start,
+    full_rounds,
+    strips => total_cost(strips, costs),
+    strips => total_cost(strips, costs),
+  )
 }
 
 // Tries every way to fill the places after `placed`, and returns the least that their seams cost.
@@ -67,6 +72,11 @@ test "strips stay where they were designed if moving them gains nothing" {
 }
 
 test "a misleading estimate can't make the order worse" {
-  found = improve(cloth_of("aaaa"), estimate: strips => -strips[0], cost: strips => strips[0])
+  found = improve(
+    cloth_of("aaaa"),
+    full_rounds,
+    estimate: strips => -strips[0],
+    cost: strips => strips[0],
+  )
   expect found.strips == [0, 1, 2, 3]
 }

@@ -1,4 +1,4 @@
-// Takes the largest order and password that the limits allow through the built server.
+// Takes the largest order, stagger and password that the limits allow through the built server.
 import exec
 import json { Json }
 import settings
@@ -17,8 +17,9 @@ data Order is Json { title: Text, design: Design }
 data Entered is Json { id: Text, strips: Int }
 data Skills is Json { patterns: List<Text> }
 data Measurement is Json { measured_mm: Int }
-data Place { strip: Int }
-data Plan is Json { status: Text, doubtful_seams: Int, places: List<Place> }
+data Stagger is Json { stagger_mm: Int }
+data Place { strip: Int, shift_mm: Int }
+data Plan is Json { status: Text, doubtful_seams: Int, places: List<Place>, reweave: List<Int> }
 
 const strip_count = 64
 const block_count = 200
@@ -45,12 +46,12 @@ fn start() -> exec.Child {
 fn pattern(block: Int) -> Text { "pattern {block}".pad_end(120, '-') }
 
 // All of its strips are interchangeable.
-fn largest_order() -> Order {
+fn largest_order(tolerance_mm: Int = 3) -> Order {
   rows = List.filled_by(block_count, block => {
     Row { length_mm: Allowance {}, patterns: List.filled(strip_count, pattern(block)) }
   })
 
-  Order { title: "t".repeat(400), design: Design { tolerance_mm: 3, rows } }
+  Order { title: "t".repeat(400), design: Design { tolerance_mm, rows } }
 }
 
 // The same ASCII JSON, as long as a client could reasonably make it. It's deeply indented, and
@@ -73,13 +74,32 @@ fn put(api: web.Client, path: Url, body: Str) {
   _ = api.request(path, web.Request { method: "PUT", body: :bytes("application/json", body) })
 }
 
-// Every other strip runs long. So all of the seams are doubtful as designed, but only one need be.
-fn weave(api: web.Client, order_id: Str, number: Int) {
+fn weave(api: web.Client, order_id: Str, number: Int, length_of: fn(Int) -> Int) {
   _ = api.post("/orders/{order_id}/strips/{number}/claim", :empty)
-  measurement = json.encode(Measurement { measured_mm: 100 + number % 2 })
   for block in 1..=block_count {
+    measurement = json.encode(Measurement { measured_mm: length_of(block) })
     put(api, "/orders/{order_id}/strips/{number}/blocks/{block}", measurement)
   }
+}
+
+// The tolerance allows every step that the stagger does. The strips' first blocks are at least 51
+// mm apart, so no seam closes without sliding, and as designed none closes with it either.
+fn slide_largest_order(api: web.Client) {
+  id = api.post_json<Entered>("/orders", json.encode(largest_order(tolerance_mm: 50))).id
+  put(api, "/orders/{id}/stagger", json.encode(Stagger { stagger_mm: 50 }))
+  _ = tasks.map_index(strip_count, index => {
+    first = 100 + 51 * (index * 37 % strip_count)
+    weave(api, id, index + 1, block => if block == 1 { first } else { 100 })
+  })
+
+  began = Clock.monotonic()
+  draft = api.get_json<Plan>("/orders/{id}/plan")
+  drafted = Clock.monotonic()
+  _ = api.post("/orders/{id}/plan", :empty)
+  if drafted - began > 2s or Clock.monotonic() - drafted > 2s { panic("the plan took too long") }
+  if draft.doubtful_seams > strip_count / 4 { panic("sliding closed too few seams") }
+  issued = api.get_json<Plan>("/orders/{id}/plan")
+  if issued != (Plan { ..draft, status: "issued" }) { panic("the issued plan isn't the draft") }
 }
 
 // A password has up to 4,096 bytes.
@@ -109,12 +129,15 @@ fn main() {
   order = api.post_json<Entered>("/orders", at_its_longest(json.encode(largest_order())))
   if order.strips != strip_count { panic("the order has the wrong number of strips") }
 
-  _ = tasks.map_index(strip_count, index => weave(api, order.id, index + 1))
+  // Every other strip runs long. So all of the seams are doubtful as designed, but only one need
+  // be.
+  _ = tasks.map_index(strip_count, index => weave(api, order.id, index + 1, _ => 101 - index % 2))
   if api.get_json<Order>("/orders/{order.id}") != largest_order() { panic("the order has changed") }
   _ = api.get("/orders/{order.id}/strips")
   draft = api.get_json<Plan>("/orders/{order.id}/plan")
   if draft.doubtful_seams != 1 { panic("the strips aren't in the best order") }
   _ = api.post("/orders/{order.id}/plan", :empty)
+  slide_largest_order(api)
 
   // The plan is really on the disk.
   _ = exec.stop(server, :kill, 0s)
