@@ -7,6 +7,7 @@ import server/request_search
 import server/scenarios { Reply, TestClient, anonymous, as_user, kill, power_loss, start, wait }
 import server/two_worlds
 import ./model { Action, Cloth, Person, Slot, Workshop }
+import ./old_data
 import ./samples { design_of }
 
 with scenarios
@@ -425,6 +426,47 @@ test "a stagger closes a seam, in the draft and in the issued plan, until it's t
   })
 }
 
+test "a stagger that races with issuing the plan is either refused or in the plan" {
+  with_server(() => {
+    master = log_in("nana")
+    (ama, order) = (hire(master, "ama", ["a", "b"]), enter(master, ["a", "b"]))
+    for at, length in [100, 105] { _ = weave(ama, order, at + 1, [length]) }
+    expect set_stagger(master, order, 10).status() == 204
+    statuses = simulate(only: [], () => tasks.map_index(2, at => {
+      reply = if at == 0 { master.post("{order}/plan", "") } else { set_stagger(master, order, 0) }
+      reply.status()
+    }))
+
+    expect (statuses[0], statuses[1]) is (201, 204) | (201, 409) | (409, 204)
+    plan = ama.get("{order}/plan")
+    expect (plan.text_at("status") == "issued") == (statuses[0] == 201)
+    expect (plan.int_at("stagger_mm"), shifts_in(plan)[0])
+      == if statuses[1] == 204 { (0, 0) } else { (10, 2) }
+  })
+}
+
+fn main_on_an_old_plan() -> u8 {
+  old_data.save_issued_order("old") catch _ { return 1 }
+  main()
+}
+
+test "a plan from before there were staggers is level, and says what to weave again" {
+  scenarios.run(
+    main_on_an_old_plan,
+    settings: ["MASTER_NAME=nana", "MASTER_PASSWORD=nana password"],
+    () => {
+      (master, plan) = (log_in("nana"), "/orders/old/plan")
+      issued = master.get(plan)
+      expect issued.text_at("status") == "issued" and issued.json_at("seams.0.fit") == five_out
+      expect issued.int_at("stagger_mm") == 0 and shifts_in(issued) == [0, 0]
+      expect issued.json_at("reweave") == "[2]"
+      expect master.delete(plan).status() == 204
+      expect set_stagger(master, "/orders/old", 10).status() == 204
+      expect shifts_in(master.get(plan)) == [2, 0]
+    },
+  )
+}
+
 fn try_login(name: Str, password: Str) -> Reply {
   anonymous().post("/login", json.object().put("name", name).put("password", password).finish())
 }
@@ -757,6 +799,7 @@ fn Stage.act(self, person: Person, action: Action) -> Reply {
     :report(slot, block, length) => report(client, @strip(slot), block, length)
     :release(slot) => client.delete("{@strip(slot)}/claim")
     :set_aside(slot) => client.post("{@strip(slot)}/set-aside", "")
+    :set_stagger(cloth, stagger) => set_stagger(client, @order(cloth), stagger)
     :issue(cloth) => client.post("{@order(cloth)}/plan", "")
     :withdraw(cloth) => client.delete("{@order(cloth)}/plan")
     :admit_kofi(true) => client.put(path_of(kofi), `{"patterns":["a","b","c"]}`)
@@ -812,6 +855,7 @@ type Actions = List<Action> where it.size <= 12
 test "the server agrees with a plain model, before and after a power loss" (
   actions: Actions,
   first_to_try: Person,
+  needs_sliding: Bool,
 ) {
   set_time_limit(5m)
   with_server(() => {
@@ -829,6 +873,10 @@ test "the server agrees with a plain model, before and after a power loss" (
       stage.step(edit workshop, weaver, :claim_strip(slot))
       stage.step(edit workshop, weaver, :report(slot, 1, 100 + slot.number))
       if slot.cloth == :plain { stage.step(edit workshop, weaver, :report(slot, 2, 99)) }
+    }
+
+    if needs_sliding {
+      stage.step(edit workshop, :kofi, :report(Slot { cloth: :plain, number: 2 }, 1, 106))
     }
 
     // Everyone tries each action, so that it's both refused and allowed.

@@ -1,6 +1,8 @@
 // A plain model of the workshop, written from README.md, for main.tests to compare the server with.
-// It shares no code with the server.
+// It shares no logic with the server.
 import json { Json }
+import ./design { Length }
+import ./sliding_model
 
 // Nana is the master.
 pub type Person = nana | ama | kofi
@@ -14,6 +16,7 @@ pub table Cloth | first: Str | second: Str {
 
 pub type Number = Int where 1 <= it <= 2
 pub type Measurement = Int where 85 <= it <= 115
+pub type Stagger = Int where -1 <= it <= 51
 pub data Slot { cloth: Cloth, number: Number }
 
 pub type Action =
@@ -21,6 +24,7 @@ pub type Action =
   | report(Slot, Number, Measurement)
   | release(Slot)
   | set_aside(Slot)
+  | set_stagger(Cloth, Stagger)
   | issue(Cloth)
   | withdraw(Cloth)
   | admit_kofi(knows_c: Bool)
@@ -35,6 +39,7 @@ pub type Workshop {
   strips: Map<Slot, Piece> = Map(),
   set_aside: List<(Slot, Piece)> = [],
   issued: Set<Cloth> = Set(),
+  staggers: Map<Cloth, Int> = Map(),
 }
 
 pub fn Workshop.new() -> Workshop { Workshop {} }
@@ -90,6 +95,12 @@ pub fn Workshop.act(edit self, person: Person, action: Action) -> Int {
       @set_aside.push((slot, @strips.swap_remove(slot) else return 409))
       204
     }
+    :set_stagger(cloth, stagger) => {
+      if not (0 <= stagger <= 50) { return 400 }
+      if @issued.has(cloth) { return 409 }
+      @staggers[cloth] = stagger
+      204
+    }
     :issue(cloth) => if @is_woven(cloth) and @issued.add(cloth) { 201 } else { 409 }
     :withdraw(cloth) => if @issued.swap_remove(cloth) { 204 } else { 404 }
     :admit_kofi(knows_c) => {
@@ -111,13 +122,14 @@ pub data Listing { strips: List<Progress>, claimable: List<Int>, set_aside: List
 pub data Block { number: Int, pattern: Text, measured_mm: Int?, target_mm: Int? }
 pub data Sheet { strip: Progress, blocks: List<Block> }
 pub data Weaver { name: Text }
-pub data Place { strip: Int, weaver: Weaver }
+pub data Place { strip: Int, weaver: Weaver, shift_mm: Int }
 pub data Mismatch { block: Int, offset_mm: Int }
 pub data Fit { verdict: Text, worst_offset_mm: Int, mismatches: List<Mismatch> }
 pub data Seam { left_strip: Int, right_strip: Int, fit: Fit }
 
 pub data Plan {
   status: Text,
+  stagger_mm: Int,
   doubtful_seams: Int,
   places: List<Place>,
   seams: List<Seam>,
@@ -183,24 +195,32 @@ fn Piece.stray(self) -> Int {
 
 pub fn Workshop.plan(self, cloth: Cloth) -> Plan {
   [left, right] = slots(cloth).filter_map(slot => @strips.get(slot)) else panic("it's woven")
+  stagger_mm = @staggers.get(cloth) else 0
+  lengths = [left, right].map(piece => piece.measured.map(length => Length(length)))
+  shifts = sliding_model.best(lengths, 3, stagger_mm).shifts
+  start = shifts[1] - shifts[0]
   boundaries = [
-    Mismatch { block: 1, offset_mm: right.measured[0] - left.measured[0] },
-    Mismatch { block: 2, offset_mm: right.measured.sum() - left.measured.sum() },
+    Mismatch { block: 1, offset_mm: start + right.measured[0] - left.measured[0] },
+    Mismatch { block: 2, offset_mm: start + right.measured.sum() - left.measured.sum() },
   ]
   mismatches = boundaries.filter(boundary => boundary.offset_mm.abs() > 3)
   fit = Fit {
     verdict: if mismatches.is_empty() { "approved" } else { "doubtful" },
-    worst_offset_mm: max(boundaries[0].offset_mm.abs(), boundaries[1].offset_mm.abs()),
+    worst_offset_mm: max(
+      start.abs(),
+      max(boundaries[0].offset_mm.abs(), boundaries[1].offset_mm.abs()),
+    ),
     mismatches,
   }
 
   further_astray = if right.stray() > left.stray() { 2 } else { 1 }
   Plan {
     status: if @issued.has(cloth) { "issued" } else { "draft" },
+    stagger_mm,
     doubtful_seams: if fit.verdict == "doubtful" { 1 } else { 0 },
     places: [
-      Place { strip: 1, weaver: Weaver { name: left.weaver.name } },
-      Place { strip: 2, weaver: Weaver { name: right.weaver.name } },
+      Place { strip: 1, weaver: Weaver { name: left.weaver.name }, shift_mm: shifts[0] },
+      Place { strip: 2, weaver: Weaver { name: right.weaver.name }, shift_mm: shifts[1] },
     ],
     seams: [Seam { left_strip: 1, right_strip: 2, fit }],
     reweave: if fit.verdict == "doubtful" { [further_astray] } else { [] },

@@ -1,5 +1,7 @@
+import random
 import ./design { Length }
 import ./samples { design_of, random_lengths, strips_of }
+import ./sliding_model
 
 fn plan_for(patterns: [Str], lengths: [List<Length>], stagger: Stagger = 0) -> Plan {
   make(design_of(patterns), strips_of(lengths), stagger)
@@ -131,4 +133,40 @@ test "the order is chosen with sliding in mind" {
   slid = plan_for(["aa", "aa", "bb"], lengths, 10)
   expect slid.order() == [2, 1, 3] and slid.shifts() == [0, 0, 2]
   expect slid.doubtful_seams() == 0 and slid.worst_offsets() == [3, 3]
+}
+
+test "small cloths get the best order and shifts, or else the level plan" {
+  var rng = random.new(each(0..10))
+  orders: [[Int]] = [[1, 2, 3, 4], [3, 2, 1, 4], [1, 4, 3, 2], [3, 4, 1, 2]]
+  for _ in 0..20 {
+    (lengths, stagger) = (random_lengths(4, 2, edit rng), rng.between(1, 4))
+    level = plan_for(["aa", "bb", "aa", "bb"], lengths)
+    plan = plan_for(["aa", "bb", "aa", "bb"], lengths, stagger)
+    layings =
+      orders.map(order => sliding_model.best(order.map(strip => lengths[strip - 1]), 3, stagger))
+    chosen = orders.find_where(order => order == plan.order()) else panic("it keeps to the design")
+    best = layings.map(laying => laying.score).min() else panic("there are four orders")
+    expect plan.shifts() == layings[chosen].shifts
+    expect chosen == 0 or layings[chosen].score < layings[0].score
+    if best.0 < level.doubtful_seams() {
+      expect layings[chosen].score == best
+    } else {
+      expect plan == level
+    }
+  }
+}
+
+test "strips stay in the design's order if moving them only ties with it" {
+  plan = plan_for(["a", "a", "a"], [[110], [105], [100]], 10)
+  expect plan.order() == [1, 2, 3] and plan.shifts() == [0, 2, 4]
+}
+
+test "on cloths of 24 strips, choosing the order closes more seams than sliding alone does" {
+  var rng = random.new(each(0..3))
+  columns = List.filled_by(24, at => (if at % 2 == 0 { "a" } else { "b" }).repeat(35))
+  design = Design { ..design_of(columns.map(column => column[..])), tolerance_mm: 5 }
+  woven = strips_of(random_lengths(24, 35, edit rng))
+  level = make(design, woven, 0)
+  same_order = lay_out(level.places.map(place => Size(place.strip - 1)), woven, 5, 10)
+  expect make(design, woven, 10).doubtful_seams() < same_order.doubtful_seams()
 }

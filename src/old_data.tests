@@ -1,0 +1,47 @@
+// Saves an order in the types that the server had before there were staggers.
+import server/rules
+import server/saved_state
+import server/store
+import ./plan { Seam }
+import ./samples { design_of, strips_of }
+import ./seams { Fit, Mismatch }
+import ./state { Order, StripKey }
+import ./strip { Strip, Weaver }
+
+data Place { strip: Int, weaver: Weaver }
+data Plan { places: List<Place>, seams: List<Seam> }
+
+type State {
+  orders: store.Table<Text, Order> = store.Table(),
+  strips: store.Table<StripKey, Strip> = store.Table(),
+  plans: store.Table<Text, Plan> = store.Table(),
+}
+
+State is store.Tables
+
+State is saved_state.Stored {
+  keeps_members = true
+
+  fn rules(_before: State, _after: State, edit _tx: saved_state.Tx) {}
+}
+
+const database = saved_state.Database<State>.new()
+
+// Its strips' first blocks are 100 and 105 mm long.
+pub fn save_issued_order(id: Str) {
+  strips = strips_of([[100, 100], [105, 100]])
+  mismatches = [1, 2].map(block => Mismatch { block, offset_mm: 5 })
+  fit = Fit { verdict: :doubtful, worst_offset_mm: 5, mismatches }
+  issued = Plan {
+    places: List.filled_by(2, at => Place { strip: at + 1, weaver: strips[at].weaver }),
+    seams: [Seam { left_strip: 1, right_strip: 2, fit }],
+  }
+
+  with saved_state.Store = database.open() {
+    database.change(rules.no_caller(), (state, _) => {
+      state.orders.insert(id, Order { title: "Stole", design: design_of(["aa", "bb"]) })
+      for index, strip in strips { state.strips.insert((id, index), strip) }
+      state.plans.insert(id, issued)
+    })
+  }
+}
