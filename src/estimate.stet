@@ -1,5 +1,5 @@
 // Estimates what an order of strips would cost with its best shifts. The search tries over a
-// million orders of the largest cloth, which is too many for `sliding.least_cost`.
+// million orders of the largest cloth, which is too many for `sliding.best_shifts`.
 import ./design { Stagger, Tolerance }
 import ./seams { Spread }
 import ./sliding { seam_cost, step_cost }

@@ -178,7 +178,8 @@ fn search_rounds(strips: Size, stagger: Stagger) -> Int {
 }
 
 fn cost_of(order: [Size], woven: [Strip], tolerance: Tolerance, stagger: Stagger) -> Int {
-  sliding.least_cost(order.map(index => woven[index]), tolerance, stagger)
+  cloth = order.map(index => woven[index])
+  sliding.total_cost(cloth, sliding.best_shifts(cloth, tolerance, stagger), tolerance)
 }
 
 // Gives the strips their best shifts for this order, and judges the seams.

@@ -35,6 +35,22 @@ pub spec fn worst_offset(left: [Length], right: [Length], slide: Int) -> Int {
   worst_within(left, right, left.size, slide)
 }
 
+proof fn worst_covers(left: [Length], right: [Length], blocks: Int, tolerance: Int, slide: Int) {
+  require 0 <= blocks <= left.size and left.size == right.size
+  claim (worst_within(left, right, blocks, slide) <= tolerance)
+    == every at in 0..=blocks { offset_after(left, right, at, slide).abs() <= tolerance }
+
+  if blocks > 0 { worst_covers(left, right, blocks - 1, tolerance, slide) }
+  prove offset_after(left, right, 0, slide) == slide
+}
+
+pub proof fn worst_decides(left: [Length], right: [Length], tolerance: Int, slide: Int) {
+  require left.size == right.size
+  claim lines_up(left, right, tolerance, slide) == (worst_offset(left, right, slide) <= tolerance)
+
+  worst_covers(left, right, left.size, tolerance, slide)
+}
+
 pub fn fit(left: [Length], right: [Length], tolerance: Tolerance, slide: Int = 0) -> Fit {
   require left.size == right.size and slide.abs() <= tolerance
   claim (result.verdict is :approved) == lines_up(left, right, tolerance, slide)
@@ -83,11 +99,20 @@ pub data Spread { lowest: Int, highest: Int }
 
 pub fn Spread.worst_offset(self, slide: Int) -> Int { max(@highest + slide, -(@lowest + slide)) }
 
+// The same, for claims, where it can't overflow.
+pub spec fn Spread.reach(self, slide: Int) -> Int { max(@highest + slide, -(@lowest + slide)) }
+
 pub fn spread(left: [Length], right: [Length]) -> Spread {
   require left.size == right.size
+  claim every slide: Int { result.reach(slide) == worst_offset(left, right, slide) }
 
   var offset = 0, lowest = 0, highest = 0
   for at in 0..left.size {
+    invariant offset == offset_after(left, right, at, 0)
+    invariant every slide: Int {
+      max(highest + slide, -(lowest + slide)) == worst_within(left, right, at, slide)
+    }
+
     offset += right[at] - left[at]
     lowest = min(lowest, offset)
     highest = max(highest, offset)
