@@ -1,12 +1,14 @@
 // The sewer's plan: which strip goes where, how far it's shifted, who wove it, and which seams are
 // doubtful.
+part proofs/plan
+
 import json { Json }
 import ./arrangement { Arrangement }
 import ./design { Design, Stagger, Tolerance }
 import ./estimate { Estimator }
 import ./seams { Fit }
 import ./search
-import ./sliding
+import ./sliding { cost_in, doubtful_in, is_allowed, is_best }
 import ./strip { Strip, Weaver }
 
 // `strip` is the number that it was woven under. Its starting end lies `shift_mm` further along.
@@ -87,22 +89,44 @@ pub fn Draft.plan_for(self, design: Design, woven: [Strip], stagger: Stagger) ->
   if design == @design and woven == @woven and stagger == @stagger { @plan } else { none }
 }
 
-// How many seams would be doubtful if these strips were sewn from left to right.
-spec fn doubtful_in(cloth: [Strip], tolerance: Int) -> Int {
-  range_list(1, cloth.size)
-    .count(at => not seams.lines_up(cloth[at - 1].measured, cloth[at].measured, tolerance, 0))
+spec fn cloth_of(plan: Plan, woven: [Strip]) -> [Strip] {
+  require every place in plan.places { 1 <= place.strip <= woven.size }
+  claim result.size == plan.places.size
+
+  plan.places.map(place => woven[place.strip - 1])
 }
 
-// The total of those seams' worst offsets.
-spec fn offsets_in(cloth: [Strip]) -> Int {
-  range_list(1, cloth.size)
-    .sum(at => seams.worst_offset(cloth[at - 1].measured, cloth[at].measured, 0))
+spec fn shifts_of(plan: Plan) -> [Int] { plan.places.map(place => place.shift_mm) }
+
+// However its strips are shifted, this cloth has at least that many doubtful seams.
+spec fn has_at_least(cloth: [Strip], doubtful: Int, tolerance: Int, stagger: Int) -> Bool {
+  every shifts: [Int] {
+    if is_allowed(shifts, cloth.size, tolerance, stagger) {
+      doubtful <= doubtful_in(cloth, shifts, tolerance)
+    }
+  }
 }
 
-spec fn is_better(cloth: [Strip], other: [Strip], tolerance: Int) -> Bool {
-  (doubtful, other_doubtful) = (doubtful_in(cloth, tolerance), doubtful_in(other, tolerance))
-  doubtful < other_doubtful
-    or (doubtful == other_doubtful and offsets_in(cloth) < offsets_in(other))
+// No strip moves, unless that's better than the design's own order with any shifts.
+spec fn moves_only_to_gain(plan: Plan, woven: [Strip], tolerance: Int, stagger: Int) -> Bool {
+  if any at, place in plan.places { place.strip != at + 1 } {
+    every shifts: [Int] {
+      if is_allowed(shifts, woven.size, tolerance, stagger) {
+        cost_in(cloth_of(plan, woven), shifts_of(plan), tolerance)
+          < cost_in(woven, shifts, tolerance)
+      }
+    }
+  }
+}
+
+// A stagger either saves a doubtful seam, or changes nothing.
+pub proof fn stagger_never_hurts(design: Design, woven: [Strip], stagger: Stagger) {
+  require woven.size == design.strip_count() and woven.all(strip => strip.is_woven(design))
+  claim if make(design, woven, stagger) returns plan {
+    if make(design, woven, 0) returns level {
+      plan == level or plan.doubtful_seams() < level.doubtful_seams()
+    }
+  }
 }
 
 // `woven` has a finished strip for each of the design's columns.
@@ -136,23 +160,35 @@ pub fn make(design: Design, woven: [Strip], stagger: Stagger) -> Plan {
   // Its marks are just what `seams.fit` gives for those two strips.
   claim result.marks_seams(woven, design.tolerance_mm)
 
+  // No strip is shifted beyond the stagger, and no step exceeds the tolerance.
+  claim result.slides_within(stagger, design.tolerance_mm)
+
+  // The shifts are exactly the best for this order of strips.
+  claim is_best(shifts_of(result), cloth_of(result, woven), design.tolerance_mm, stagger)
+
   // The order is no worse than the design's own, and no strip moves unless it's better.
-  claim result.doubtful_seams() <= doubtful_in(woven, design.tolerance_mm)
-  claim if any at, place in result.places { place.strip != at + 1 } {
-    is_better(result.places.map(place => woven[place.strip - 1]), woven, design.tolerance_mm)
-  }
+  claim has_at_least(woven, result.doubtful_seams(), design.tolerance_mm, stagger)
+  claim moves_only_to_gain(result, woven, design.tolerance_mm, stagger)
 
   (designed, tolerance) = (arrangement.as_designed(design), design.tolerance_mm)
+  prove in_order(designed.strips, woven) == woven
+  prove sliding.is_cloth(woven)
   level_order = arrange(designed, woven, tolerance, 0)
   level = lay_out(level_order.strips, woven, tolerance, 0)
-  if stagger == 0 or level.doubtful_seams() == 0 { return level }
+  proof beats_design(level, level_order, designed, woven, tolerance, 0)
+  if stagger == 0 { return level }
 
   // The search starts from whichever order slides better, and the design's own wins a tie.
   level_order_wins = cost_of(level_order.strips, woven, tolerance, stagger)
     < cost_of(designed.strips, woven, tolerance, stagger)
   start = if level_order_wins { level_order } else { designed }
-  slid = lay_out(arrange(start, woven, tolerance, stagger).strips, woven, tolerance, stagger)
-  if slid.doubtful_seams() < level.doubtful_seams() { slid } else { level }
+  slid_order = arrange(start, woven, tolerance, stagger)
+  slid = lay_out(slid_order.strips, woven, tolerance, stagger)
+  proof beats_design(slid, slid_order, designed, woven, tolerance, stagger)
+  if slid.doubtful_seams() < level.doubtful_seams() { return slid }
+
+  proof level_stands(level, slid, woven, tolerance, stagger)
+  level
 }
 
 fn arrange(
@@ -161,6 +197,10 @@ fn arrange(
   tolerance: Tolerance,
   stagger: Stagger,
 ) -> Arrangement {
+  require start.strips.size == woven.size
+  claim result.kinds == start.kinds
+  claim result == start or is_cheaper(result.strips, start.strips, woven, tolerance, stagger)
+
   estimator = Estimator(woven, tolerance, stagger)
   search.improve(
     start,
@@ -178,12 +218,20 @@ fn search_rounds(strips: Size, stagger: Stagger) -> Int {
 }
 
 fn cost_of(order: [Size], woven: [Strip], tolerance: Tolerance, stagger: Stagger) -> Int {
+  claim is_least_cost(in_order(order, woven), result, tolerance, stagger)
+
   cloth = order.map(index => woven[index])
   sliding.total_cost(cloth, sliding.best_shifts(cloth, tolerance, stagger), tolerance)
 }
 
 // Gives the strips their best shifts for this order, and judges the seams.
 fn lay_out(order: [Size], woven: [Strip], tolerance: Tolerance, stagger: Stagger) -> Plan {
+  claim is_laid_out(result, order, woven, tolerance, stagger)
+  claim result.slides_within(stagger, tolerance) and result.marks_seams(woven, tolerance)
+  claim every index in 0..woven.size {
+    result.places.count(place => place.strip == index + 1) == order.count(each => each == index)
+  }
+
   cloth = order.map(index => woven[index])
   shifts = sliding.best_shifts(cloth, tolerance, stagger)
   places = List.filled_by(order.size, at => {
@@ -201,5 +249,8 @@ fn lay_out(order: [Size], woven: [Strip], tolerance: Tolerance, stagger: Stagger
     ),
   })
 
+  prove places.map(place => woven[place.strip - 1]) == cloth
+  prove places.map(place => place.shift_mm) == shifts
+  proof marks_are_counted(judged, cloth, shifts, tolerance)
   Plan { places, seams: judged }
 }

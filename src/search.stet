@@ -13,6 +13,9 @@ const moves_per_pair_of_strips = 10
 // It's fixed so that the same measurements always give the same plan.
 const seed = 1
 
+// A claim can say that this returns, but not that a closure does.
+fn cost_of(cloth: Arrangement, cost: fn([Size]) -> Int) -> Int { cost(cloth.strips) }
+
 // Returns `start` itself unless something costs less, so strips don't move for nothing. Moves are
 // judged by `estimate`, which has to be quick, and only the end of each round by its real `cost`.
 pub fn improve(
@@ -23,14 +26,17 @@ pub fn improve(
 ) -> Arrangement {
   require not start.strips.is_empty()
   claim result.kinds == start.kinds
-  claim result == start or cost(result.strips) < cost(start.strips)
+  claim cost_of(result, cost) returns _ and cost_of(start, cost) returns _
+  claim result == start or cost_of(result, cost) < cost_of(start, cost)
 
-  var best = copy start, least = cost(start.strips), rng = random.new(seed)
+  var best = copy start, least = cost_of(start, cost), rng = random.new(seed)
   for _ in 0..rounds {
+    invariant cost_of(best, cost) returns _ and cost_of(best, cost) == least
+
     var shuffled = copy best
     for _ in 0..start.strips.size { move_at_random(edit shuffled, edit rng) }
     found = descend(shuffled, estimate, edit rng)
-    found_cost = cost(found.strips)
+    found_cost = cost_of(found, cost)
     if found_cost < least {
       best = found
       least = found_cost

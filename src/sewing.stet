@@ -32,6 +32,7 @@ fn describe(sewing_plan: Plan, woven: WovenOrder, status: Status) -> PlanRespons
   claim result.status == status and result.stagger_mm == woven.stagger
   claim result.places == sewing_plan.places and result.seams == sewing_plan.seams
   claim result.doubtful_seams == result.seams.count(seam => seam.fit.verdict is not :approved)
+  claim result.reweave == reweave.advise(woven.design, woven.strips, result.seams)
 
   Plan { places, seams } = sewing_plan
   PlanResponse {

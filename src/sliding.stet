@@ -1,7 +1,7 @@
 // Chooses how far to shift each strip of a cloth, so that its seams close.
 part proofs/sliding
 
-import ./design { max_blocks, max_length, max_stagger, max_strips, Stagger, Tolerance }
+import ./design { Length, max_blocks, max_length, max_stagger, max_strips, Stagger, Tolerance }
 import ./seams { Spread }
 import ./strip { Strip }
 
@@ -12,16 +12,25 @@ pub spec fn is_allowed(shifts: [Int], strips: Int, tolerance: Int, stagger: Int)
     and every at in 0..strips - 1 { slide_at(shifts, at).abs() <= tolerance }
 }
 
-pub spec fn slide_at(shifts: [Int], seam: Int) -> Int { shifts[seam + 1] - shifts[seam] }
+pub spec fn slide_at(shifts: [Int], seam: Int) -> Int {
+  (shifts.get(seam + 1) else 0) - (shifts.get(seam) else 0)
+}
+
+spec fn lengths_at(cloth: [Strip], place: Int) -> [Length] { cloth.get(place)?.measured else [] }
 
 spec fn worst_at(cloth: [Strip], seam: Int, slide: Int) -> Int {
-  seams.worst_offset(cloth[seam].measured, cloth[seam + 1].measured, slide)
+  seams.worst_offset(lengths_at(cloth, seam), lengths_at(cloth, seam + 1), slide)
 }
 
 // How many seams would be doubtful if these strips were sewn from left to right, with these shifts.
 pub spec fn doubtful_in(cloth: [Strip], shifts: [Int], tolerance: Int) -> Int {
   range_list(0, cloth.size - 1).count(at => {
-    not seams.lines_up(cloth[at].measured, cloth[at + 1].measured, tolerance, slide_at(shifts, at))
+    not seams.lines_up(
+      lengths_at(cloth, at),
+      lengths_at(cloth, at + 1),
+      tolerance,
+      slide_at(shifts, at),
+    )
   })
 }
 

@@ -163,3 +163,16 @@ proof fn follower_wins(
     follower_wins_tie(least, cloth, shifts, other, tolerance, stagger, at)
   }
 }
+
+pub proof fn no_steps_is_level(cloth: [Strip], shifts: [Int], level: [Int], tolerance: Int) {
+  require cloth.size >= 1
+    and shifts.size == cloth.size
+    and is_allowed(level, cloth.size, tolerance, 0)
+  claim steps_in(level) == 0
+  claim if steps_in(shifts) == 0 {
+    cost_in(cloth, shifts, tolerance) == cost_in(cloth, level, tolerance)
+  }
+
+  prove every at in 0..cloth.size - 1 { slide_at(level, at) == 0 }
+  prove every at in 0..cloth.size - 1 { slide_at(shifts, at).abs() <= steps_in(shifts) }
+}
