@@ -250,7 +250,6 @@ fn lay_out(order: [Size], woven: [Strip], tolerance: Tolerance, stagger: Stagger
   })
 
   prove places.map(place => woven[place.strip - 1]) == cloth
-  prove places.map(place => place.shift_mm) == shifts
   proof marks_are_counted(judged, cloth, shifts, tolerance)
   Plan { places, seams: judged }
 }

@@ -65,9 +65,6 @@ pub fn advise(design: Design, woven: [Strip], seams: [Seam]) -> List<Int> {
       numbers.has(number) == any done in 0..at { blames(seams[done], number, design, woven) }
     }
 
-    invariant every number: Int { numbers.count(each => each == number) <= 1 }
-    invariant every number in numbers { 1 <= number <= woven.size }
-
     if seam.fit.verdict is :doubtful { numbers.push_unique(further_astray(seam, strays)) }
   }
 

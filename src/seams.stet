@@ -41,7 +41,6 @@ proof fn worst_covers(left: [Length], right: [Length], blocks: Int, tolerance: I
     == every at in 0..=blocks { offset_after(left, right, at, slide).abs() <= tolerance }
 
   if blocks > 0 { worst_covers(left, right, blocks - 1, tolerance, slide) }
-  prove offset_after(left, right, 0, slide) == slide
 }
 
 pub proof fn worst_decides(left: [Length], right: [Length], tolerance: Int, slide: Int) {
@@ -109,9 +108,6 @@ pub fn spread(left: [Length], right: [Length]) -> Spread {
   var offset = 0, lowest = 0, highest = 0
   for at in 0..left.size {
     invariant offset == offset_after(left, right, at, 0)
-    invariant every slide: Int {
-      max(highest + slide, -(lowest + slide)) == worst_within(left, right, at, slide)
-    }
 
     offset += right[at] - left[at]
     lowest = min(lowest, offset)

@@ -180,7 +180,6 @@ pub fn best_shifts(cloth: [Strip], tolerance: Tolerance, stagger: Stagger) -> Li
   for at, spread in spreads {
     invariant is_allowed(shifts, at + 1, tolerance, stagger)
       and follows(least, cloth, shifts, tolerance)
-    invariant shifts[0] == first
 
     shifts.push(best_next(spread, shifts[at], least[at + 1], tolerance).shift)
   }

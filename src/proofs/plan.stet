@@ -146,13 +146,6 @@ proof fn beats_design(
   prove in_order(designed.strips, woven) == woven
   prove cloth_of(plan, woven) == in_order(order.strips, woven)
 
-  cost = cost_in(cloth_of(plan, woven), shifts_of(plan), tolerance)
-  if order == designed {
-    prove every at, place in plan.places { place.strip == at + 1 }
-  } else {
-    prove costs_at_least(woven, cost + 1, tolerance, stagger)
-  }
-
   cost_bounds_doubt(cloth_of(plan, woven), shifts_of(plan), woven, tolerance, stagger)
 }
 

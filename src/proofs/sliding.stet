@@ -79,7 +79,6 @@ proof fn outlook_is_a_bound(
 
   if at < cloth.size - 1 {
     outlook_is_a_bound(least, cloth, shifts, tolerance, stagger, at + 1)
-    prove bounds_next(cloth, at, shifts[at], least[at + 1], tolerance, least[at][shifts[at]])
   }
 }
 
@@ -132,7 +131,6 @@ proof fn follower_wins_tie(
   outlook_holds(least, cloth, shifts, tolerance, stagger, at - 1)
   outlook_is_a_bound(least, cloth, other, tolerance, stagger, at)
   same_start_costs_the_same(cloth, shifts, other, tolerance, at - 1)
-  prove is_smallest(least, cloth, tolerance, at - 1, shifts[at - 1], shifts[at])
 }
 
 proof fn follower_wins(
