@@ -3,7 +3,8 @@
 An HTTP service that shares a kente order among a workshop's weavers, strip by strip. The master
 enters a design, and weavers claim strips and report each block's length. The service adjusts their
 remaining targets, puts interchangeable strips in an order that lines up, and gives the sewer a plan
-with the doubtful seams marked.
+with the doubtful seams marked. If the master allows, it slides strips to close their seams. For the
+seams that stay doubtful, it says which strips to weave again.
 
 ## Running it
 
@@ -49,6 +50,40 @@ them. In this seam, block 1 ends 6 mm earlier on the right than on the left:
 ```json
 {"left_strip":1,"right_strip":2,"fit":{"verdict":"doubtful","worst_offset_mm":6,"mismatches":[{"block":1,"offset_mm":-6}]}}
 ```
+
+## Sliding strips
+
+A plan lays all of the strips' starting ends level, until the master sets a **stagger**. That's how
+uneven the cloth's starting edge may be, from 0 to 50 mm. It can be set before or after the weaving,
+but an issued plan has to be withdrawn first:
+
+    api "$nana" DELETE "$order/plan"
+    api "$nana" PUT "$order/stagger" '{"stagger_mm":10}'
+    api "$nana" GET "$order/plan"
+
+The three places now have a `shift_mm` of 0, 3 and 3, and both seams are approved.
+
+**To lay out the cloth,** the sewer marks one straight starting line. Each strip's starting end goes
+`shift_mm` beyond that line, towards the far end. A shift is measured from the line, and not from
+the strip beside it. So here strip 1 starts on the line, and strips 2 and 3 both start 3 mm past it.
+A seam's verdict and offsets are for the strips as they then lie, and its `worst_offset_mm` counts
+their starting ends too.
+
+A seam's **step** is the size of the difference between its two shifts, and never exceeds the
+tolerance. The plan wants the fewest doubtful seams, then the smallest total of steps, and then the
+smallest total of worst offsets. If sliding saves no seam, it stays as it is with a stagger of 0.
+
+## Weaving a strip again
+
+A plan's `reweave` lists, from each doubtful seam, the strip that strays further from the design's
+boundaries, with no shift counted. The furthest astray comes first, and ties go to the lower number.
+With no stagger, the first cloth's is `[1]`. To act on it:
+1. If the plan is issued, the master tells the sewer, and withdraws it with `DELETE /orders/:id/plan`.
+2. The master sets the first strip on the list aside, with `POST /orders/:id/strips/:n/set-aside`.
+3. A weaver claims that strip, and weaves it afresh.
+4. The master looks at the new draft. Its order and shifts may have changed, and so may its list.
+
+It's only advice. The master can issue the plan as it is, or set aside any other strip.
 
 ## People and passwords
 
@@ -102,8 +137,9 @@ A worker is a master, or anyone whom a master has let in. A sewer needs no patte
 | `PUT /people/:id` | master | Lets someone in, and sets the `patterns` that they know |
 | `DELETE /people/:id` | master | Dismisses someone whom you outrank. Their strips stay in their name |
 | `PUT /people/:id/password` | master | Sets the `password` of someone whom you outrank, and ends all their tokens |
-| `POST /orders` | master | Enters an order, which can't be edited or removed afterward |
-| `GET /orders`, `GET /orders/:id` | worker | Lists the orders, newest first, or shows a design |
+| `POST /orders` | master | Enters an order, which can't be removed afterward, nor its title or design edited |
+| `GET /orders`, `GET /orders/:id` | worker | Lists the orders, newest first, or shows one's design and `stagger_mm` |
+| `PUT /orders/:id/stagger` | master | Sets `stagger_mm`, from 0 to 50, unless the plan is issued |
 | `GET /orders/:id/strips` | worker | Shows progress, what you could claim, and what was set aside |
 | `GET /orders/:id/strips/:n` | worker | Shows a strip's patterns, measurements and targets |
 | `POST /orders/:id/strips/:n/claim` | worker | Claims a strip |
@@ -112,7 +148,7 @@ A worker is a master, or anyone whom a master has let in. A sewer needs no patte
 | `POST /orders/:id/strips/:n/set-aside` | master | Frees a strip to be woven afresh, and keeps the old one on record |
 | `GET /orders/:id/plan` | worker | Shows the issued plan, or a draft once every strip is woven |
 | `POST /orders/:id/plan` | master | Issues the plan. Sew only from one whose `status` is `issued` |
-| `DELETE /orders/:id/plan` | master | Withdraws it, so that strips can change again. Tell the sewer first |
+| `DELETE /orders/:id/plan` | master | Withdraws it, so that the strips and stagger can change again. Tell the sewer first |
 | `GET /healthz` | anyone | Says whether the server is ready |
 
 Strips and blocks count from 1. Lengths are whole millimeters, up to 10,000. A design has up to 64
@@ -126,11 +162,19 @@ gets 409 `already_done`. If the reply to changing your own is lost, log in with 
 Proved of every plan and weaver's sheet that's worked out:
 - Each place in a plan has a strip with the master's sequence of patterns for that place.
 - A plan uses each strip exactly once, and names that strip's weaver.
-- A seam is approved if all of its block boundaries match within the tolerance, and only then.
+- No strip is shifted beyond the stagger, and no step exceeds the tolerance.
+- A seam is approved if, with its strips as shifted, all of its boundaries match within the
+  tolerance, and only then.
 - A seam shows its exact worst offset, and lists just the blocks that end out of tolerance, each
   with its offset. `doubtful_seams` counts the seams that aren't approved.
-- A plan has no more doubtful seams than the design's own order. No strip moves unless that gives
-  fewer of them, or as many with a smaller total of worst offsets.
+- The shifts are exactly the best for the plan's order of strips: the fewest doubtful seams, then the
+  smallest total of steps, then of worst offsets, and then the smaller shift at the leftmost place
+  that differs.
+- A plan has no more doubtful seams than the design's own order has with any allowed shifts. No
+  strip moves unless that's better by the first three of those.
+- A plan has fewer doubtful seams than it would with a stagger of 0, or else the same places and seams.
+- `reweave` has just the strip that strays further at each doubtful seam. Each is there once, with the
+  furthest astray first, and ties go to the lower number.
 - A sheet shows the strip's patterns, measurements and drift, and a target for every other block.
 - Each target is in the master's range, and ends its block as near the design's boundary as that
   range allows. Following one never takes a strip further out of line.
@@ -138,8 +182,9 @@ Proved of every plan and weaver's sheet that's worked out:
 Proved of every route, trusting the library's store and its record of who is calling, and checked
 again at each change:
 - Nobody who has joined or been dismissed is promoted to master.
-- Only a master enters orders, records patterns, sets strips aside, and issues or withdraws plans.
-- An order is never altered.
+- Only a master enters orders, records patterns, sets staggers, sets strips aside, and issues or
+  withdraws plans.
+- An order's title and design are never altered.
 - Only someone who's in the workshop changes a strip, so a dismissed weaver can't.
 - A strip is claimed only by someone who's on record as knowing its patterns, and in their own name.
   It stays in their name, only they can change its measurements, and only they or a master can
@@ -148,8 +193,9 @@ again at each change:
 - A begun strip stays on record, even if it's set aside. That record only gains the strip that was
   there, just as it was.
 - A plan is issued only once every strip is woven. It uses each of its order's strips once, keeps
-  the master's patterns, names the right weavers, and marks the seams by the latest measurements.
-- While a plan is issued, neither it nor its strips change.
+  the master's patterns, names the right weavers, and marks the seams by the latest measurements
+  and its own shifts. Those are within the order's stagger, and its steps are within the tolerance.
+- While a plan is issued, it, its strips and its stagger don't change.
 
 Proved of the change that records a measurement: it accepts just the weaver's own next or earlier
 block, while no plan is issued. It sets that length and no other, and makes the sheet from the result.
@@ -172,6 +218,10 @@ Only tested:
   compared with the server over generated requests.
 - How much better the strips' order is than the design's own. The search matches trying every order
   on the small cloths in the tests, but it may miss the best one, and often does at 64 strips.
+  With a stagger, it tries fewer orders on cloths of over 32 strips.
+- That the largest order, with the largest stagger, is drafted and issued within two seconds each.
+  Each took about 0.6 s when measured.
+- That a plan issued before there were staggers still opens, with shifts of 0 and a `reweave`.
 - Who may use each route, and that nobody outside the workshop can tell what it's weaving. The
   compiler does make every route ask for a role, outside the modules for accounts and people, but
   not for the right one. It also keeps a route from giving a role without the master.

@@ -12,8 +12,12 @@
 // - A plan alters the sequence of patterns, drops or repeats a strip, approves a seam that's out of
 //   tolerance, or marks one wrongly. The claims on `plan.make` and `seams.fit` rule that out.
 // - A plan is worse than the design's own order. The claims on `plan.make` rule that out too.
-// - A plan is issued that isn't true to its order's strips, or it or one of them changes afterward.
-//   `State.rules` refuses that.
+// - A strip is shifted beyond the stagger, or a step exceeds the tolerance. The claims on
+//   `plan.make` rule that out, and `State.rules` refuses such a plan.
+// - Someone other than a master sets a stagger. `State.rules` refuses that.
+// - A stagger makes for more doubtful seams. `plan.stagger_never_hurts` rules that out.
+// - A plan is issued that isn't true to its order's strips, or it, one of them or its stagger
+//   changes afterward. `State.rules` refuses that.
 // - An outsider sees an order. Each handler names a role, as the limits in package.stet require.
 // - Someone gets a role without the master. Those limits refuse that too.
 // - A request makes a master, or leaves the workshop without one. `State.rules` and those limits
