@@ -1,7 +1,11 @@
 # Notes
 
 ## Open questions
-None.
+- A piece that's brought back "takes the place of whatever is at that number". Should that strip be
+  kept? For now it's set aside, since rules 5 and 6 don't let its credit or measurements be lost.
+  So is a claim with no measurements, as when you set one aside yourself.
+- Should a piece come back while the plan is issued? For now that gets 409 `plan_issued`, since
+  rule 7 doesn't let the plan's strips change. Withdraw the plan first.
 
 ## Rules that must always hold
 1. My sequence of patterns is never altered: every place in the cloth gets a strip with the
@@ -11,9 +15,10 @@ None.
 3. A seam is approved just if, with the strips laid as the plan says, every boundary along it
    matches within my tolerance.
 4. The plan uses each strip exactly once.
-5. A strip is credited to the weaver who wove it, even once I've set it aside. Nobody else can take
-   it or report on it, only they or I can free it, and nobody claims a strip without knowing its
-   patterns. Once I've dismissed someone, they can't change even their own strips.
+5. A strip is credited to the weaver who wove it, even once I've set it aside or brought another
+   back in its place. Nobody else can take it or report on it, only they or I can free it, and
+   nobody claims a strip without knowing its patterns. Once I've dismissed someone, they can't
+   change even their own strips.
 6. A measurement that the service has acknowledged isn't lost.
 7. A plan that I issue is for the strips as they're measured, all of them woven. Neither it nor its
    stagger changes under the sewer's hands unless I withdraw it.
@@ -25,6 +30,9 @@ None.
 11. A new password changes nobody's role, patterns, strips or credit.
 12. No strip is shifted beyond the stagger that a master set, and no step exceeds my tolerance.
 13. Allowing a stagger never gives more doubtful seams than allowing none.
+14. A piece comes back at its own number, with just the weaver and the measurements that it had when
+    I set it aside.
+15. Only a master brings a piece back.
 
 ## Other rules
 - Pattern names that differ only in case, in outer spaces or in how an accent was typed are one
@@ -45,6 +53,9 @@ None.
 - If a strip or the stagger changes just as a plan is being issued, issuing gets 409 `changed`.
 - A weaver keeps a strip that they've claimed, even if the master later takes its patterns off
   their list.
+- A piece comes back even if its weaver has been dismissed, or no longer has its patterns. If it's
+  unfinished, they carry on with it, though someone who was dismissed has to be let in again first.
+- An unknown piece gets 404 even while the plan is issued.
 - Dismissing someone clears their patterns.
 - Starting the server with a new `MASTER_NAME` adds a master who outranks all of the earlier ones,
   and they stay. A name that has been used before changes nobody's role, rank or password.
