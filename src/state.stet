@@ -74,6 +74,25 @@ fn State.has_set_aside(self, before: State, key: StripKey) -> Bool {
   not @strips.has(key) and @set_aside_for(key) == before.set_aside_for(key) + [was]
 }
 
+// Whether `rest` is `pieces` without one that's just like `piece`.
+fn is_taken_from(pieces: [Strip], piece: Strip, rest: [Strip]) -> Bool {
+  if rest.size + 1 != pieces.size { return false }
+
+  // Trying every position would take too long on a record of many pieces that are alike.
+  var at = 0
+  while at < rest.size and rest[at] == pieces[at] { at += 1 }
+  pieces[at] == piece and rest[at..] == pieces[at + 1..]
+}
+
+// Whether a piece has moved, just as it was, from a strip's set-aside record to the cloth, and any
+// strip that was there has moved to the end of that record.
+fn State.has_brought_back(self, before: State, key: StripKey) -> Bool {
+  piece = @strips.get(key) else return false
+  var rest = @set_aside_for(key)
+  if before.strips.get(key) is some(displaced) and rest.pop() != displaced { return false }
+  is_taken_from(before.set_aside_for(key), piece, rest)
+}
+
 pub State is saved_state.Stored {
   keeps_members = true
 
@@ -107,17 +126,25 @@ pub State is saved_state.Stored {
     kept_workers = tx.keeps_rule("only someone in the workshop changes a strip", workers_only)
     proved require kept_workers
 
+    // The rules on claims and credit make an exception for a piece that's brought back, since it's
+    // the master who acts, and not its weaver.
     claims_are_qualified = strips.all_changes(before.strips, (key, earlier, _) => {
-      earlier is not none or before.is_qualified(tx.user_id, key)
+      earlier is not none
+        or before.is_qualified(tx.user_id, key)
+        or after.has_brought_back(before, key)
     })
 
     kept_qualified = tx.keeps_rule("a weaver claims only what they know", claims_are_qualified)
     proved require kept_qualified
 
-    weaver_acts = strips.all_changes(before.strips, (_, earlier, later) => match (earlier, later) {
-      (none, some(strip)) => strip.weaver.id == tx.user_id
-      (some(was), some(strip)) => strip.weaver.id == tx.user_id and strip.weaver == was.weaver
-      (_, none) => true
+    weaver_acts = strips.all_changes(before.strips, (key, earlier, later) => {
+      is_own_work = match (earlier, later) {
+        (none, some(strip)) => strip.weaver.id == tx.user_id
+        (some(was), some(strip)) => strip.weaver.id == tx.user_id and strip.weaver == was.weaver
+        (_, none) => true
+      }
+
+      is_own_work or after.has_brought_back(before, key)
     })
 
     kept_weaver_acts = tx.keeps_rule("a strip is the work of one weaver", weaver_acts)
@@ -126,8 +153,11 @@ pub State is saved_state.Stored {
     // The name is what a plan shows, so the right id isn't enough. Only a test can have a worker's
     // role without an account.
     own_name = tx.members.get(tx.user_id)?.name
-    names_are_true = strips.all_changes(before.strips, (_, earlier, later) => {
-      earlier is not none or own_name is none or later?.weaver.name == own_name
+    names_are_true = strips.all_changes(before.strips, (key, earlier, later) => {
+      earlier is not none
+        or own_name is none
+        or later?.weaver.name == own_name
+        or after.has_brought_back(before, key)
     })
 
     kept_names = tx.keeps_rule("a strip is claimed in its weaver's own name", names_are_true)
@@ -142,7 +172,8 @@ pub State is saved_state.Stored {
 
     work_is_credited = strips.all_changes(before.strips, (key, earlier, later) => {
       match (earlier, later) {
-        (some(was), some(strip)) => strip.measured.size >= was.measured.size
+        (some(was), some(strip)) =>
+          strip.measured.size >= was.measured.size or after.has_brought_back(before, key)
         (some(was), none) => was.measured.is_empty() or after.has_set_aside(before, key)
         (none, _) => true
       }
@@ -151,18 +182,21 @@ pub State is saved_state.Stored {
     credit_lasts = set_aside.all_changes(before.set_aside, (key, _, _) => {
       pieces = before.set_aside_for(key)
       after.set_aside_for(key).first_items(pieces.size) == pieces
+        or after.has_brought_back(before, key)
     })
 
     kept_credit = tx.keeps_rule("woven work stays on record", work_is_credited and credit_lasts)
     proved require kept_credit
 
-    pieces_are_real =
-      set_aside.all_changes(before.set_aside, (key, _, _) => after.has_set_aside(before, key))
+    pieces_are_real = set_aside.all_changes(before.set_aside, (key, _, _) => {
+      after.has_set_aside(before, key) or after.has_brought_back(before, key)
+    })
+
     kept_pieces = tx.keeps_rule("a set-aside piece is the strip that was there", pieces_are_real)
     proved require kept_pieces
 
-    master_sets_aside = set_aside.all_changes(before.set_aside, (_, _, _) => is_master)
-    kept_setter = tx.keeps_rule("only the master sets a strip aside", master_sets_aside)
+    master_moves_pieces = set_aside.all_changes(before.set_aside, (_, _, _) => is_master)
+    kept_setter = tx.keeps_rule("only the master sets aside or brings back", master_moves_pieces)
     proved require kept_setter
 
     strips_fit = strips.all_changes(before.strips, ((order_id, _), _, later) => {

@@ -198,8 +198,76 @@ test "a set-aside piece is the strip that was there" {
 }
 
 test "only the master sets a strip aside" {
-  rule = "only the master sets a strip aside"
+  rule = "only the master sets aside or brings back"
   expect breaks(rule, begun(), "ama", state => set_aside(edit state, [amas_piece]))
+}
+
+const kofis_piece = strip_by("kofi", [102])
+const yaws_piece = strip_by("yaw", [104, 98])
+
+// The first strip's record has three pieces, and it may be claimed again.
+fn shelved(current: Strip? = none) -> State {
+  var state = entered()
+  state.set_aside.put(first_strip, [amas_piece, kofis_piece, yaws_piece])
+  if current is some(strip) { state.strips.put(first_strip, strip) }
+  state
+}
+
+// Makes `piece` the first strip, and leaves these pieces on its record.
+fn bring_back(edit state: State, piece: Strip, pieces: List<Strip>) {
+  state.strips.put(first_strip, piece)
+  state.set_aside.put(first_strip, pieces)
+}
+
+test "only the master brings a piece back" {
+  rule = "only the master sets aside or brings back"
+  rest: List<Strip> = [kofis_piece, yaws_piece]
+  expect allows(shelved(), "nana", state => bring_back(edit state, amas_piece, rest))
+  expect breaks(
+    rule,
+    shelved(),
+    each("ama", "kofi"),
+    state => bring_back(edit state, amas_piece, rest),
+  )
+}
+
+test "a piece comes back just as it was, and at its own number" {
+  rule = "a weaver claims only what they know"
+  rest: List<Strip> = [amas_piece, yaws_piece]
+  expect allows(shelved(), "nana", state => bring_back(edit state, kofis_piece, rest))
+  for altered in [strip_by("kofi", [103]), strip_by("kofi", [102, 98]), strip_by("ama", [102])] {
+    expect breaks(rule, shelved(), "nana", state => bring_back(edit state, altered, rest))
+  }
+
+  elsewhere: StripKey = ("cloth", 1)
+  expect breaks(rule, shelved(), "nana", state => {
+    state.strips.put(elsewhere, kofis_piece)
+    state.set_aside.put(first_strip, rest)
+  })
+}
+
+test "a piece that comes back leaves the record, and the others stay as they were" {
+  rule = "a weaver claims only what they know"
+  wrong: List<Strip> = each(
+    [amas_piece, kofis_piece, yaws_piece],
+    [amas_piece, kofis_piece],
+    [yaws_piece, amas_piece],
+    [amas_piece, amas_piece],
+    [amas_piece],
+  )
+
+  expect breaks(rule, shelved(), "nana", state => bring_back(edit state, kofis_piece, wrong))
+}
+
+test "the strip that a piece displaces goes on record, just as it was" {
+  rule = "a strip is the work of one weaver"
+  displaced = strip_by(each("ama", "kofi"), each([], [101, 99]))
+  before = shelved(displaced)
+  rest: List<Strip> = [amas_piece, yaws_piece]
+  expect allows(before, "nana", state => bring_back(edit state, kofis_piece, rest + [displaced]))
+  for wrong in [rest, rest + [strip_by("ama", [101])]] {
+    expect breaks(rule, before, "nana", state => bring_back(edit state, kofis_piece, wrong))
+  }
 }
 
 test "a strip has no more blocks than its design" {
@@ -385,6 +453,16 @@ test "a strip can be set aside again, however long its record is" {
   })
 }
 
+test "a piece can be brought back from a long record, even one whose pieces are all alike" {
+  alike = List.filled(20_000, amas_piece)
+  var before = entered()
+  before.set_aside.put(first_strip, alike + [kofis_piece])
+  expect is_allowed_in_time(before, "nana", state => bring_back(edit state, kofis_piece, alike))
+  expect is_allowed_in_time(before, "nana", state => {
+    bring_back(edit state, amas_piece, alike[1..] + [kofis_piece])
+  })
+}
+
 test "every kind of change is checked in time, for the largest order and a long record" {
   column = "a".repeat(max_blocks)
   order = order_of(List.filled(max_strips, column[..]))
@@ -405,4 +483,5 @@ test "every kind of change is checked in time, for the largest order and a long 
   change_in_time(edit state, "nana", after => after.plans.put("cloth", made))
   change_in_time(edit state, "nana", after => after.plans.remove("cloth"))
   change_in_time(edit state, "nana", after => set_aside(edit after, long_record() + [finished]))
+  change_in_time(edit state, "nana", after => bring_back(edit after, finished, long_record()))
 }
