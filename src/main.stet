@@ -7,6 +7,8 @@
 // - A strip is credited to someone who didn't weave it, freed by another weaver, or claimed by
 //   someone who doesn't know its patterns. `State.rules` refuses that.
 // - A dismissed weaver changes a strip that's still in their name. `State.rules` refuses that too.
+// - A piece comes back altered, at another number or without a master, or the strip that it
+//   displaces is lost. `State.rules` refuses that as well.
 // - A measurement is saved differently from how it was reported. The claims on
 //   `weaving.record_block` rule that out.
 // - A plan alters the sequence of patterns, drops or repeats a strip, approves a seam that's out of

@@ -445,6 +445,196 @@ test "a stagger that races with issuing the plan is either refused or in the pla
   })
 }
 
+fn set_aside(master: TestClient, strip: Str) {
+  expect master.post("{strip}/set-aside", "").status() == 204
+}
+
+fn bring_back(master: TestClient, strip: Str, piece: Int) -> Reply {
+  master.post("{strip}/bring-back", json.object().put("piece", piece).finish())
+}
+
+// Ama has woven both strips of an order, and the second runs 5 mm long. Kofi knows its patterns
+// too.
+data Stole { master: TestClient, ama: TestClient, kofi: TestClient, order: Text, second: Text }
+
+fn woven_stole() -> Stole {
+  master = log_in("nana")
+  (ama, kofi) = (hire(master, "ama", ["a", "b"]), hire(master, "kofi", ["a", "b"]))
+  order = enter(master, ["aa", "bb"])
+  _ = weave(ama, order, 1, [100, 100])
+  Stole { master, ama, kofi, order, second: weave(ama, order, 2, [105, 100]) }
+}
+
+fn expect_woven(viewer: TestClient, strip: Str, weaver: Str, lengths: [Int]) {
+  sheet = viewer.get(strip)
+  expect sheet.text_at("strip.status") == "woven" and sheet.text_at("strip.weaver") == weaver
+  for at, length in lengths { expect sheet.int_at("blocks.{at}.measured_mm") == length }
+}
+
+// Each set-aside piece's strip, weaver and drift.
+fn pieces_of(viewer: TestClient, order: Str) -> List<(Int, Text, Int)> {
+  json.decode<model.Listing>(viewer.get("{order}/strips").body).set_aside
+    .map(piece => (piece.number, piece.weaver else "nobody", piece.drift_mm))
+}
+
+fn weavers_in(plan: Reply) -> List<Text> {
+  List.filled_by(plan.int_at("places.size"), at => plan.text_at("places.{at}.weaver.name"))
+}
+
+test "a piece that's brought back leaves the list, and the draft is as it was" {
+  with_server(() => {
+    Stole { master, order, second, .. } = woven_stole()
+    draft = master.get("{order}/plan")
+    expect draft.int_at("doubtful_seams") == 1 and draft.json_at("reweave") == "[2]"
+    set_aside(master, second)
+    missing = master.get("{order}/plan")
+    expect missing.status() == 409 and missing.text_at("error") == "not_woven"
+
+    expect bring_back(master, second, 1).status() == 204
+    expect_woven(master, second, "ama", [105, 100])
+    expect pieces_of(master, order) == []
+    expect master.get("{order}/plan").body == draft.body
+    expect bring_back(master, second, 1).status() == 404
+  })
+}
+
+// Ama's second strip is set aside, and so is Kofi's try at it.
+fn twice_set_aside() -> Stole {
+  stole = woven_stole()
+  set_aside(stole.master, stole.second)
+  set_aside(stole.master, weave(stole.kofi, stole.order, 2, [108, 100]))
+  stole
+}
+
+test "the earlier of two pieces comes back, outlasts a kill, and can be slid" {
+  with_server(() => {
+    Stole { master, order, second, .. } = twice_set_aside()
+    expect bring_back(master, second, 1).status() == 204
+    for _ in 0..2 {
+      expect_woven(master, second, "ama", [105, 100])
+      expect pieces_of(master, order) == [(2, "kofi", 8)]
+      kill()
+      start([])
+    }
+
+    expect set_stagger(master, order, 10).status() == 204
+    draft = master.get("{order}/plan")
+    expect shifts_in(draft) == [2, 0] and draft.text_at("seams.0.fit.verdict") == "approved"
+    expect weavers_in(draft) == ["ama", "ama"]
+  })
+}
+
+test "the later of two pieces comes back" {
+  with_server(() => {
+    Stole { master, order, second, .. } = twice_set_aside()
+    expect bring_back(master, second, 2).status() == 204
+    expect_woven(master, second, "kofi", [108, 100])
+    expect pieces_of(master, order) == [(2, "ama", 5)]
+    draft = master.get("{order}/plan")
+    expect draft.text_at("seams.0.fit.verdict") == "doubtful"
+    expect draft.int_at("seams.0.fit.worst_offset_mm") == 8
+  })
+}
+
+test "an unfinished piece displaces a claim, and its weaver carries on" {
+  with_server(() => {
+    master = log_in("nana")
+    (ama, kofi) = (hire(master, "ama", ["a", "b"]), hire(master, "kofi", ["a", "b"]))
+    order = enter(master, ["aa", "bb"])
+    strip = weave(ama, order, 1, [107])
+    set_aside(master, strip)
+    _ = weave(kofi, order, 1, [])
+    if each(false, true) {
+      expect master.put(path_of(ama), `{"patterns":[]}`).status() == 200
+    }
+
+    expect bring_back(master, strip, 1).status() == 204
+    expect pieces_of(master, order) == [(1, "kofi", 0)]
+
+    sheet = ama.get(strip)
+    expect sheet.text_at("strip.status") == "weaving" and sheet.text_at("strip.weaver") == "ama"
+    expect sheet.int_at("blocks.1.target_mm") == 93
+    expect report(kofi, strip, 2, 93).status() == 403
+    finished = report(ama, strip, 2, 93)
+    expect finished.text_at("strip.status") == "woven" and finished.int_at("strip.drift_mm") == 0
+  })
+}
+
+test "only a master brings a piece back, and it's counted among its own strip's" {
+  with_server(() => {
+    Stole { master, ama, order, second, .. } = woven_stole()
+    for number in 1..=2 { set_aside(master, "{order}/strips/{number}") }
+    listed = master.get("{order}/strips").body
+    for refused in [ama, join("yaw")] { expect bring_back(refused, second, 1).status() == 403 }
+    for wrong in ["0", "-1", "1.5", `"1"`, "null", "true"] {
+      expect master.post("{second}/bring-back", `{"piece":` + wrong + `}`).status() == 400
+    }
+
+    for empty in ["", `{}`] {
+      expect master.post("{second}/bring-back", empty).status() == 400
+    }
+
+    for piece in [2, Int.max_value()] { expect bring_back(master, second, piece).status() == 404 }
+    for unknown in ["{order}/strips/0", "{order}/strips/3", "/orders/nothing/strips/2"] {
+      expect bring_back(master, unknown, 1).status() == 404
+    }
+
+    expect master.get("{order}/strips").body == listed
+    expect bring_back(master, second, 1).status() == 204
+    expect_woven(master, second, "ama", [105, 100])
+    expect master.get("{order}/strips/1").text_at("strip.status") == "unclaimed"
+    expect pieces_of(master, order) == [(1, "ama", 0)]
+  })
+}
+
+test "a dismissed weaver's piece comes back in her name, but she can't change it" {
+  with_server(() => {
+    Stole { master, ama, order, second, .. } = woven_stole()
+    set_aside(master, second)
+    expect master.delete(path_of(ama)).status() == 204
+    expect bring_back(master, second, 1).status() == 204
+    expect report(ama, second, 1, 100).status() == 403
+    expect_woven(master, second, "ama", [105, 100])
+    expect weavers_in(master.get("{order}/plan")) == ["ama", "ama"]
+  })
+}
+
+// Ama's second strip is set aside, and Kofi has woven a worse one.
+fn woven_worse() -> Stole {
+  stole = woven_stole()
+  set_aside(stole.master, stole.second)
+  _ = weave(stole.kofi, stole.order, 2, [108, 100])
+  stole
+}
+
+test "the strip that a piece displaces is set aside, and can be brought back in turn" {
+  with_server(() => {
+    Stole { master, order, second, .. } = woven_worse()
+    expect bring_back(master, second, 1).status() == 204
+    expect_woven(master, second, "ama", [105, 100])
+    expect pieces_of(master, order) == [(2, "kofi", 8)]
+    expect bring_back(master, second, 1).status() == 204
+    expect_woven(master, second, "kofi", [108, 100])
+    expect pieces_of(master, order) == [(2, "ama", 5)]
+  })
+}
+
+test "no piece comes back until an issued plan is withdrawn" {
+  with_server(() => {
+    Stole { master, order, second, .. } = woven_worse()
+    issued = master.post("{order}/plan", "")
+    refusal = bring_back(master, second, 1)
+    expect refusal.status() == 409 and refusal.text_at("error") == "plan_issued"
+    expect bring_back(master, second, 2).status() == 404
+    expect master.get("{order}/plan").body == issued.body
+    expect pieces_of(master, order) == [(2, "ama", 5)]
+
+    expect master.delete("{order}/plan").status() == 204
+    expect bring_back(master, second, 1).status() == 204
+    expect weavers_in(master.post("{order}/plan", "")) == ["ama", "ama"]
+  })
+}
+
 fn main_on_an_old_plan() -> u8 {
   old_data.save_issued_order("old") catch _ { return 1 }
   main()
@@ -905,9 +1095,11 @@ fn set_up_workshop(name: Str) -> Customer {
   newcomer = join("{name}-newcomer")
   order = enter(master, ["ab", "ab", "ab", "ab"], "Cloth for {name}")
   _ = set_stagger(master, order, 5)
-  _ = weave(weaver, order, 1, [101])
+  set_aside(master, weave(weaver, order, 1, [101]))
+  _ = weave(weaver, order, 1, [104])
   _ = weave(leaver, order, 2, [99])
   _ = weave(hire(master, "{name}-fellow", ["a", "b"]), order, 3, [100])
+  _ = bring_back(master, "{order}/strips/1", 1)
   finished = enter(master, ["a", "a"], "Stole for {name}")
   for number in 1..=2 { _ = weave(weaver, finished, number, [100]) }
   _ = master.post("{finished}/plan", "")
@@ -925,6 +1117,7 @@ fn set_up_workshop(name: Str) -> Customer {
       (weaver, "POST /orders"),
       (weaver, "/orders/:id/stagger"),
       (weaver, "/orders/:id/strips/:number/set-aside"),
+      (weaver, "/orders/:id/strips/:number/bring-back"),
       (weaver, "POST DELETE /orders/:id/plan"),
     ],
   }

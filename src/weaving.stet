@@ -16,6 +16,7 @@ pub fn add_routes(edit router: http.Router<Text>) {
   router.write("POST /orders/:id/strips/:number/claim", claim_strip)
   router.write("DELETE /orders/:id/strips/:number/claim", release)
   router.write("POST /orders/:id/strips/:number/set-aside", set_aside)
+  router.write("POST /orders/:id/strips/:number/bring-back", bring_back)
   router.write("PUT /orders/:id/strips/:number/blocks/:block", report)
 }
 
@@ -269,4 +270,36 @@ fn set_aside(master: Master, request: Request, id: Str, number: Int) -> Response
     state.strips.remove(key)
     http.empty(204)
   })
+}
+
+// Counts from 1 among one strip's set-aside pieces.
+type PieceNumber = Int where it >= 1
+
+data ChosenPiece is Json { piece: PieceNumber }
+
+// Puts a piece that was set aside back in the cloth. Any strip that was there is set aside in turn,
+// so that no work is lost.
+fn bring_back(
+  master: Master,
+  request: Request,
+  id: Str,
+  number: Int,
+  chosen: ChosenPiece,
+) -> Response {
+  database.write(request, master, (state, tx) => {
+    access.check_is_master(tx)
+    swap_in_piece(edit state, id, number, chosen.piece)
+    http.empty(204)
+  })
+}
+
+fn swap_in_piece(edit state: State, id: Str, number: Int, piece: PieceNumber) {
+  key = find(state, id, number).key
+  var pieces = state.set_aside_for(key)
+  if piece > pieces.size { fail error.not_found("There's no such piece.") }
+  state.check_not_issued(id)
+  strip = pieces.remove(piece - 1)
+  if state.strips.get(key) is some(displaced) { pieces.push(displaced) }
+  state.set_aside.put(key, pieces)
+  state.strips.put(key, strip)
 }
