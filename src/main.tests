@@ -635,6 +635,74 @@ test "no piece comes back until an issued plan is withdrawn" {
   })
 }
 
+test "a report that races with bringing a piece back is either refused or kept on record" {
+  with_server(() => {
+    Stole { master, kofi, order, second, .. } = woven_worse()
+    (brought, reported) = simulate(
+      only: [],
+      () => tasks.all(() => bring_back(master, second, 1), () => report(kofi, second, 2, 101)),
+    )
+
+    expect brought.status() == 204 and reported.status() is 200 | 403
+    expect_woven(master, second, "ama", [105, 100])
+    expect pieces_of(master, order) == [(2, "kofi", if reported.status() == 200 { 9 } else { 8 })]
+  })
+}
+
+test "a piece that races with issuing the plan is either refused or in the plan" {
+  with_server(() => {
+    Stole { master, order, second, .. } = woven_worse()
+    (issued, brought) = simulate(
+      only: [],
+      () => tasks.all(() => master.post("{order}/plan", ""), () => bring_back(master, second, 1)),
+    )
+
+    expect (issued.status(), brought.status()) is (201, 204) | (201, 409) | (409, 204)
+    plan = master.get("{order}/plan")
+    expect (plan.text_at("status") == "issued") == (issued.status() == 201)
+    expect (weavers_in(plan)[1], plan.int_at("seams.0.fit.worst_offset_mm"))
+      == if brought.status() == 204 { ("ama", 5) } else { ("kofi", 8) }
+  })
+}
+
+test "whatever fails, both pieces are kept, and a retry with its key doesn't swap them back" {
+  set_time_limit(5m)
+  with_server(() => {
+    Stole { master, order, second, .. } = woven_worse()
+    keyed = master.with_header("idempotency-key", "bring back Ama's")
+    reply = simulate(() => bring_back(keyed, second, 1))
+    power_loss()
+    start([])
+
+    is_back = master.get(second).text_at("strip.weaver") == "ama"
+    if reply.end is :status(204) { expect is_back }
+    expect pieces_of(master, order) == [if is_back { (2, "kofi", 8) } else { (2, "ama", 5) }]
+    expect bring_back(keyed, second, 1).status() == 204
+    expect_woven(master, second, "ama", [105, 100])
+    expect pieces_of(master, order) == [(2, "kofi", 8)]
+  })
+}
+
+fn main_on_an_old_piece() -> u8 {
+  old_data.save_order_with_a_piece("old") catch _ { return 1 }
+  main()
+}
+
+test "a piece that an earlier version set aside can be brought back" {
+  scenarios.run(
+    main_on_an_old_piece,
+    settings: ["MASTER_NAME=nana", "MASTER_PASSWORD=nana password"],
+    () => {
+      (master, second) = (log_in("nana"), "/orders/old/strips/2")
+      expect bring_back(master, second, 1).status() == 204
+      expect_woven(master, second, "ama", [105, 100])
+      expect pieces_of(master, "/orders/old") == []
+      draft = master.get("/orders/old/plan")
+      expect draft.json_at("seams.0.fit") == five_out and draft.json_at("reweave") == "[2]"
+    },
+  )
+}
+
 fn main_on_an_old_plan() -> u8 {
   old_data.save_issued_order("old") catch _ { return 1 }
   main()
@@ -989,6 +1057,7 @@ fn Stage.act(self, person: Person, action: Action) -> Reply {
     :report(slot, block, length) => report(client, @strip(slot), block, length)
     :release(slot) => client.delete("{@strip(slot)}/claim")
     :set_aside(slot) => client.post("{@strip(slot)}/set-aside", "")
+    :bring_back(slot, piece) => bring_back(client, @strip(slot), piece)
     :set_stagger(cloth, stagger) => set_stagger(client, @order(cloth), stagger)
     :issue(cloth) => client.post("{@order(cloth)}/plan", "")
     :withdraw(cloth) => client.delete("{@order(cloth)}/plan")
@@ -1046,6 +1115,7 @@ test "the server agrees with a plain model, before and after a power loss" (
   actions: Actions,
   first_to_try: Person,
   needs_sliding: Bool,
+  has_pieces: Bool,
 ) {
   set_time_limit(5m)
   with_server(() => {
@@ -1055,9 +1125,21 @@ test "the server agrees with a plain model, before and after a power loss" (
       orders: Cloth.all.map(cloth => enter(master, [cloth.first, cloth.second])),
     }
 
-    // Random steps would seldom finish a cloth, so one starts out woven and the other is begun.
     var workshop = Workshop.new()
     stage.step(edit workshop, :nana, :admit_kofi(true))
+
+    // Random steps would seldom find a piece to bring back.
+    if has_pieces {
+      for slot in model.slots(:plain) + [Slot { cloth: :mixed, number: 1 }] {
+        for (weaver, blocks) in [(Person.kofi, 2), (Person.ama, 1)] {
+          stage.step(edit workshop, weaver, :claim_strip(slot))
+          for block in 1..=blocks { stage.step(edit workshop, weaver, :report(slot, block, 97)) }
+          stage.step(edit workshop, :nana, :set_aside(slot))
+        }
+      }
+    }
+
+    // They'd seldom finish a cloth either, so one starts out woven and the other is begun.
     for slot in model.slots(:plain) + [Slot { cloth: :mixed, number: 2 }] {
       weaver: Person = if slot.number == 1 { :ama } else { :kofi }
       stage.step(edit workshop, weaver, :claim_strip(slot))

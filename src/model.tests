@@ -17,6 +17,7 @@ pub table Cloth | first: Str | second: Str {
 pub type Number = Int where 1 <= it <= 2
 pub type Measurement = Int where 85 <= it <= 115
 pub type Stagger = Int where -1 <= it <= 51
+pub type PieceNumber = Int where 0 <= it <= 3
 pub data Slot { cloth: Cloth, number: Number }
 
 pub type Action =
@@ -24,6 +25,7 @@ pub type Action =
   | report(Slot, Number, Measurement)
   | release(Slot)
   | set_aside(Slot)
+  | bring_back(Slot, PieceNumber)
   | set_stagger(Cloth, Stagger)
   | issue(Cloth)
   | withdraw(Cloth)
@@ -93,6 +95,19 @@ pub fn Workshop.act(edit self, person: Person, action: Action) -> Int {
     :set_aside(slot) => {
       if @issued.has(slot.cloth) { return 409 }
       @set_aside.push((slot, @strips.swap_remove(slot) else return 409))
+      204
+    }
+    :bring_back(slot, number) => {
+      if number < 1 { return 400 }
+      var own = List<Int>()
+      for at, (from, _) in @set_aside {
+        if from == slot { own.push(at) }
+      }
+
+      chosen = own.get(number - 1) else return 404
+      if @issued.has(slot.cloth) { return 409 }
+      if @strips.swap_remove(slot) is some(displaced) { @set_aside.push((slot, displaced)) }
+      @strips[slot] = @set_aside.remove(chosen).1
       204
     }
     :set_stagger(cloth, stagger) => {

@@ -1,4 +1,4 @@
-// Saves an order in the types that the server had before there were staggers.
+// Saves orders in the types that the server had before there were staggers.
 import server/rules
 import server/saved_state
 import server/store
@@ -14,6 +14,7 @@ data Plan { places: List<Place>, seams: List<Seam> }
 type State {
   orders: store.Table<Text, Order> = store.Table(),
   strips: store.Table<StripKey, Strip> = store.Table(),
+  set_aside: store.Table<StripKey, List<Strip>> = store.Table(),
   plans: store.Table<Text, Plan> = store.Table(),
 }
 
@@ -42,6 +43,18 @@ pub fn save_issued_order(id: Str) {
       state.orders.insert(id, Order { title: "Stole", design: design_of(["aa", "bb"]) })
       for index, strip in strips { state.strips.insert((id, index), strip) }
       state.plans.insert(id, issued)
+    })
+  }
+}
+
+// Ama has woven both strips, and the second, which runs 5 mm long, is set aside.
+pub fn save_order_with_a_piece(id: Str) {
+  weaver = Weaver { id: "0", name: "ama" }
+  with saved_state.Store = database.open() {
+    database.change(rules.no_caller(), (state, _) => {
+      state.orders.insert(id, Order { title: "Stole", design: design_of(["aa", "bb"]) })
+      state.strips.insert((id, 0), Strip { weaver, measured: [100, 100] })
+      state.set_aside.insert((id, 1), [Strip { weaver, measured: [105, 100] }])
     })
   }
 }

@@ -18,6 +18,7 @@ data Entered is Json { id: Text, strips: Int }
 data Skills is Json { patterns: List<Text> }
 data Measurement is Json { measured_mm: Int }
 data Stagger is Json { stagger_mm: Int }
+data ChosenPiece is Json { piece: Int }
 data Place { strip: Int, shift_mm: Int }
 data Plan is Json { status: Text, doubtful_seams: Int, places: List<Place>, reweave: List<Int> }
 
@@ -102,6 +103,16 @@ fn slide_largest_order(api: web.Client) {
   if issued != (Plan { ..draft, status: "issued" }) { panic("the issued plan isn't the draft") }
 }
 
+// Weaves the first strip again, worse than before, and then brings the first try back.
+fn reweave_and_bring_back(api: web.Client, order_id: Str) {
+  _ = api.post("/orders/{order_id}/strips/1/set-aside", :empty)
+  weave(api, order_id, 1, _ => 110)
+  _ = api.post(
+    "/orders/{order_id}/strips/1/bring-back",
+    :bytes("application/json", json.encode(ChosenPiece { piece: 1 })),
+  )
+}
+
 // A password has up to 4,096 bytes.
 fn replace_longest_passwords(as_master: web.Client, url: Url) {
   (given, chosen) = ("ab".repeat(2048), "cd".repeat(2048))
@@ -136,6 +147,8 @@ fn main() {
   _ = api.get("/orders/{order.id}/strips")
   draft = api.get_json<Plan>("/orders/{order.id}/plan")
   if draft.doubtful_seams != 1 { panic("the strips aren't in the best order") }
+  reweave_and_bring_back(api, order.id)
+  if api.get_json<Plan>("/orders/{order.id}/plan") != draft { panic("the draft isn't as it was") }
   _ = api.post("/orders/{order.id}/plan", :empty)
   slide_largest_order(api)
 
