@@ -76,6 +76,10 @@ fn State.has_set_aside(self, before: State, key: StripKey) -> Bool {
 
 // Whether `rest` is `pieces` without one that's just like `piece`.
 fn is_taken_from(pieces: [Strip], piece: Strip, rest: [Strip]) -> Bool {
+  claim result == any at in 0..pieces.size {
+    pieces[at] == piece and rest == pieces[..at] + pieces[at + 1..]
+  }
+
   if rest.size + 1 != pieces.size { return false }
 
   // Trying every position would take too long on a record of many pieces that are alike.
@@ -87,6 +91,11 @@ fn is_taken_from(pieces: [Strip], piece: Strip, rest: [Strip]) -> Bool {
 // Whether a piece has moved, just as it was, from a strip's set-aside record to the cloth, and any
 // strip that was there has moved to the end of that record.
 fn State.has_brought_back(self, before: State, key: StripKey) -> Bool {
+  // Such a strip changes only if its record does, and that takes a master.
+  claim if result and @set_aside_for(key) == before.set_aside_for(key) {
+    @strips.row(key) == before.strips.row(key)
+  }
+
   piece = @strips.get(key) else return false
   var rest = @set_aside_for(key)
   if before.strips.get(key) is some(displaced) and rest.pop() != displaced { return false }

@@ -293,12 +293,56 @@ fn bring_back(
   })
 }
 
+spec fn pieces_at(state: State, key: StripKey) -> [Strip] { state.set_aside.row(key) else [] }
+
+spec fn in_cloth_at(state: State, key: StripKey) -> [Strip] {
+  if state.strips.row(key) is some(strip) { [strip] } else { [] }
+}
+
+// Whether that strip has such a piece, and isn't in a plan.
+spec fn may_bring_back(state: State, id: Str, number: Int, piece: Int) -> Bool {
+  design = state.orders.row(id)?.design else return false
+  1 <= number <= design.strip_count()
+    and piece <= pieces_at(state, (id, number - 1)).size
+    and state.plans.row(id) is none
+}
+
+// How many strips just like this one there are at a number, in the cloth or set aside.
+spec fn copies_at(state: State, key: StripKey, strip: Strip) -> Int {
+  (pieces_at(state, key) + in_cloth_at(state, key)).count(other => other == strip)
+}
+
 fn swap_in_piece(edit state: State, id: Str, number: Int, piece: PieceNumber) {
-  key = find(state, id, number).key
+  claim succeeds == may_bring_back(old state, id, number, piece)
+
+  // The chosen piece is that strip again, and whatever was there follows the other pieces.
+  claim if succeeds {
+    (key, was) = ((id, number - 1), pieces_at(old state, (id, number - 1)))
+    state.strips.row(key) == was[piece - 1]
+      and pieces_at(state, key) == was[..piece - 1] + was[piece..] + in_cloth_at(old state, key)
+  }
+
+  // Nobody's work is lost, altered, doubled or moved to another number.
+  claim every key: StripKey {
+    every strip: Strip {
+      copies_at(state, key, strip) == copies_at(old state, key, strip)
+    }
+  }
+
+  claim if succeeds {
+    state.strips.differs_only_at((old state).strips, (id, number - 1))
+      and state.set_aside.differs_only_at((old state).set_aside, (id, number - 1))
+  }
+
+  Found { key, design, .. } = find(state, id, number)
   var pieces = state.set_aside_for(key)
   if piece > pieces.size { fail error.not_found("There's no such piece.") }
   state.check_not_issued(id)
   strip = pieces.remove(piece - 1)
+  if strip.measured.size > design.rows.size {
+    panic("a piece fitted its design when it was set aside")
+  }
+
   if state.strips.get(key) is some(displaced) { pieces.push(displaced) }
   state.set_aside.put(key, pieces)
   state.strips.put(key, strip)
