@@ -55,7 +55,7 @@
   their list.
 - A piece comes back even if its weaver has been dismissed, or no longer has its patterns. If it's
   unfinished, they carry on with it, though someone who was dismissed has to be let in again first.
-- An unknown piece gets 404 even while the plan is issued.
+- An unknown piece gets 404 even while the plan is issued. A `piece` of 2^63 or more gets 400.
 - Dismissing someone clears their patterns.
 - Starting the server with a new `MASTER_NAME` adds a master who outranks all of the earlier ones,
   and they stay. A name that has been used before changes nobody's role, rank or password.

@@ -85,6 +85,23 @@ With no stagger, the first cloth's is `[1]`. To act on it:
 
 It's only advice. The master can issue the plan as it is, or set aside any other strip.
 
+**If the first strip was better,** the master brings it back. Here strip 1 is set aside, comes out
+worse, and is replaced by the first try:
+
+    api "$nana" POST "$order/strips/1/set-aside"
+    api "$ama" POST "$order/strips/1/claim"; report 1 1 112; report 1 2 115
+    api "$nana" GET "$order/strips"
+    api "$nana" POST "$order/strips/1/bring-back" '{"piece":1}'
+
+`piece` counts from 1 among that strip's own entries in the `set_aside` list, as it's shown at the
+time. The piece leaves the list, and is that strip again, with its weaver and measurements, even if
+they've since been dismissed. If it's unfinished, its weaver carries on from the next block. An
+issued plan has to be withdrawn first.
+
+Whatever was at that number is set aside in turn, as the strip's last piece, so tell anyone who's
+still weaving it. Since the pieces' numbers change, look at the list again before bringing back
+another. A repeated request may swap the two back, unless both have the same `idempotency-key`.
+
 ## People and passwords
 
 Anyone may join, and names can look alike. So let a weaver in by the `id` that they read out to you
@@ -146,6 +163,7 @@ A worker is a master, or anyone whom a master has let in. A sewer needs no patte
 | `DELETE /orders/:id/strips/:n/claim` | its weaver, master | Releases a strip that isn't begun |
 | `PUT /orders/:id/strips/:n/blocks/:b` | its weaver | Reports the next block's `measured_mm`, or corrects an earlier one |
 | `POST /orders/:id/strips/:n/set-aside` | master | Frees a strip to be woven afresh, and keeps the old one on record |
+| `POST /orders/:id/strips/:n/bring-back` | master | Makes a set-aside `piece` that strip again, and sets aside any that was there |
 | `GET /orders/:id/plan` | worker | Shows the issued plan, or a draft once every strip is woven |
 | `POST /orders/:id/plan` | master | Issues the plan. Sew only from one whose `status` is `issued` |
 | `DELETE /orders/:id/plan` | master | Withdraws it, so that the strips and stagger can change again. Tell the sewer first |
@@ -182,16 +200,19 @@ Proved of every plan and weaver's sheet that's worked out:
 Proved of every route, trusting the library's store and its record of who is calling, and checked
 again at each change:
 - Nobody who has joined or been dismissed is promoted to master.
-- Only a master enters orders, records patterns, sets staggers, sets strips aside, and issues or
-  withdraws plans.
+- Only a master enters orders, records patterns, sets staggers, sets strips aside, brings pieces
+  back, and issues or withdraws plans.
 - An order's title and design are never altered.
 - Only someone who's in the workshop changes a strip, so a dismissed weaver can't.
 - A strip is claimed only by someone who's on record as knowing its patterns, and in their own name.
-  It stays in their name, only they can change its measurements, and only they or a master can
-  free it.
-- A strip has no more measurements than its design has blocks.
-- A begun strip stays on record, even if it's set aside. That record only gains the strip that was
-  there, just as it was.
+  Unless a master brings a piece back in its place, it stays in their name and only they can change
+  its measurements. Only they or a master can free it.
+- A strip has no more measurements than its design has blocks. For a piece that's brought back,
+  that's checked on every call.
+- A begun strip stays on record, even if it's set aside or a piece takes its place. That record only
+  gains the strip that was there, just as it was.
+- A piece leaves that record only to be the strip at its own number again, with just the weaver and
+  measurements that it had.
 - A plan is issued only once every strip is woven. It uses each of its order's strips once, keeps
   the master's patterns, names the right weavers, and marks the seams by the latest measurements
   and its own shifts. Those are within the order's stagger, and its steps are within the tolerance.
@@ -199,6 +220,10 @@ again at each change:
 
 Proved of the change that records a measurement: it accepts just the weaver's own next or earlier
 block, while no plan is issued. It sets that length and no other, and makes the sheet from the result.
+
+Proved of the change that brings a piece back: it accepts just a piece that the strip has, while no
+plan is issued. That piece becomes the strip, the others keep their order, and whatever was there
+follows them. No strip or piece is lost, altered, doubled or moved to another number.
 
 Proved of passwords and ranks: neither route for a new password sets anyone's role, and the rank
 that's worked out for a new master is above those of all the people that it's worked out from.
@@ -222,12 +247,15 @@ Only tested:
 - That the largest order, with the largest stagger, is drafted and issued within two seconds each.
   Each took about 0.6 s when measured.
 - That a plan issued before there were staggers still opens, with shifts of 0 and a `reweave`.
+- That `piece` counts a strip's pieces in the order that `set_aside` shows them, and that a piece
+  which an earlier version saved can be brought back.
 - Who may use each route, and that nobody outside the workshop can tell what it's weaving. The
   compiler does make every route ask for a role, outside the modules for accounts and people, but
   not for the right one. It also keeps a route from giving a role without the master.
 - That the largest order and list of patterns are accepted, even if their JSON is indented and
   escaped, and that the rules check each change to them in time.
-- That an acknowledged measurement survives a crash, a power loss or a full disk.
+- That an acknowledged measurement, or the bringing back of a piece, survives a crash, a power loss
+  or a full disk.
 - That a new password ends the old one and every earlier token, through those same failures, and
   leaves everyone's patterns, strips and credit alone.
 - That only its owner, or a master who outranks them, changes a password, that guesses are slowed,
