@@ -177,7 +177,7 @@ gets 409 `already_done`. If the reply to changing your own is lost, log in with 
 
 ## What's proved, and what isn't
 
-Proved of every plan and weaver's sheet that's worked out:
+Proved of how a plan and a weaver's sheet are worked out from a design, its strips and a stagger:
 - Each place in a plan has a strip with the master's sequence of patterns for that place.
 - A plan uses each strip exactly once, and names that strip's weaver.
 - No strip is shifted beyond the stagger, and no step exceeds the tolerance.
@@ -188,12 +188,13 @@ Proved of every plan and weaver's sheet that's worked out:
 - The shifts are exactly the best for the plan's order of strips: the fewest doubtful seams, then the
   smallest total of steps, then of worst offsets, and then the smaller shift at the leftmost place
   that differs.
-- A plan has no more doubtful seams than the design's own order has with any allowed shifts. No
-  strip moves unless that's better by the first three of those.
-- A plan has fewer doubtful seams than it would with a stagger of 0, or else the same places and seams.
+- A plan has no more doubtful seams than the design's own order has with any allowed shifts. Strips
+  change places only for fewer doubtful seams, or else smaller steps, or else smaller offsets.
+- A stagger either saves a doubtful seam, or leaves the places and seams as they'd be without it.
 - `reweave` has just the strip that strays further at each doubtful seam. Each is there once, with the
   furthest astray first, and ties go to the lower number.
-- A sheet shows the strip's patterns, measurements and drift, and a target for every other block.
+- A sheet shows the strip's patterns, its measurements, and its drift, which is how far it has run
+  long or short. Each block that isn't measured yet has a target.
 - Each target is in the master's range, and ends its block as near the design's boundary as that
   range allows. Following one never takes a strip further out of line.
 
@@ -203,37 +204,44 @@ again at each change:
 - Only a master enters orders, records patterns, sets staggers, sets strips aside, brings pieces
   back, and issues or withdraws plans.
 - An order's title and design are never altered.
-- Only someone who's in the workshop changes a strip, so a dismissed weaver can't.
+- Only someone who's in the workshop changes a strip. That dismissing a weaver takes them out of it
+  is only tested.
 - A strip is claimed only by someone who's on record as knowing its patterns, and in their own name.
   Unless a master brings a piece back in its place, it stays in their name and only they can change
   its measurements. Only they or a master can free it.
 - A strip has no more measurements than its design has blocks. For a piece that's brought back,
   that's checked on every call.
-- A begun strip stays on record, even if it's set aside or a piece takes its place. That record only
-  gains the strip that was there, just as it was.
-- A piece leaves that record only to be the strip at its own number again, with just the weaver and
+- A begun strip is never discarded. If it's set aside, or a piece takes its place, it joins the
+  `set_aside` list just as it was. Nothing else joins that list.
+- A piece leaves that list only to be the strip at its own number again, with just the weaver and
   measurements that it had.
 - A plan is issued only once every strip is woven. It uses each of its order's strips once, keeps
   the master's patterns, names the right weavers, and marks the seams by the latest measurements
   and its own shifts. Those are within the order's stagger, and its steps are within the tolerance.
 - While a plan is issued, it, its strips and its stagger don't change.
 
-Proved of the change that records a measurement: it accepts just the weaver's own next or earlier
-block, while no plan is issued. It sets that length and no other, and makes the sheet from the result.
+Proved of recording a measurement: it accepts just the next block or an earlier one, of the weaver's
+own strip, while no plan is issued. It sets that length and no other, and the sheet shows the result.
 
-Proved of the change that brings a piece back: it accepts just a piece that the strip has, while no
-plan is issued. That piece becomes the strip, the others keep their order, and whatever was there
-follows them. No strip or piece is lost, altered, doubled or moved to another number.
+Proved of bringing a piece back: it accepts just a piece that the strip has, while no plan is
+issued. That piece becomes the strip, the others keep their order, and whatever was there follows
+them. No strip or piece is lost, altered, doubled or moved to another number.
 
-Proved of passwords and ranks: neither route for a new password sets anyone's role, and the rank
-that's worked out for a new master is above those of all the people that it's worked out from.
+Proved of passwords and ranks: changing or setting a password changes nobody's role. Given the list
+of people, the rank that's chosen for a new master is above all of theirs.
 
 Checked at each change, but not proved: only a master sets a role, and never their own, so the
 workshop always has a master left. The compiler keeps every route from removing an account.
 
 The proofs stop in these places:
 - They say nothing of a request that panics or runs out of time.
-- They end at a reply's values. Reading a request and writing its JSON are only tested.
+- They don't tie what's saved to what was sent. It's only tested that a design, a stagger and a
+  weaver's patterns are saved as the master entered them, that a plan uses that stagger, and that a
+  request reaches the strip, block or piece that it names.
+- They end at a reply's values. Writing its JSON is only tested.
+- They can't tell which try a report was meant for. If a weaver's first try is brought back while
+  she's weaving her second, her next report lands on the first, and can overwrite a measurement.
+  Its seams are then judged by the wrong length.
 - They take the library's word for which pattern names are the same.
 - The rules on routes cover changes, and don't look back at rows that were saved before them.
 
@@ -245,7 +253,7 @@ Only tested:
   on the small cloths in the tests, but it may miss the best one, and often does at 64 strips.
   With a stagger, it tries fewer orders on cloths of over 32 strips.
 - That the largest order, with the largest stagger, is drafted and issued within two seconds each.
-  Each took about 0.6 s when measured.
+  Each took from 0.5 to 1 s when measured.
 - That a plan issued before there were staggers still opens, with shifts of 0 and a `reweave`.
 - That `piece` counts a strip's pieces in the order that `set_aside` shows them, and that a piece
   which an earlier version saved can be brought back.
