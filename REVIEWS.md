@@ -47,3 +47,54 @@ Also noticed, and harmless in itself:
   advises a new name, though nana is still a working master.
 - After a thief has used up the tries, `POST /me/password` still got 429 for 10 s after the master
   set a new password, and worked at 40 s. README.md's steps don't mention the wait.
+
+## 2027-01-08, a second look, at 6315138
+
+**No bug found.** Three more cases are for the owner to decide, and the four above still stand.
+
+Tried, on the built server, where the first review hadn't looked:
+- 1,000 cloths of 3 to 9 strips with a stagger, against the best of every order and shift. Every
+  plan was the best. Also 1,030 cloths of 12 to 24 strips, each with several staggers (case 2).
+- The largest order with its strips alike, all different, paired, mirrored and alternating. A draft
+  or an issue took up to 1.2 s. With the slowest accents in its names, or on one core beside 24 busy
+  callers, it took up to 1.9 s.
+- Requests held half sent while their caller was dismissed or given a new password, logins that
+  race a new password, and a thief's change that races the master's. No old token got in.
+- An `idempotency-key` on every report of the largest order, also with 256 MB of memory and a kill.
+  Keys repeated by another weaver, after a dismissal, and after a new password.
+- Paging through 231 orders and 349 people, the ranks of masters added after all of those, and
+  starting with a missing, refused or used name or password.
+- The data folder or its files replaced or removed while in use, and a disk that refuses writes.
+  Writes were refused from then on, so nothing was acknowledged without being saved.
+
+### For the owner to decide, worst first
+Each order has two rows of 100 mm (90 to 110), and a tolerance of 3.
+
+1. **A report on a block that isn't woven can't be taken back.** Ama holds two strips, and has
+   reported 100 for strip 1's first block and 102 for strip 2's. She sends strip 1's second block,
+   100, to strip 2 by mistake, and then to strip 1. Strip 2 now shows `woven`, and its target of 98
+   is gone. The plan is issued with the seam `approved` at 2 mm, on a block that doesn't exist yet.
+   She can overwrite the length, but 0 and null get 400, and `DELETE` gets 405. Otherwise the
+   master has to set the strip aside, and she claims it and enters every block again. The same goes
+   for blocks that a thief adds, which README.md tells her to correct. Should a weaver be able to
+   take back her last report?
+2. **A larger stagger can give a worse plan, and advise needless weaving.** Take 24 strips that
+   alternate between two patterns, measured as:
+
+       (105,104) (95,105) (94,103) (106,101) (106,101) (103,97) (104,96)  (93,102)
+       (97,97)   (104,100) (101,101) (99,101) (100,99) (103,101) (105,98) (95,101)
+       (99,105)  (96,96)  (100,93) (96,101)  (103,105) (95,100) (99,100)  (100,104)
+
+   With a stagger of 5, no seam is doubtful. With 10, one is, and `reweave` is [19], though the
+   first plan is still allowed. With 20, none is again. Raising the stagger added a doubtful seam on
+   3 of 30 simulated men's cloths (24 by 35, with a tolerance of 5), and on none of 800 two-row
+   cloths of up to 20 strips. Rule 13 compares only with no stagger, and you've settled that the
+   order needn't be the best. Should README.md say to try other staggers before weaving again?
+3. **A mistaken order can't be closed.** The master enters "Stole", and then enters it again with
+   the lengths corrected. `GET /orders` shows the two alike but for their ids, and Ama's claim on
+   the wrong one gets 201, so she could weave it all. README.md says that an order can't be removed
+   or retitled. Should a master be able to close one to new claims?
+
+Also noticed: README.md says that an `idempotency-key` makes a write safe to retry. Nothing was done
+twice, but a repeat of `POST /join` gets 409 `taken`, and not its token. A repeat of issuing, after
+the plan was withdrawn and a strip corrected, gets the old plan, still marked `issued`.
