@@ -453,16 +453,16 @@ fn bring_back(master: TestClient, strip: Str, piece: Int) -> Reply {
   master.post("{strip}/bring-back", json.object().put("piece", piece).finish())
 }
 
-// Ama has woven both strips of an order, and the second runs 5 mm long. Kofi knows its patterns
-// too.
+// An order of two strips whose patterns Ama and Kofi both know.
 data Stole { master: TestClient, ama: TestClient, kofi: TestClient, order: Text, second: Text }
 
-fn woven_stole() -> Stole {
+// Ama has woven the first strip, and has reported these lengths for the second.
+fn woven_stole(lengths: [Int] = [105, 100]) -> Stole {
   master = log_in("nana")
   (ama, kofi) = (hire(master, "ama", ["a", "b"]), hire(master, "kofi", ["a", "b"]))
   order = enter(master, ["aa", "bb"])
   _ = weave(ama, order, 1, [100, 100])
-  Stole { master, ama, kofi, order, second: weave(ama, order, 2, [105, 100]) }
+  Stole { master, ama, kofi, order, second: weave(ama, order, 2, lengths) }
 }
 
 fn expect_woven(viewer: TestClient, strip: Str, weaver: Str, lengths: [Int]) {
@@ -680,6 +680,70 @@ test "whatever fails, both pieces are kept, and a retry with its key doesn't swa
     expect bring_back(keyed, second, 1).status() == 204
     expect_woven(master, second, "ama", [105, 100])
     expect pieces_of(master, order) == [(2, "kofi", 8)]
+  })
+}
+
+// The `piece` of each item in one of a reply's lists.
+fn numbers_in(reply: Reply, list: Str) -> List<Int> {
+  List.filled_by(reply.int_at("{list}.size"), at => reply.int_at("{list}.{at}.piece"))
+}
+
+fn numbers_set_aside(viewer: TestClient, order: Str) -> List<Int> {
+  numbers_in(viewer.get("{order}/strips"), "set_aside")
+}
+
+test "pieces that look alike are told apart by their lengths and their lasting numbers" {
+  with_server(() => {
+    Stole { master, ama, kofi, order, second } = woven_stole([108, 92])
+    set_aside(master, second)
+    set_aside(master, weave(ama, order, 2, [104, 96]))
+    listed = master.get("{order}/strips")
+    expect numbers_in(listed, "set_aside") == [1, 2]
+    expect listed.json_at("set_aside.0.measured_mm") == "[108,92]"
+    expect listed.json_at("set_aside.1.measured_mm") == "[104,96]"
+
+    for (piece, worst_offset) in [(2, 4), (1, 8)] {
+      expect bring_back(master, second, piece).status() == 204
+      draft = master.get("{order}/plan")
+      expect numbers_in(draft, "places") == [1, piece]
+      expect draft.int_at("seams.0.fit.worst_offset_mm") == worst_offset
+    }
+
+    expect numbers_set_aside(master, order) == [2]
+    set_aside(master, second)
+    expect numbers_set_aside(master, order) == [2, 1]
+    expect kofi.post("{second}/claim", "").int_at("strip.piece") == 3
+  })
+}
+
+fn main_on_old_pieces() -> u8 {
+  if Env.get("AMA_NAME") == "ama" {
+    old_data.save_issued_order_with_pieces("old") catch _ { return 1 }
+  }
+
+  main()
+}
+
+test "pieces that an earlier version saved are numbered, even in an issued plan" {
+  ama_login: List<Text> = ["AMA_NAME=ama", "AMA_PASSWORD=ama password"]
+  scenarios.run(main_on_old_pieces, settings: ama_login, () => {
+    start(["AMA_NAME=", "MASTER_NAME=nana", "MASTER_PASSWORD=nana password"])
+    (master, ama) = (log_in("nana"), log_in("ama"))
+    (order, second) = ("/orders/old", "/orders/old/strips/2")
+    expect pieces_of(master, order) == [(2, "ama", 5), (2, "kofi", 8)]
+    expect numbers_set_aside(master, order) == [1, 2]
+    issued = master.get("{order}/plan")
+    expect issued.text_at("status") == "issued" and numbers_in(issued, "places") == [1, 3]
+
+    expect master.delete("{order}/plan").status() == 204
+    expect report(ama, second, 1, 102).status() == 200
+    expect bring_back(master, second, 2).status() == 204
+    for _ in 0..2 {
+      expect_woven(master, second, "kofi", [108, 100])
+      expect numbers_set_aside(master, order) == [1, 3]
+      kill()
+      start([])
+    }
   })
 }
 

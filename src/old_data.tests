@@ -1,13 +1,17 @@
-// Saves orders in the types that the server had before there were staggers.
+// Saves orders in the types that the server had before there were staggers or numbered pieces.
+import server/members
 import server/rules
 import server/saved_state
 import server/store
+import ./access
+import ./design { Length }
 import ./plan { Seam }
-import ./samples { design_of, strips_of }
+import ./samples { design_of }
 import ./seams { Fit, Mismatch }
 import ./state { Order, StripKey }
-import ./strip { Strip, Weaver }
+import ./strip { Weaver }
 
+data Strip { weaver: Weaver, measured: List<Length> = [] }
 data Place { strip: Int, weaver: Weaver }
 data Plan { places: List<Place>, seams: List<Seam> }
 
@@ -30,7 +34,8 @@ const database = saved_state.Database<State>.new()
 
 // Its strips' first blocks are 100 and 105 mm long.
 pub fn save_issued_order(id: Str) {
-  strips = strips_of([[100, 100], [105, 100]])
+  weaver = Weaver { id: "0", name: "ama" }
+  strips = [Strip { weaver, measured: [100, 100] }, Strip { weaver, measured: [105, 100] }]
   mismatches = [1, 2].map(block => Mismatch { block, offset_mm: 5 })
   fit = Fit { verdict: :doubtful, worst_offset_mm: 5, mismatches }
   issued = Plan {
@@ -55,6 +60,31 @@ pub fn save_order_with_a_piece(id: Str) {
       state.orders.insert(id, Order { title: "Stole", design: design_of(["aa", "bb"]) })
       state.strips.insert((id, 0), Strip { weaver, measured: [100, 100] })
       state.set_aside.insert((id, 1), [Strip { weaver, measured: [105, 100] }])
+    })
+  }
+}
+
+// Ama's first try at the second strip is set aside, and so is Kofi's. Her next is in the plan. She
+// has an account, whose name and password are in AMA_NAME and AMA_PASSWORD.
+pub fn save_issued_order_with_pieces(id: Str) {
+  with saved_state.Store = database.open() {
+    members.add_admin_from_env("AMA_NAME", "AMA_PASSWORD", database, access.worker_role)
+    [account] = database.members().list().items else panic("only Ama has an account")
+    (ama, kofi) = (Weaver { id: account.id, name: "ama" }, Weaver { id: "0", name: "kofi" })
+    fit = Fit { verdict: :approved, worst_offset_mm: 1, mismatches: [] }
+    database.change(rules.no_caller(), (state, _) => {
+      state.orders.insert(id, Order { title: "Stole", design: design_of(["aa", "bb"]) })
+      state.strips.insert((id, 0), Strip { weaver: ama, measured: [100, 100] })
+      state.strips.insert((id, 1), Strip { weaver: ama, measured: [101, 100] })
+      state.set_aside.insert((id, 1), [
+        Strip { weaver: ama, measured: [105, 100] },
+        Strip { weaver: kofi, measured: [108, 100] },
+      ])
+
+      state.plans.insert(id, Plan {
+        places: [Place { strip: 1, weaver: ama }, Place { strip: 2, weaver: ama }],
+        seams: [Seam { left_strip: 1, right_strip: 2, fit }],
+      })
     })
   }
 }
