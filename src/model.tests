@@ -34,7 +34,7 @@ pub type Action =
   | change_password
   | set_password(Person)
 
-data Piece { weaver: Person, measured: List<Int> = [] }
+data Piece { number: Int, weaver: Person, measured: List<Int> = [] }
 
 pub type Workshop {
   known: Map<Person, Text> = Map.of_pairs([(:nana, ""), (:ama, "ab")]),  // just those let in
@@ -58,6 +58,10 @@ fn Workshop.knows(self, person: Person, slot: Slot) -> Bool {
 
 fn Workshop.measured(self, slot: Slot) -> List<Int> { @strips.get(slot)?.measured else [] }
 
+fn Workshop.pieces_of(self, slot: Slot) -> List<Piece> {
+  @set_aside.filter(entry => entry.0 == slot).map(entry => entry.1)
+}
+
 pub fn Workshop.is_woven(self, cloth: Cloth) -> Bool {
   slots(cloth).all(slot => @measured(slot).size == 2)
 }
@@ -72,7 +76,8 @@ pub fn Workshop.act(edit self, person: Person, action: Action) -> Int {
     :claim_strip(slot) => {
       if @strips.has(slot) { return 409 }
       if not @knows(person, slot) { return 403 }
-      @strips[slot] = Piece { weaver: person }
+      highest = @pieces_of(slot).map(piece => piece.number).max() else 0
+      @strips[slot] = Piece { number: highest + 1, weaver: person }
       201
     }
     :report(slot, block, length) => {
@@ -132,12 +137,21 @@ pub fn Workshop.act(edit self, person: Person, action: Action) -> Int {
 }
 
 // What the server should show. Only a weaver's id is left out.
-pub data Progress { number: Int, status: Text, weaver: Text?, blocks_measured: Int, drift_mm: Int }
+pub data Progress {
+  number: Int,
+  status: Text,
+  piece: Int?,
+  weaver: Text?,
+  blocks_measured: Int,
+  drift_mm: Int,
+  measured_mm: List<Int>? = none,  // only if it's set aside
+}
+
 pub data Listing { strips: List<Progress>, claimable: List<Int>, set_aside: List<Progress> }
 pub data Block { number: Int, pattern: Text, measured_mm: Int?, target_mm: Int? }
 pub data Sheet { strip: Progress, blocks: List<Block> }
 pub data Weaver { name: Text }
-pub data Place { strip: Int, weaver: Weaver, shift_mm: Int }
+pub data Place { strip: Int, piece: Int, weaver: Weaver, shift_mm: Int }
 pub data Mismatch { block: Int, offset_mm: Int }
 pub data Fit { verdict: Text, worst_offset_mm: Int, mismatches: List<Mismatch> }
 pub data Seam { left_strip: Int, right_strip: Int, fit: Fit }
@@ -166,6 +180,7 @@ fn progress(slot: Slot, piece: Piece?) -> Progress {
     } else {
       "woven"
     },
+    piece: piece?.number,
     weaver: piece.map(held => "{held.weaver.name}"),
     blocks_measured: measured.size,
     drift_mm: measured.sum() - 100 * measured.size,
@@ -177,8 +192,8 @@ pub fn Workshop.listing(self, cloth: Cloth, viewer: Person) -> Listing {
   for slot in slots(cloth) {
     listing.strips.push(progress(slot, @strips.get(slot)))
     if not @strips.has(slot) and @knows(viewer, slot) { listing.claimable.push(slot.number) }
-    for (from, piece) in @set_aside {
-      if from == slot { listing.set_aside.push(progress(slot, piece)) }
+    for piece in @pieces_of(slot) {
+      listing.set_aside.push(Progress { ..progress(slot, piece), measured_mm: piece.measured })
     }
   }
 
@@ -208,6 +223,10 @@ fn Piece.stray(self) -> Int {
   max((@measured[0] - 100).abs(), (@measured.sum() - 200).abs())
 }
 
+fn Piece.placed(self, strip: Int, shift_mm: Int) -> Place {
+  Place { strip, piece: @number, weaver: Weaver { name: @weaver.name }, shift_mm }
+}
+
 pub fn Workshop.plan(self, cloth: Cloth) -> Plan {
   [left, right] = slots(cloth).filter_map(slot => @strips.get(slot)) else panic("it's woven")
   stagger_mm = @staggers.get(cloth) else 0
@@ -233,10 +252,7 @@ pub fn Workshop.plan(self, cloth: Cloth) -> Plan {
     status: if @issued.has(cloth) { "issued" } else { "draft" },
     stagger_mm,
     doubtful_seams: if fit.verdict == "doubtful" { 1 } else { 0 },
-    places: [
-      Place { strip: 1, weaver: Weaver { name: left.weaver.name }, shift_mm: shifts[0] },
-      Place { strip: 2, weaver: Weaver { name: right.weaver.name }, shift_mm: shifts[1] },
-    ],
+    places: [left.placed(1, shifts[0]), right.placed(2, shifts[1])],
     seams: [Seam { left_strip: 1, right_strip: 2, fit }],
     reweave: if fit.verdict == "doubtful" { [further_astray] } else { [] },
   }

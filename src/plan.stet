@@ -9,11 +9,12 @@ import ./estimate { Estimator }
 import ./seams { Fit }
 import ./search
 import ./sliding { cost_in, doubtful_in, is_allowed, is_best }
-import ./strip { Strip, Weaver }
+import ./strip { PieceNumber, Strip, Weaver }
 
-// `strip` is the number that it was woven under. Its starting end lies `shift_mm` further along.
-// Plans that were saved before there were shifts read as level.
-pub data Place { strip: Int, weaver: Weaver, shift_mm: Int = 0 }
+// `strip` is the number that it was woven under, and `piece` says which try at it to sew. Its
+// starting end lies `shift_mm` further along. Plans that were saved before there were shifts read
+// as level.
+pub data Place { strip: Int, weaver: Weaver, shift_mm: Int = 0, piece: PieceNumber = 1 }
 
 pub data Seam { left_strip: Int, right_strip: Int, fit: Fit }
 
@@ -45,6 +46,7 @@ fn Plan.uses_each_once(self, strips: Size) -> Bool {
 fn Plan.keeps_to(self, design: Design, woven: [Strip]) -> Bool {
   every at, place in @places {
     woven.get(place.strip - 1)?.weaver == place.weaver
+      and woven[place.strip - 1].piece == place.piece
       and design.sequence(place.strip - 1) == design.sequence(at)
   }
 }
@@ -142,6 +144,9 @@ pub fn make(design: Design, woven: [Strip], stagger: Stagger) -> Plan {
     place.weaver == woven[place.strip - 1].weaver
       and design.sequence(place.strip - 1) == design.sequence(at)
   }
+
+  // The plan names the piece whose measurements it judged.
+  claim every place in result.places { place.piece == woven[place.strip - 1].piece }
 
   // Each pair of neighbours has a seam, which is approved just if all of its boundaries match.
   claim result.seams.size == woven.size - 1

@@ -15,7 +15,7 @@ fn Plan.verdicts(self) -> List<seams.Verdict> { @seams.map(seam => seam.fit.verd
 test "interchangeable strips change places, and take their weavers' names with them" {
   plan = plan_for(["a", "b", "a", "b"], [[100], [109], [106], [103]])
   expect plan.order() == [1, 4, 3, 2]
-  expect plan.places[1].weaver.name == "weaver 4"
+  expect plan.places[1].weaver.name == "weaver 4" and plan.places[1].piece == 14
   expect plan.verdicts() == [:approved, :approved, :approved]
 }
 

@@ -15,10 +15,11 @@ pub fn design_of(strips: [Str]) -> Design {
   Design { tolerance_mm: 3, rows }
 }
 
-// Each strip has a weaver of its own.
+// Each strip has a weaver and a piece number of its own.
 pub fn strips_of(lengths: [List<Length>]) -> List<Strip> {
   List.filled_by(lengths.size, at => {
-    Strip { weaver: Weaver { id: "{at}", name: "weaver {at + 1}" }, measured: lengths[at] }
+    weaver = Weaver { id: "{at}", name: "weaver {at + 1}" }
+    Strip { weaver, measured: lengths[at], piece: at + 11 }
   })
 }
 

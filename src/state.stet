@@ -6,7 +6,7 @@ import server/store
 import ./access
 import ./design { Design, Pattern, Stagger }
 import ./plan { Plan }
-import ./strip { can_weave, Strip }
+import ./strip { can_weave, PieceNumber, Strip }
 
 pub type Title = Text
   where it.size <= 400 and not unicode.trim(it).is_empty(), "must be a title of up to 400 bytes"
@@ -41,6 +41,16 @@ pub fn State.skills_of(self, member_id: Str) -> Skills {
 }
 
 pub fn State.set_aside_for(self, key: StripKey) -> List<Strip> { @set_aside.get(key) else [] }
+
+// The number of the piece that a claim on this strip would start.
+pub fn State.next_piece(self, key: StripKey) -> PieceNumber {
+  claim every earlier in @set_aside_for(key) { earlier.piece < result }
+  claim result == 1 or any earlier in @set_aside_for(key) { earlier.piece + 1 == result }
+
+  var highest = 0
+  for earlier in @set_aside_for(key) { highest = max(highest, earlier.piece) }
+  highest + 1
+}
 
 pub fn State.stagger_of(self, order_id: Str) -> Stagger { @staggers.get(order_id) else 0 }
 
@@ -171,6 +181,15 @@ pub State is saved_state.Stored {
 
     kept_names = tx.keeps_rule("a strip is claimed in its weaver's own name", names_are_true)
     proved require kept_names
+
+    numbers_last = strips.all_changes(before.strips, (key, earlier, later) => {
+      strip = later else return true
+      strip.piece == (earlier?.piece else before.next_piece(key))
+        or after.has_brought_back(before, key)
+    })
+
+    kept_numbers = tx.keeps_rule("a piece gets the next number, and keeps it", numbers_last)
+    proved require kept_numbers
 
     holder_lets_go = strips.all_changes(before.strips, (_, earlier, later) => {
       later is not none or is_master or earlier?.weaver.id == tx.user_id

@@ -41,8 +41,8 @@ fn entered() -> State {
   state
 }
 
-fn strip_by(name: Str, measured: List<Length>) -> Strip {
-  Strip { weaver: Weaver { id: name, name }, measured }
+fn strip_by(name: Str, measured: List<Length>, piece: PieceNumber = 1) -> Strip {
+  Strip { weaver: Weaver { id: name, name }, measured, piece }
 }
 
 const first_strip: StripKey = ("cloth", 0)
@@ -235,7 +235,12 @@ test "a piece comes back just as it was, and at its own number" {
   rule = "a weaver claims only what they know"
   rest: List<Strip> = [amas_piece, yaws_piece]
   expect allows(shelved(), "nana", state => bring_back(edit state, kofis_piece, rest))
-  for altered in [strip_by("kofi", [103]), strip_by("kofi", [102, 98]), strip_by("ama", [102])] {
+  for altered in [
+    strip_by("kofi", [103]),
+    strip_by("kofi", [102, 98]),
+    strip_by("ama", [102]),
+    strip_by("kofi", [102], 2),
+  ] {
     expect breaks(rule, shelved(), "nana", state => bring_back(edit state, altered, rest))
   }
 
@@ -267,6 +272,18 @@ test "the strip that a piece displaces goes on record, just as it was" {
   expect allows(before, "nana", state => bring_back(edit state, kofis_piece, rest + [displaced]))
   for wrong in [rest, rest + [strip_by("ama", [101])]] {
     expect breaks(rule, before, "nana", state => bring_back(edit state, kofis_piece, wrong))
+  }
+}
+
+test "a piece gets the next number, and keeps it" {
+  rule = "a piece gets the next number, and keeps it"
+  var restarted = entered()
+  restarted.set_aside.put(first_strip, [strip_by("ama", [100], 4), strip_by("kofi", [], 2)])
+  (before, right) = each((entered(), 1), (restarted, 5), (begun(), 1))
+  for piece in 1..=6 {
+    strip = strip_by("ama", [100], piece)
+    expect broken_rule(before, "ama", state => state.strips.put(first_strip, strip))
+      == if piece == right { none } else { rule }
   }
 }
 
@@ -341,6 +358,7 @@ fn plan_of(state: State, order: [Int], shifts: [Int] = [0; max_strips]) -> Plan 
     strip: order[at],
     weaver: strips[at].weaver,
     shift_mm: shifts[at],
+    piece: strips[at].piece,
   })
 
   judged = List.filled_by(order.size - 1, at => Seam {
@@ -369,6 +387,7 @@ test "an issued plan has each strip once, in a place that has its patterns" {
 type Slip =
   | wrong_weaver
   | wrong_name
+  | wrong_piece
   | no_such_strip
   | approved
   | smaller_offset
@@ -378,11 +397,12 @@ type Slip =
   | missing_seam
   | shifted_after_judging
 
-test "an issued plan has the right weavers and the right marks" {
+test "an issued plan has the right weavers, pieces and marks" {
   var made = plan_of(woven(), [1, 2, 3])
   match each(Slip.all) {
     :wrong_weaver => made.places[1].weaver.id = "ama"
     :wrong_name => made.places[1].weaver.name = "ama"
+    :wrong_piece => made.places[1].piece = 2
     :no_such_strip => made.places[0].strip = each(Int.min_value(), 0, 4)
     :approved => made.seams[1].fit.verdict = :approved
     :smaller_offset => made.seams[1].fit.worst_offset_mm = 4
@@ -443,7 +463,9 @@ fn change_in_time(edit state: State, user: Str, make_edit: fn(edit State)) {
   make_edit(edit state)
 }
 
-fn long_record() -> List<Strip> { List.filled_by(20_000, at => strip_by("ama", [1 + at / 2])) }
+fn long_record() -> List<Strip> {
+  List.filled_by(20_000, at => strip_by("ama", [1 + at / 2], at + 1))
+}
 
 test "a strip can be set aside again, however long its record is" {
   var before = begun()
@@ -467,7 +489,8 @@ test "every kind of change is checked in time, for the largest order and a long 
   column = "a".repeat(max_blocks)
   order = order_of(List.filled(max_strips, column[..]))
   skills = Skills { patterns: List.filled(max_known_patterns, "a") }
-  (unbegun, finished) = (strip_by("ama", []), strip_by("ama", List.filled(max_blocks, 100)))
+  unbegun = strip_by("ama", [], 20_001)
+  finished = Strip { ..unbegun, measured: List.filled(max_blocks, 100) }
   var state = State {}
   state.set_aside.put(first_strip, long_record())
   for index in 1..max_strips { state.strips.put(("cloth", index), finished) }

@@ -4,8 +4,11 @@ import ./design { Design, Length, Pattern }
 
 pub data Weaver { id: Text, name: Text }
 
+// Tells a strip from the other tries at it, for as long as it's in the cloth or set aside.
+pub type PieceNumber = Int where it >= 1
+
 // `measured` has the length of each block so far.
-pub data Strip { weaver: Weaver, measured: List<Length> = [] }
+pub data Strip { weaver: Weaver, measured: List<Length> = [], piece: PieceNumber = 1 }
 
 pub fn Strip.is_woven(self, design: Design) -> Bool { @measured.size == design.rows.size }
 

@@ -7,7 +7,7 @@ import server/verbs { Verbs }
 import ./access { Master, Worker }
 import ./design { Design, Length }
 import ./state { database, State, StripKey }
-import ./strip { can_weave, Strip, Weaver }
+import ./strip { can_weave, PieceNumber, Strip, Weaver }
 import ./targets
 
 pub fn add_routes(edit router: http.Router<Text>) {
@@ -271,9 +271,6 @@ fn set_aside(master: Master, request: Request, id: Str, number: Int) -> Response
     http.empty(204)
   })
 }
-
-// Counts from 1 among one strip's set-aside pieces.
-type PieceNumber = Int where it >= 1
 
 data ChosenPiece is Json { piece: PieceNumber }
 
