@@ -30,9 +30,11 @@
 11. A new password changes nobody's role, patterns, strips or credit.
 12. No strip is shifted beyond the stagger that a master set, and no step exceeds my tolerance.
 13. Allowing a stagger never gives more doubtful seams than allowing none.
-14. A piece comes back at its own number, with just the weaver and the measurements that it had when
+14. A piece comes back as the same strip, with just the weaver and the measurements that it had when
     I set it aside.
 15. Only a master brings a piece back.
+16. A piece keeps its own number, which no other piece of that strip has, and a plan names the piece
+    that it judged.
 
 ## Other rules
 - Pattern names that differ only in case, in outer spaces or in how an accent was typed are one
@@ -55,6 +57,7 @@
   their list.
 - A piece comes back even if its weaver has been dismissed, or no longer has its patterns. If it's
   unfinished, they carry on with it, though someone who was dismissed has to be let in again first.
+- A piece that's released is gone, so a later claim may start one with the same number.
 - An unknown piece gets 404 even while the plan is issued. A `piece` of 2^63 or more gets 400.
 - Dismissing someone clears their patterns.
 - Starting the server with a new `MASTER_NAME` adds a master who outranks all of the earlier ones,

@@ -9,6 +9,8 @@
 // - A dismissed weaver changes a strip that's still in their name. `State.rules` refuses that too.
 // - A piece comes back altered, at another number or without a master, or the strip that it
 //   displaces is lost. `State.rules` refuses that as well.
+// - A piece's number changes, or a plan names the wrong piece. `State.rules` refuses that, and the
+//   claims on `plan.make` rule out the second.
 // - A measurement is saved differently from how it was reported. The claims on
 //   `weaving.record_block` rule that out.
 // - A plan alters the sequence of patterns, drops or repeats a strip, approves a seam that's out of
@@ -43,7 +45,7 @@ import ./accounts
 import ./orders
 import ./people
 import ./sewing
-import ./state { database }
+import ./state { database, number_old_pieces }
 import ./weaving
 
 claim before members.set_role(_, _, role, _, _) { role < access.master_role }
@@ -74,6 +76,8 @@ fn main() {
   // Check the settings first, since opening the data may upgrade it, and that can't be undone.
   http_config.validate(host)
   with saved_state.Store = database.open() {
+    number_old_pieces()
+
     // This adds nobody, and changes nothing, if the name has been used before.
     role = access.next_master_role(database.members().list().items)
     members.add_admin_from_env("MASTER_NAME", "MASTER_PASSWORD", database, role)

@@ -268,7 +268,8 @@ test "a strip whose weaver has left is set aside, still credited, and woven afre
 
     expect master.post("{strip}/set-aside", "").status() == 204
     expect kofi.post("{strip}/claim", "").int_at("blocks.0.target_mm") == 100
-    piece = `{"number":1,"status":"weaving","weaver":"ama","blocks_measured":1,"drift_mm":7}`
+    piece = `{"number":1,"status":"weaving","piece":1,"weaver":"ama","blocks_measured":1,`
+      + `"drift_mm":7,"measured_mm":[107]}`
     expect master.get("{order}/strips").json_at("set_aside") == "[{piece}]"
   })
 }
@@ -716,18 +717,34 @@ test "pieces that look alike are told apart by their lengths and their lasting n
   })
 }
 
+// While AMA_NAME is set, this stands for the earlier version.
 fn main_on_old_pieces() -> u8 {
-  if Env.get("AMA_NAME") == "ama" {
-    old_data.save_issued_order_with_pieces("old") catch _ { return 1 }
+  if Env.get("AMA_NAME") != "ama" { return main() }
+  old_data.save_issued_order_with_pieces("old") catch _ { return 1 }
+  http.serve(
+    "127.0.0.1",
+    8090,
+    http.Config {},
+    auth.no_sign_in,
+    http.coded_errors,
+    _ => {},
+  ) catch _ {
+    return 1
   }
 
-  main()
+  0
 }
 
-test "pieces that an earlier version saved are numbered, even in an issued plan" {
-  ama_login: List<Text> = ["AMA_NAME=ama", "AMA_PASSWORD=ama password"]
-  scenarios.run(main_on_old_pieces, settings: ama_login, () => {
-    start(["AMA_NAME=", "MASTER_NAME=nana", "MASTER_PASSWORD=nana password"])
+test "whatever fails, an earlier version's pieces are numbered, even in an issued plan" {
+  set_time_limit(5m)
+  logins: List<Text> = [
+    "AMA_NAME=ama",
+    "AMA_PASSWORD=ama password",
+    "MASTER_NAME=nana",
+    "MASTER_PASSWORD=nana password",
+  ]
+  scenarios.run(main_on_old_pieces, settings: logins, () => {
+    simulate(() => start(["AMA_NAME="]))
     (master, ama) = (log_in("nana"), log_in("ama"))
     (order, second) = ("/orders/old", "/orders/old/strips/2")
     expect pieces_of(master, order) == [(2, "ama", 5), (2, "kofi", 8)]

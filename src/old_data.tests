@@ -65,11 +65,12 @@ pub fn save_order_with_a_piece(id: Str) {
 }
 
 // Ama's first try at the second strip is set aside, and so is Kofi's. Her next is in the plan. She
-// has an account, whose name and password are in AMA_NAME and AMA_PASSWORD.
+// and the master have accounts, whose names and passwords are in the environment.
 pub fn save_issued_order_with_pieces(id: Str) {
   with saved_state.Store = database.open() {
     members.add_admin_from_env("AMA_NAME", "AMA_PASSWORD", database, access.worker_role)
     [account] = database.members().list().items else panic("only Ama has an account")
+    members.add_admin_from_env("MASTER_NAME", "MASTER_PASSWORD", database, access.master_role)
     (ama, kofi) = (Weaver { id: account.id, name: "ama" }, Weaver { id: "0", name: "kofi" })
     fit = Fit { verdict: :approved, worst_offset_mm: 1, mismatches: [] }
     database.change(rules.no_caller(), (state, _) => {

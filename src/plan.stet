@@ -240,7 +240,12 @@ fn lay_out(order: [Size], woven: [Strip], tolerance: Tolerance, stagger: Stagger
   cloth = order.map(index => woven[index])
   shifts = sliding.best_shifts(cloth, tolerance, stagger)
   places = List.filled_by(order.size, at => {
-    Place { strip: order[at] + 1, weaver: cloth[at].weaver, shift_mm: shifts[at] }
+    Place {
+      strip: order[at] + 1,
+      weaver: cloth[at].weaver,
+      shift_mm: shifts[at],
+      piece: cloth[at].piece,
+    }
   })
 
   judged = List.filled_by(order.size - 1, at => Seam {

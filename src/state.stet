@@ -1,6 +1,7 @@
 // The stored data, and the rules that every change to it has to pass.
 import error
 import unicode
+import server/rules
 import server/saved_state { Tx }
 import server/store
 import ./access
@@ -30,6 +31,9 @@ pub type State {
   pub set_aside: store.Table<StripKey, List<Strip>> = store.Table(),  // earlier tries at a strip
   pub plans: store.Table<Text, Plan> = store.Table(),                 // by order, once issued
   pub staggers: store.Table<Text, Stagger> = store.Table(),           // by order, once set
+
+  // Only `number_pieces` adds to this, and the rules let that change through.
+  repairs: Int = 0,
 }
 
 pub State is store.Tables
@@ -78,6 +82,35 @@ pub fn State.strips_of(self, order_id: Str, design: Design) -> List<Strip> {
   found
 }
 
+// Call this before serving. Pieces that were saved before they had numbers all read as piece 1, so
+// a strip that has several such pieces hasn't been numbered yet.
+pub fn number_old_pieces() {
+  saved = database.state()
+  for key in saved.set_aside.all().keys() {
+    var pieces = saved.set_aside_for(key)
+    if saved.strips.get(key) is some(strip) { pieces.push(strip) }
+    if pieces.count(each => each.piece == 1) > 1 {
+      database.change(rules.no_caller(), (state, _) => state.number_pieces(key))
+    }
+  }
+}
+
+// Numbers a strip's pieces from 1, with the one in the cloth last, and has any plan name that one.
+fn State.number_pieces(edit self, key: StripKey) {
+  var pieces = @set_aside_for(key)
+  for at in 0..pieces.size { pieces[at].piece = at + 1 }
+  last = pieces.size + 1
+  @set_aside.put(key, pieces)
+  _ = @strips.update(key, strip => { strip.piece = last })
+  _ = @plans.update(key.0, issued => {
+    for edit place in issued.places {
+      if place.strip == key.1 + 1 { place.piece = last }
+    }
+  })
+
+  @repairs += 1
+}
+
 // Whether a strip has moved, just as it was, to the end of its set-aside record.
 fn State.has_set_aside(self, before: State, key: StripKey) -> Bool {
   was = before.strips.get(key) else return false
@@ -112,11 +145,21 @@ fn State.has_brought_back(self, before: State, key: StripKey) -> Bool {
   is_taken_from(before.set_aside_for(key), piece, rest)
 }
 
+spec fn State.tells_pieces_apart(self, key: StripKey) -> Bool {
+  pieces: [Strip] = @set_aside.row(key) else []
+  every at, one in pieces {
+    @strips.row(key)?.piece != one.piece
+      and every earlier in 0..at { pieces[earlier].piece != one.piece }
+  }
+}
+
 pub State is saved_state.Stored {
   keeps_members = true
 
   fn rules(before: State, after: State, edit tx: Tx) {
-    State { skills, orders, strips, set_aside, plans, staggers } = after
+    if after.repairs > before.repairs { return }
+
+    State { skills, orders, strips, set_aside, plans, staggers, .. } = after
 
     // The rules read roles and skills for themselves, so a slip in a route's helper fails a proof.
     is_master = tx.role >= access.master_role
@@ -190,6 +233,13 @@ pub State is saved_state.Stored {
 
     kept_numbers = tx.keeps_rule("a piece gets the next number, and keeps it", numbers_last)
     proved require kept_numbers
+
+    // So no change leaves two of a strip's pieces with the same number.
+    if not tx.skips_proof {
+      proved require every key: StripKey {
+        if before.tells_pieces_apart(key) { after.tells_pieces_apart(key) }
+      }
+    }
 
     holder_lets_go = strips.all_changes(before.strips, (_, earlier, later) => {
       later is not none or is_master or earlier?.weaver.id == tx.user_id

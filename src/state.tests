@@ -287,6 +287,30 @@ test "a piece gets the next number, and keeps it" {
   }
 }
 
+test "numbering a strip's old pieces changes their numbers, and nothing else" (
+  lengths: List<Length>,
+  is_claimed: Bool,
+) {
+  var state = woven()
+  state.plans.put("cloth", plan_of(state, [3, 2, 1]))
+  if not is_claimed {
+    state.plans.remove("cloth")
+    state.strips.remove(first_strip)
+  }
+
+  state.set_aside.put(first_strip, lengths.map(length => strip_by("yaw", [length])))
+  state.number_pieces(first_strip)
+  expect state.set_aside_for(first_strip)
+    == List.filled_by(lengths.size, at => strip_by("yaw", [lengths[at]], at + 1))
+  last = strip_by("ama", [100, 100], lengths.size + 1)
+  expect state.strips.get(first_strip) == if is_claimed { some(last) } else { none }
+  for index in 1..3 {
+    expect state.strips.get(("cloth", index)) == woven().strips.get(("cloth", index))
+  }
+
+  expect state.plans.get("cloth") == if is_claimed { some(plan_of(state, [3, 2, 1])) } else { none }
+}
+
 test "a strip has no more blocks than its design" {
   rule = "a strip has no more blocks than its design"
   (before, too_long) = (each(entered(), begun()), strip_by("ama", [100, 100, 100]))

@@ -7,7 +7,8 @@ pub data Weaver { id: Text, name: Text }
 // Tells a strip from the other tries at it, for as long as it's in the cloth or set aside.
 pub type PieceNumber = Int where it >= 1
 
-// `measured` has the length of each block so far.
+// `measured` has the length of each block so far. Strips that were saved before pieces had numbers
+// read as piece 1, until `state.number_old_pieces` has run.
 pub data Strip { weaver: Weaver, measured: List<Length> = [], piece: PieceNumber = 1 }
 
 pub fn Strip.is_woven(self, design: Design) -> Bool { @measured.size == design.rows.size }

@@ -1,5 +1,6 @@
 // The routes by which weavers claim strips, report their blocks and get targets for the rest.
 import error
+import format { Flat }
 import json { Json }
 import server/http { Request, Response }
 import server/saved_state { Tx }
@@ -22,7 +23,16 @@ pub fn add_routes(edit router: http.Router<Text>) {
 
 type Status = unclaimed | weaving | woven
 
-data Progress { number: Int, status: Status, weaver: Text?, blocks_measured: Int, drift_mm: Int }
+data Progress {
+  number: Int,
+  status: Status,
+  piece: PieceNumber?,
+  weaver: Text?,
+  blocks_measured: Int,
+  drift_mm: Int,
+}
+
+data SetAsidePiece { progress: Flat<Progress>, measured_mm: List<Length> }
 
 // A block has either a measurement or a target.
 data Block { number: Int, pattern: Text, measured_mm: Length?, target_mm: Length? }
@@ -34,13 +44,14 @@ data Sheet is Json { strip: Progress, blocks: List<Block> }
 data StripsResponse is Json {
   strips: List<Progress>,
   claimable: List<Int>,
-  set_aside: List<Progress>,
+  set_aside: List<SetAsidePiece>,
 }
 
 spec fn measured_of(claimed: Strip?) -> [Length] { claimed?.measured else [] }
 
 fn progress(design: Design, index: Size, claimed: Strip?) -> Progress {
   claim result.number == index + 1 and result.weaver == claimed?.weaver.name
+  claim result.piece == claimed?.piece
   claim result.blocks_measured == measured_of(claimed).size
   claim result.drift_mm == targets.drift_after(design, measured_of(claimed), [])
   claim (result.status is :unclaimed) == (claimed is none)
@@ -50,6 +61,7 @@ fn progress(design: Design, index: Size, claimed: Strip?) -> Progress {
   strip = claimed else return Progress {
     number,
     status: :unclaimed,
+    piece: none,
     weaver: none,
     blocks_measured: 0,
     drift_mm: 0,
@@ -58,6 +70,7 @@ fn progress(design: Design, index: Size, claimed: Strip?) -> Progress {
   Progress {
     number,
     status: if strip.is_woven(design) { :woven } else { :weaving },
+    piece: strip.piece,
     weaver: strip.weaver.name,
     blocks_measured: strip.measured.size,
     drift_mm: targets.drift(design, strip.measured),
@@ -135,7 +148,10 @@ fn list(worker: Worker, request: Request, id: Str) -> StripsResponse {
       response.strips.push(progress(design, index, claimed))
       if claimed is none and can_weave(known, design, index) { response.claimable.push(index + 1) }
       for piece in state.set_aside_for((id, index)) {
-        response.set_aside.push(progress(design, index, piece))
+        response.set_aside.push(SetAsidePiece {
+          progress: Flat(progress(design, index, piece)),
+          measured_mm: piece.measured,
+        })
       }
     }
 
@@ -164,7 +180,8 @@ fn claim_strip(worker: Worker, request: Request, id: Str, number: Int) -> Respon
     }
 
     member = tx.members.get(tx.user_id) else panic("a worker is a member")
-    strip = Strip { weaver: Weaver { id: tx.user_id, name: member.name } }
+    weaver = Weaver { id: tx.user_id, name: member.name }
+    strip = Strip { weaver, piece: state.next_piece(key) }
     state.strips.insert(key, strip)
     http.json_of(201, sheet(design, index, strip))
   })

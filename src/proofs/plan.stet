@@ -121,7 +121,9 @@ spec fn is_laid_out(
   is_judged(plan, woven, tolerance, stagger)
     and plan.places.size == order.size
     and every at, place in plan.places {
-      place.strip == order[at] + 1 and place.weaver == woven[order[at]].weaver
+      place.strip == order[at] + 1
+        and place.weaver == woven[order[at]].weaver
+        and place.piece == woven[order[at]].piece
     }
 }
 
