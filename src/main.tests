@@ -717,6 +717,23 @@ test "pieces that look alike are told apart by their lengths and their lasting n
   })
 }
 
+fn is_conflict(reply: Reply, code: Str) -> Bool {
+  reply.status() == 409 and reply.text_at("error") == code
+}
+
+test "asking again for the piece that was brought back changes nothing" {
+  with_server(() => {
+    Stole { master, order, second, .. } = woven_worse()
+    expect bring_back(master, second, 1).status() == 204
+    expect is_conflict(bring_back(master, second, 1), "in_cloth")
+    expect_woven(master, second, "ama", [105, 100])
+    expect pieces_of(master, order) == [(2, "kofi", 8)] and numbers_set_aside(master, order) == [2]
+    expect bring_back(master, second, 3).status() == 404
+    expect bring_back(master, second, 2).status() == 204
+    expect_woven(master, second, "kofi", [108, 100])
+  })
+}
+
 // While AMA_NAME is set, this stands for the earlier version.
 fn main_on_old_pieces() -> u8 {
   if Env.get("AMA_NAME") != "ama" { return main() }
