@@ -1145,6 +1145,14 @@ test "a thief can't keep a master's account by changing its password just as it'
 // The clients are in the order of `Person`, and the orders' paths in that of `Cloth`.
 data Stage { clients: List<TestClient>, orders: List<Text> }
 
+fn Stage.new() -> Stage {
+  master = log_in("nana")
+  Stage {
+    clients: [master, hire(master, "ama", ["a", "b"]), join("kofi")],
+    orders: Cloth.all.map(cloth => enter(master, [cloth.first, cloth.second])),
+  }
+}
+
 fn Stage.order(self, cloth: Cloth) -> Str { @orders[Int(cloth)] }
 fn Stage.strip(self, slot: Slot) -> Text { "{@order(slot.cloth)}/strips/{slot.number}" }
 
@@ -1217,13 +1225,7 @@ test "the server agrees with a plain model, before and after a power loss" (
 ) {
   set_time_limit(5m)
   with_server(() => {
-    master = log_in("nana")
-    var stage = Stage {
-      clients: [master, hire(master, "ama", ["a", "b"]), join("kofi")],
-      orders: Cloth.all.map(cloth => enter(master, [cloth.first, cloth.second])),
-    }
-
-    var workshop = Workshop.new()
+    var stage = Stage.new(), workshop = Workshop.new()
     stage.step(edit workshop, :nana, :admit_kofi(true))
 
     // Random steps would seldom find a piece to bring back.
@@ -1261,6 +1263,57 @@ test "the server agrees with a plain model, before and after a power loss" (
     power_loss()
     start([])
     stage.expect_to_show(workshop)
+  })
+}
+
+// An action on one strip. Actions on any strip seldom give one of them a long history.
+type Move =
+  | claim_strip
+  | report(model.Number, model.Measurement)
+  | release
+  | set_aside
+  | bring_back(model.PieceNumber)
+  | issue
+  | withdraw
+
+type Moves = List<Move> where it.size <= 16
+
+fn Move.on(self, slot: Slot) -> Action {
+  match self {
+    :claim_strip => :claim_strip(slot)
+    :report(block, length) => :report(slot, block, length)
+    :release => :release(slot)
+    :set_aside => :set_aside(slot)
+    :bring_back(piece) => :bring_back(slot, piece)
+    :issue => :issue(slot.cloth)
+    :withdraw => :withdraw(slot.cloth)
+  }
+}
+
+test "the server agrees with the model about a strip's pieces, even if requests are repeated" (
+  moves: Moves,
+) {
+  set_time_limit(5m)
+  with_server(() => {
+    var stage = Stage.new(), workshop = Workshop.new()
+    stage.step(edit workshop, :nana, :admit_kofi(true))
+    (first, second) = (Slot { cloth: :plain, number: 1 }, Slot { cloth: :plain, number: 2 })
+    tries: List<(Slot, Person)> = [(first, :ama), (second, :kofi), (second, :ama), (second, :ama)]
+    for at, (slot, weaver) in tries {
+      if at > 1 { stage.step(edit workshop, :nana, :set_aside(slot)) }
+      stage.step(edit workshop, weaver, :claim_strip(slot))
+      for block in 1..=2 {
+        stage.step(edit workshop, weaver, :report(slot, block, 100 + at))
+      }
+    }
+
+    for move in moves {
+      for person in Person.all {
+        for _ in 0..2 { stage.step(edit workshop, person, move.on(second)) }
+      }
+
+      stage.expect_to_show(workshop)
+    }
   })
 }
 

@@ -17,7 +17,7 @@ pub table Cloth | first: Str | second: Str {
 pub type Number = Int where 1 <= it <= 2
 pub type Measurement = Int where 85 <= it <= 115
 pub type Stagger = Int where -1 <= it <= 51
-pub type PieceNumber = Int where 0 <= it <= 3
+pub type PieceNumber = Int where 0 <= it <= 4
 pub data Slot { cloth: Cloth, number: Number }
 
 pub type Action =
@@ -104,12 +104,9 @@ pub fn Workshop.act(edit self, person: Person, action: Action) -> Int {
     }
     :bring_back(slot, number) => {
       if number < 1 { return 400 }
-      var own = List<Int>()
-      for at, (from, _) in @set_aside {
-        if from == slot { own.push(at) }
-      }
-
-      chosen = own.get(number - 1) else return 404
+      if @strips.get(slot)?.number == number { return 409 }
+      chosen =
+        @set_aside.find_where(entry => entry.0 == slot and entry.1.number == number) else return 404
       if @issued.has(slot.cloth) { return 409 }
       if @strips.swap_remove(slot) is some(displaced) { @set_aside.push((slot, displaced)) }
       @strips[slot] = @set_aside.remove(chosen).1

@@ -313,11 +313,12 @@ spec fn in_cloth_at(state: State, key: StripKey) -> [Strip] {
   if state.strips.row(key) is some(strip) { [strip] } else { [] }
 }
 
-// Whether that strip has such a piece, and isn't in a plan.
+// Whether that strip has such a piece set aside, and isn't in a plan.
 spec fn may_bring_back(state: State, id: Str, number: Int, piece: Int) -> Bool {
   design = state.orders.row(id)?.design else return false
   1 <= number <= design.strip_count()
-    and piece <= pieces_at(state, (id, number - 1)).size
+    and state.strips.row((id, number - 1))?.piece != piece
+    and pieces_at(state, (id, number - 1)).any(other => other.piece == piece)
     and state.plans.row(id) is none
 }
 
@@ -329,11 +330,17 @@ spec fn copies_at(state: State, key: StripKey, strip: Strip) -> Int {
 fn swap_in_piece(edit state: State, id: Str, number: Int, piece: PieceNumber) {
   claim succeeds == may_bring_back(old state, id, number, piece)
 
-  // The chosen piece is that strip again, and whatever was there follows the other pieces.
+  // Asking again can't undo it.
+  claim if succeeds { not may_bring_back(state, id, number, piece) }
+
+  // The piece with that number is the strip again, and whatever was there follows the other pieces.
   claim if succeeds {
     (key, was) = ((id, number - 1), pieces_at(old state, (id, number - 1)))
-    state.strips.row(key) == was[piece - 1]
-      and pieces_at(state, key) == was[..piece - 1] + was[piece..] + in_cloth_at(old state, key)
+    any at, chosen in was {
+      chosen.piece == piece
+        and state.strips.row(key) == chosen
+        and pieces_at(state, key) == was[..at] + was[at + 1..] + in_cloth_at(old state, key)
+    }
   }
 
   // Nobody's work is lost, altered, doubled or moved to another number.
