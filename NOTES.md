@@ -1,11 +1,7 @@
 # Notes
 
 ## Open questions
-- A piece that's brought back "takes the place of whatever is at that number". Should that strip be
-  kept? For now it's set aside, since rules 5 and 6 don't let its credit or measurements be lost.
-  So is a claim with no measurements, as when you set one aside yourself.
-- Should a piece come back while the plan is issued? For now that gets 409 `plan_issued`, since
-  rule 7 doesn't let the plan's strips change. Withdraw the plan first.
+None.
 
 ## Rules that must always hold
 1. My sequence of patterns is never altered: every place in the cloth gets a strip with the
@@ -58,7 +54,8 @@
 - A piece comes back even if its weaver has been dismissed, or no longer has its patterns. If it's
   unfinished, they carry on with it, though someone who was dismissed has to be let in again first.
 - A piece that's released is gone, so a later claim may start one with the same number.
-- An unknown piece gets 404 even while the plan is issued. A `piece` of 2^63 or more gets 400.
+- Asking to bring back an unknown piece gets 404, even while the plan is issued.
+- A `piece` of 2^63 or more gets 400.
 - Dismissing someone clears their patterns.
 - Starting the server with a new `MASTER_NAME` adds a master who outranks all of the earlier ones,
   and they stay. A name that has been used before changes nobody's role, rank or password.
@@ -79,3 +76,6 @@ Settled by the owner:
 - A strip with no measurements goes on record when it's set aside.
 - A master who sets someone's password could sign in as them until they change it.
 - A new password may be the same as the old one. It then still works, though earlier tokens end.
+- A piece that's brought back has whatever was at that strip set aside, even a claim with no
+  measurements.
+- No piece comes back while the plan is issued.

@@ -454,6 +454,10 @@ fn bring_back(master: TestClient, strip: Str, piece: Int) -> Reply {
   master.post("{strip}/bring-back", json.object().put("piece", piece).finish())
 }
 
+fn is_conflict(reply: Reply, code: Str) -> Bool {
+  reply.status() == 409 and reply.text_at("error") == code
+}
+
 // An order of two strips whose patterns Ama and Kofi both know.
 data Stole { master: TestClient, ama: TestClient, kofi: TestClient, order: Text, second: Text }
 
@@ -495,7 +499,7 @@ test "a piece that's brought back leaves the list, and the draft is as it was" {
     expect_woven(master, second, "ama", [105, 100])
     expect pieces_of(master, order) == []
     expect master.get("{order}/plan").body == draft.body
-    expect bring_back(master, second, 1).status() == 404
+    expect is_conflict(bring_back(master, second, 1), "in_cloth")
   })
 }
 
@@ -614,7 +618,7 @@ test "the strip that a piece displaces is set aside, and can be brought back in 
     expect bring_back(master, second, 1).status() == 204
     expect_woven(master, second, "ama", [105, 100])
     expect pieces_of(master, order) == [(2, "kofi", 8)]
-    expect bring_back(master, second, 1).status() == 204
+    expect bring_back(master, second, 2).status() == 204
     expect_woven(master, second, "kofi", [108, 100])
     expect pieces_of(master, order) == [(2, "ama", 5)]
   })
@@ -626,7 +630,8 @@ test "no piece comes back until an issued plan is withdrawn" {
     issued = master.post("{order}/plan", "")
     refusal = bring_back(master, second, 1)
     expect refusal.status() == 409 and refusal.text_at("error") == "plan_issued"
-    expect bring_back(master, second, 2).status() == 404
+    expect is_conflict(bring_back(master, second, 2), "in_cloth")
+    expect bring_back(master, second, 3).status() == 404
     expect master.get("{order}/plan").body == issued.body
     expect pieces_of(master, order) == [(2, "ama", 5)]
 
@@ -717,10 +722,6 @@ test "pieces that look alike are told apart by their lengths and their lasting n
   })
 }
 
-fn is_conflict(reply: Reply, code: Str) -> Bool {
-  reply.status() == 409 and reply.text_at("error") == code
-}
-
 test "asking again for the piece that was brought back changes nothing" {
   with_server(() => {
     Stole { master, order, second, .. } = woven_worse()
@@ -731,6 +732,17 @@ test "asking again for the piece that was brought back changes nothing" {
     expect bring_back(master, second, 3).status() == 404
     expect bring_back(master, second, 2).status() == 204
     expect_woven(master, second, "kofi", [108, 100])
+  })
+}
+
+test "when a piece is asked for twice at once, it comes back once" {
+  with_server(() => {
+    Stole { master, order, second, .. } = woven_worse()
+    statuses =
+      simulate(only: [], () => tasks.map_index(2, _ => bring_back(master, second, 1).status()))
+    expect statuses.sorted() == [204, 409]
+    expect_woven(master, second, "ama", [105, 100])
+    expect numbers_set_aside(master, order) == [2]
   })
 }
 

@@ -356,10 +356,15 @@ fn swap_in_piece(edit state: State, id: Str, number: Int, piece: PieceNumber) {
   }
 
   Found { key, design, .. } = find(state, id, number)
+  if state.strips.get(key)?.piece == piece {
+    fail error.conflict("Piece {piece} is already in the cloth.", code: "in_cloth")
+  }
+
   var pieces = state.set_aside_for(key)
-  if piece > pieces.size { fail error.not_found("There's no such piece.") }
+  position = pieces.find_where(other => other.piece == piece)
+    else fail error.not_found("There's no such piece.")
   state.check_not_issued(id)
-  strip = pieces.remove(piece - 1)
+  strip = pieces.remove(position)
   if strip.measured.size > design.rows.size {
     panic("a piece fitted its design when it was set aside")
   }
