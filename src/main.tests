@@ -174,8 +174,13 @@ test "when several weavers claim a strip at once, just one of them gets it" {
   })
 }
 
-fn report(weaver: TestClient, strip: Str, block: Int, length: Int) -> Reply {
-  weaver.put("{strip}/blocks/{block}", json.object().put("measured_mm", length).finish())
+fn block_path(strip: Str, block: Int, piece: Int?) -> Text {
+  named = piece else return "{strip}/blocks/{block}"
+  "{strip}/blocks/{block}?piece={named}"
+}
+
+fn report(weaver: TestClient, strip: Str, block: Int, length: Int, piece: Int? = none) -> Reply {
+  weaver.put(block_path(strip, block, piece), json.object().put("measured_mm", length).finish())
 }
 
 // Claims a strip, reports these lengths, and returns the strip's path.
@@ -482,6 +487,12 @@ fn pieces_of(viewer: TestClient, order: Str) -> List<(Int, Text, Int)> {
     .map(piece => (piece.number, piece.weaver else "nobody", piece.drift_mm))
 }
 
+// The verdict and the worst offset of a plan's first seam.
+fn seam_of(viewer: TestClient, order: Str) -> (Text, Int) {
+  plan = viewer.get("{order}/plan")
+  (plan.text_at("seams.0.fit.verdict"), plan.int_at("seams.0.fit.worst_offset_mm"))
+}
+
 fn weavers_in(plan: Reply) -> List<Text> {
   List.filled_by(plan.int_at("places.size"), at => plan.text_at("places.{at}.weaver.name"))
 }
@@ -743,6 +754,44 @@ test "when a piece is asked for twice at once, it comes back once" {
     expect statuses.sorted() == [204, 409]
     expect_woven(master, second, "ama", [105, 100])
     expect numbers_set_aside(master, order) == [2]
+  })
+}
+
+test "a report on a second try doesn't land on the first, once that's brought back" {
+  with_server(() => {
+    Stole { master, ama, order, second, .. } = woven_stole([100, 106])
+    set_aside(master, second)
+    sheet = ama.post("{second}/claim", "")
+    expect sheet.int_at("strip.piece") == 2 and report(ama, second, 1, 101).status() == 200
+    expect bring_back(master, second, 1).status() == 204
+    kill()
+    start([])
+
+    for piece in [none, some(2)] {
+      refusal = report(ama, second, 2, 99, piece)
+      expect is_conflict(refusal, "wrong_piece")
+      expect refusal.text_at("message").starts_with("Piece 1 is in the cloth.")
+    }
+
+    expect report(ama, second, 2, 99, piece: 0).status() == 400
+    expect_woven(master, second, "ama", [100, 106])
+    expect seam_of(master, order) == ("doubtful", 6)
+    expect report(ama, second, 2, 102, piece: 1).status() == 200
+    expect seam_of(master, order) == ("approved", 2)
+  })
+}
+
+test "a piece that's brought back has to be named, even if it's the strip's only one" {
+  with_server(() => {
+    Stole { master, ama, kofi, order, second } = woven_stole([107])
+    set_aside(master, second)
+    _ = weave(ama, order, 2, [])
+    expect master.delete("{second}/claim").status() == 204
+    expect bring_back(master, second, 1).status() == 204
+    expect is_conflict(report(ama, second, 1, 100), "wrong_piece")
+    expect report(kofi, second, 1, 100).status() == 403
+    finished = report(ama, second, 2, 93, piece: 1)
+    expect finished.text_at("strip.status") == "woven" and finished.int_at("strip.drift_mm") == 0
   })
 }
 
