@@ -1222,6 +1222,7 @@ fn Stage.act(self, person: Person, action: Action) -> Reply {
   match action {
     :claim_strip(slot) => client.post("{@strip(slot)}/claim", "")
     :report(slot, block, length) => report(client, @strip(slot), block, length)
+    :report_on(slot, piece, block, length) => report(client, @strip(slot), block, length, piece)
     :release(slot) => client.delete("{@strip(slot)}/claim")
     :set_aside(slot) => client.post("{@strip(slot)}/set-aside", "")
     :bring_back(slot, piece) => bring_back(client, @strip(slot), piece)
@@ -1244,7 +1245,7 @@ fn Stage.step(edit self, edit workshop: Workshop, person: Person, action: Action
   expect reply.status() == workshop.act(person, action)
   if reply.status() >= 400 { return }
   match action {
-    :claim_strip(slot) | :report(slot, _, _) =>
+    :claim_strip(slot) | :report(slot, _, _) | :report_on(slot, _, _, _) =>
       expect json.decode<model.Sheet>(reply.body) == workshop.sheet(slot)
     :issue(cloth) => expect json.decode<model.Plan>(reply.body) == workshop.plan(cloth)
     :change_password => @log_in_again(person)
@@ -1331,6 +1332,7 @@ test "the server agrees with a plain model, before and after a power loss" (
 type Move =
   | claim_strip
   | report(model.Number, model.Measurement)
+  | report_on(model.PieceNumber, model.Number, model.Measurement)
   | release
   | set_aside
   | bring_back(model.PieceNumber)
@@ -1343,6 +1345,7 @@ fn Move.on(self, slot: Slot) -> Action {
   match self {
     :claim_strip => :claim_strip(slot)
     :report(block, length) => :report(slot, block, length)
+    :report_on(piece, block, length) => :report_on(slot, piece, block, length)
     :release => :release(slot)
     :set_aside => :set_aside(slot)
     :bring_back(piece) => :bring_back(slot, piece)

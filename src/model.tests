@@ -23,6 +23,7 @@ pub data Slot { cloth: Cloth, number: Number }
 pub type Action =
   | claim_strip(Slot)
   | report(Slot, Number, Measurement)
+  | report_on(Slot, PieceNumber, Number, Measurement)
   | release(Slot)
   | set_aside(Slot)
   | bring_back(Slot, PieceNumber)
@@ -34,7 +35,7 @@ pub type Action =
   | change_password
   | set_password(Person)
 
-data Piece { number: Int, weaver: Person, measured: List<Int> = [] }
+data Piece { number: Int, weaver: Person, measured: List<Int> = [], came_back: Bool = false }
 
 pub type Workshop {
   known: Map<Person, Text> = Map.of_pairs([(:nana, ""), (:ama, "ab")]),  // just those let in
@@ -66,9 +67,36 @@ pub fn Workshop.is_woven(self, cloth: Cloth) -> Bool {
   slots(cloth).all(slot => @measured(slot).size == 2)
 }
 
+fn Workshop.refusal_to_measure(self, person: Person, slot: Slot, named: Int?) -> Int? {
+  if named == 0 { return 400 }
+  if @issued.has(slot.cloth) { return 409 }
+  piece = @strips.get(slot) else return 409
+  if piece.weaver != person { return 403 }
+  if named is none and piece.came_back { return 409 }
+  if named is some(number) and number != piece.number { return 409 }
+  none
+}
+
+fn Workshop.report(
+  edit self,
+  person: Person,
+  slot: Slot,
+  named: Int?,
+  block: Number,
+  length: Int,
+) -> Int {
+  if @refusal_to_measure(person, slot, named) is some(status) { return status }
+  edit piece = @strips.get(slot) else panic("it's claimed")
+  if block > piece.measured.size + 1 { return 409 }
+  piece.measured.grow_to(block, 0)
+  piece.measured[block - 1] = length
+  200
+}
+
 // Returns the status that the server should reply with.
 pub fn Workshop.act(edit self, person: Person, action: Action) -> Int {
-  is_open_to_workers = action is :claim_strip(_) | :report(_, _, _) | :release(_)
+  is_open_to_workers =
+    action is :claim_strip(_) | :report(_, _, _) | :report_on(_, _, _, _) | :release(_)
   has_role = @known.has(person) and (is_open_to_workers or person == :nana)
   if not has_role and action is not :change_password { return 403 }
 
@@ -80,15 +108,8 @@ pub fn Workshop.act(edit self, person: Person, action: Action) -> Int {
       @strips[slot] = Piece { number: highest + 1, weaver: person }
       201
     }
-    :report(slot, block, length) => {
-      if @issued.has(slot.cloth) { return 409 }
-      edit piece = @strips.get(slot) else return 409
-      if piece.weaver != person { return 403 }
-      if block > piece.measured.size + 1 { return 409 }
-      piece.measured.grow_to(block, 0)
-      piece.measured[block - 1] = length
-      200
-    }
+    :report(slot, block, length) => @report(person, slot, none, block, length)
+    :report_on(slot, named, block, length) => @report(person, slot, named, block, length)
     :release(slot) => {
       if @issued.has(slot.cloth) { return 409 }
       piece = @strips.get(slot) else return 409
@@ -109,7 +130,7 @@ pub fn Workshop.act(edit self, person: Person, action: Action) -> Int {
         @set_aside.find_where(entry => entry.0 == slot and entry.1.number == number) else return 404
       if @issued.has(slot.cloth) { return 409 }
       if @strips.swap_remove(slot) is some(displaced) { @set_aside.push((slot, displaced)) }
-      @strips[slot] = @set_aside.remove(chosen).1
+      @strips[slot] = Piece { ..@set_aside.remove(chosen).1, came_back: true }
       204
     }
     :set_stagger(cloth, stagger) => {

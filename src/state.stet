@@ -117,10 +117,10 @@ fn State.has_set_aside(self, before: State, key: StripKey) -> Bool {
   not @strips.has(key) and @set_aside_for(key) == before.set_aside_for(key) + [was]
 }
 
-// Whether `rest` is `pieces` without one that's just like `piece`.
+// Whether `rest` is `pieces` without one that has been brought back as `piece`.
 fn is_taken_from(pieces: [Strip], piece: Strip, rest: [Strip]) -> Bool {
   claim result == any at in 0..pieces.size {
-    pieces[at] == piece and rest == pieces[..at] + pieces[at + 1..]
+    pieces[at].brought_back() == piece and rest == pieces[..at] + pieces[at + 1..]
   }
 
   if rest.size + 1 != pieces.size { return false }
@@ -128,20 +128,21 @@ fn is_taken_from(pieces: [Strip], piece: Strip, rest: [Strip]) -> Bool {
   // Trying every position would take too long on a record of many pieces that are alike.
   var at = 0
   while at < rest.size and rest[at] == pieces[at] { at += 1 }
-  pieces[at] == piece and rest[at..] == pieces[at + 1..]
+  pieces[at].brought_back() == piece and rest[at..] == pieces[at + 1..]
 }
 
 // Whether a piece has moved, just as it was, from a strip's set-aside record to the cloth, and any
 // strip that was there has moved to the end of that record.
 fn State.has_brought_back(self, before: State, key: StripKey) -> Bool {
-  // Such a strip changes only if its record does, and that takes a master.
-  claim if result and @set_aside_for(key) == before.set_aside_for(key) {
-    @strips.row(key) == before.strips.row(key)
-  }
+  // So it takes a master.
+  claim if result { @set_aside_for(key) != before.set_aside_for(key) }
 
   piece = @strips.get(key) else return false
   var rest = @set_aside_for(key)
-  if before.strips.get(key) is some(displaced) and rest.pop() != displaced { return false }
+  if before.strips.get(key) is some(displaced) {
+    if displaced.piece == piece.piece or rest.pop() != displaced { return false }
+  }
+
   is_taken_from(before.set_aside_for(key), piece, rest)
 }
 
@@ -240,6 +241,16 @@ pub State is saved_state.Stored {
         if before.tells_pieces_apart(key) { after.tells_pieces_apart(key) }
       }
     }
+
+    // `has_brought_back` holds only if the piece is marked.
+    marks_are_true = strips.all_changes(before.strips, (key, earlier, later) => {
+      strip = later else return true
+      strip.was_brought_back == (earlier?.was_brought_back else false)
+        or after.has_brought_back(before, key)
+    })
+
+    kept_marks = tx.keeps_rule("a piece is marked just if it was brought back", marks_are_true)
+    proved require kept_marks
 
     holder_lets_go = strips.all_changes(before.strips, (_, earlier, later) => {
       later is not none or is_master or earlier?.weaver.id == tx.user_id

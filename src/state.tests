@@ -202,8 +202,8 @@ test "only the master sets a strip aside" {
   expect breaks(rule, begun(), "ama", state => set_aside(edit state, [amas_piece]))
 }
 
-const kofis_piece = strip_by("kofi", [102])
-const yaws_piece = strip_by("yaw", [104, 98])
+const kofis_piece = strip_by("kofi", [102], 2)
+const yaws_piece = strip_by("yaw", [104, 98], 3)
 
 // The first strip's record has three pieces, and it may be claimed again.
 fn shelved(current: Strip? = none) -> State {
@@ -215,7 +215,7 @@ fn shelved(current: Strip? = none) -> State {
 
 // Makes `piece` the first strip, and leaves these pieces on its record.
 fn bring_back(edit state: State, piece: Strip, pieces: List<Strip>) {
-  state.strips.put(first_strip, piece)
+  state.strips.put(first_strip, piece.brought_back())
   state.set_aside.put(first_strip, pieces)
 }
 
@@ -236,17 +236,17 @@ test "a piece comes back just as it was, and at its own number" {
   rest: List<Strip> = [amas_piece, yaws_piece]
   expect allows(shelved(), "nana", state => bring_back(edit state, kofis_piece, rest))
   for altered in [
-    strip_by("kofi", [103]),
-    strip_by("kofi", [102, 98]),
-    strip_by("ama", [102]),
-    strip_by("kofi", [102], 2),
+    strip_by("kofi", [103], 2),
+    strip_by("kofi", [102, 98], 2),
+    strip_by("ama", [102], 2),
+    strip_by("kofi", [102], 4),
   ] {
     expect breaks(rule, shelved(), "nana", state => bring_back(edit state, altered, rest))
   }
 
   elsewhere: StripKey = ("cloth", 1)
   expect breaks(rule, shelved(), "nana", state => {
-    state.strips.put(elsewhere, kofis_piece)
+    state.strips.put(elsewhere, kofis_piece.brought_back())
     state.set_aside.put(first_strip, rest)
   })
 }
@@ -266,11 +266,11 @@ test "a piece that comes back leaves the record, and the others stay as they wer
 
 test "the strip that a piece displaces goes on record, just as it was" {
   rule = "a strip is the work of one weaver"
-  displaced = strip_by(each("ama", "kofi"), each([], [101, 99]))
+  displaced = strip_by(each("ama", "kofi"), each([], [101, 99]), 4)
   before = shelved(displaced)
   rest: List<Strip> = [amas_piece, yaws_piece]
   expect allows(before, "nana", state => bring_back(edit state, kofis_piece, rest + [displaced]))
-  for wrong in [rest, rest + [strip_by("ama", [101])]] {
+  for wrong in [rest, rest + [strip_by("ama", [101], 4)]] {
     expect breaks(rule, before, "nana", state => bring_back(edit state, kofis_piece, wrong))
   }
 }
@@ -285,6 +285,26 @@ test "a piece gets the next number, and keeps it" {
     expect broken_rule(before, "ama", state => state.strips.put(first_strip, strip))
       == if piece == right { none } else { rule }
   }
+}
+
+test "a piece is marked just if it was brought back" {
+  rule = "a piece is marked just if it was brought back"
+  marked = amas_piece.brought_back()
+  expect breaks(
+    rule,
+    each(entered(), begun()),
+    "ama",
+    state => state.strips.put(first_strip, marked),
+  )
+
+  var before = entered()
+  before.strips.put(first_strip, marked)
+  expect breaks(rule, before, "ama", state => state.strips.put(first_strip, amas_piece))
+
+  expect breaks("a weaver claims only what they know", shelved(), "nana", state => {
+    state.strips.put(first_strip, kofis_piece)
+    state.set_aside.put(first_strip, [amas_piece, yaws_piece])
+  })
 }
 
 test "numbering a strip's old pieces changes their numbers, and nothing else" (

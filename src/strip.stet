@@ -9,7 +9,14 @@ pub type PieceNumber = Int where it >= 1
 
 // `measured` has the length of each block so far. Strips that were saved before pieces had numbers
 // read as piece 1, until `state.number_old_pieces` has run.
-pub data Strip { weaver: Weaver, measured: List<Length> = [], piece: PieceNumber = 1 }
+pub data Strip {
+  weaver: Weaver,
+  measured: List<Length> = [],
+  piece: PieceNumber = 1,
+  was_brought_back: Bool = false,
+}
+
+pub fn Strip.brought_back(self) -> Strip { Strip { ..self, was_brought_back: true } }
 
 pub fn Strip.is_woven(self, design: Design) -> Bool { @measured.size == design.rows.size }
 

@@ -195,39 +195,59 @@ fn strip_to_change(state: State, key: StripKey) -> Strip {
 
 data Measurement is Json { measured_mm: Length }
 
+// Which piece a weaver says that she measured.
+data Named { piece: PieceNumber? }
+Named is http.Query { null_is_none = false }
+
 fn report(
   worker: Worker,
   request: Request,
   id: Str,
   number: Int,
   block: Int,
+  named: Named,
   measurement: Measurement,
 ) -> Response {
   database.write(request, worker.caller, (state, tx) => {
     access.check_is_worker(tx)
-    http.json_of(200, record_block(edit state, tx, id, number, block, measurement.measured_mm))
+    length = measurement.measured_mm
+    http.json_of(200, record_block(edit state, tx, id, number, named.piece, block, length))
   })
 }
 
-// Whether this is the next block or an earlier one, of a strip that's theirs and isn't in a plan.
-spec fn may_report(state: State, user_id: Str, id: Str, number: Int, block: Int) -> Bool {
+// Whether the strip is theirs, isn't in a plan, and is the piece that they mean.
+spec fn may_measure(state: State, user_id: Str, id: Str, number: Int, named: Int?) -> Bool {
   design = state.orders.row(id)?.design else return false
   if not (1 <= number <= design.strip_count()) { return false }
   strip = state.strips.row((id, number - 1)) else return false
   strip.weaver.id == user_id
     and state.plans.row(id) is none
-    and 1 <= block <= min(strip.measured.size + 1, design.rows.size)
+    and (named == strip.piece or (named is none and not strip.was_brought_back))
 }
+
+spec fn block_count(state: State, id: Str) -> Int { state.orders.row(id)?.design.rows.size else 0 }
 
 fn record_block(
   edit state: State,
   tx: Tx,
   id: Str,
   number: Int,
+  named: PieceNumber?,
   block: Int,
   length: Length,
 ) -> Sheet {
-  claim succeeds == may_report(old state, tx.user_id, id, number, block)
+  // It accepts just the next block or an earlier one.
+  claim succeeds
+    == (may_measure(old state, tx.user_id, id, number, named)
+      and 1 <= block <= block_count(old state, id)
+      and block <= measured_of((old state).strips.row((id, number - 1))).size + 1)
+
+  // No piece changes if the weaver named another, or if it was brought back and she didn't name it.
+  claim every key: StripKey {
+    if (old state).strips.row(key) is some(was) and state.strips.row(key) != was {
+      named == was.piece or (named is none and not was.was_brought_back)
+    }
+  }
 
   // It saves that length for that block, and changes no other measurement.
   claim if succeeds {
@@ -322,9 +342,12 @@ spec fn may_bring_back(state: State, id: Str, number: Int, piece: Int) -> Bool {
     and state.plans.row(id) is none
 }
 
-// How many strips just like this one there are at a number, in the cloth or set aside.
+// How many pieces with this one's number, weaver and lengths a strip has, in the cloth or set
+// aside.
 spec fn copies_at(state: State, key: StripKey, strip: Strip) -> Int {
-  (pieces_at(state, key) + in_cloth_at(state, key)).count(other => other == strip)
+  (pieces_at(state, key) + in_cloth_at(state, key)).count(other => {
+    other.piece == strip.piece and other.weaver == strip.weaver and other.measured == strip.measured
+  })
 }
 
 fn swap_in_piece(edit state: State, id: Str, number: Int, piece: PieceNumber) {
@@ -338,7 +361,7 @@ fn swap_in_piece(edit state: State, id: Str, number: Int, piece: PieceNumber) {
     (key, was) = ((id, number - 1), pieces_at(old state, (id, number - 1)))
     any at, chosen in was {
       chosen.piece == piece
-        and state.strips.row(key) == chosen
+        and state.strips.row(key) == Strip { ..chosen, was_brought_back: true }
         and pieces_at(state, key) == was[..at] + was[at + 1..] + in_cloth_at(old state, key)
     }
   }
@@ -364,7 +387,7 @@ fn swap_in_piece(edit state: State, id: Str, number: Int, piece: PieceNumber) {
   position = pieces.find_where(other => other.piece == piece)
     else fail error.not_found("There's no such piece.")
   state.check_not_issued(id)
-  strip = pieces.remove(position)
+  strip = pieces.remove(position).brought_back()
   if strip.measured.size > design.rows.size {
     panic("a piece fitted its design when it was set aside")
   }
