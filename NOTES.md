@@ -31,6 +31,7 @@ None.
 15. Only a master brings a piece back.
 16. A piece keeps its own number, which no other piece of that strip has, and a plan names the piece
     that it judged.
+17. Once a piece has been brought back, its measurements change only by a request that names it.
 
 ## Other rules
 - Pattern names that differ only in case, in outer spaces or in how an accent was typed are one
@@ -55,7 +56,7 @@ None.
   unfinished, they carry on with it, though someone who was dismissed has to be let in again first.
 - A piece that's released is gone, so a later claim may start one with the same number.
 - Asking to bring back an unknown piece gets 404, even while the plan is issued.
-- A `piece` of 2^63 or more gets 400.
+- A `piece` of 2^63 or more gets 400, and so does one that's empty or given twice.
 - Dismissing someone clears their patterns.
 - Starting the server with a new `MASTER_NAME` adds a master who outranks all of the earlier ones,
   and they stay. A name that has been used before changes nobody's role, rank or password.

@@ -571,7 +571,7 @@ test "an unfinished piece displaces a claim, and its weaver carries on" {
     expect sheet.text_at("strip.status") == "weaving" and sheet.text_at("strip.weaver") == "ama"
     expect sheet.int_at("blocks.1.target_mm") == 93
     expect report(kofi, strip, 2, 93).status() == 403
-    finished = report(ama, strip, 2, 93)
+    finished = report(ama, strip, 2, 93, piece: 1)
     expect finished.text_at("strip.status") == "woven" and finished.int_at("strip.drift_mm") == 0
   })
 }
@@ -792,6 +792,49 @@ test "a piece that's brought back has to be named, even if it's the strip's only
     expect report(kofi, second, 1, 100).status() == 403
     finished = report(ama, second, 2, 93, piece: 1)
     expect finished.text_at("strip.status") == "woven" and finished.int_at("strip.drift_mm") == 0
+  })
+}
+
+test "a report's piece is a whole number from 1 up, and is checked last but for a skipped block" {
+  with_server(() => {
+    Stole { master, ama, kofi, order, second } = woven_stole([])
+    for wrong in ["0", "-1", "1.5", "one", "", "1,2", "1&piece=2", "9223372036854775808"] {
+      expect ama.put("{second}/blocks/1?piece={wrong}", `{"measured_mm":100}`).status() == 400
+    }
+
+    expect report(ama, second, 1, 0, piece: 2).status() == 400
+    expect report(ama, second, 3, 100, piece: 2).status() == 404
+    expect report(kofi, second, 1, 100, piece: 2).text_at("error") == "not_your_strip"
+    expect is_conflict(report(ama, second, 2, 100, piece: 2), "wrong_piece")
+    expect is_conflict(report(ama, second, 2, 100, piece: 1), "block_skipped")
+    for block in 1..=2 {
+      expect report(ama, second, block, 100, piece: 1).status() == 200
+    }
+
+    expect master.post("{order}/plan", "").status() == 201
+    expect is_conflict(report(ama, second, 1, 100, piece: 2), "plan_issued")
+    expect master.delete("{order}/plan").status() == 204
+    set_aside(master, second)
+    expect is_conflict(report(ama, second, 1, 100, piece: 2), "unclaimed")
+  })
+}
+
+test "a report that races with bringing back its weaver's first try never lands on that one" {
+  with_server(() => {
+    Stole { master, ama, order, second, .. } = woven_stole([100, 106])
+    set_aside(master, second)
+    _ = weave(ama, order, 2, [101])
+    piece = each(none, some(2))
+    (brought, reported) = simulate(
+      only: [],
+      () => tasks.all(() => bring_back(master, second, 1), () => report(ama, second, 2, 99, piece)),
+    )
+
+    expect brought.status() == 204
+    expect reported.status() == 200 or is_conflict(reported, "wrong_piece")
+    expect_woven(master, second, "ama", [100, 106])
+    expect master.get("{order}/strips").json_at("set_aside.0.measured_mm")
+      == if reported.status() == 200 { "[101,99]" } else { "[101]" }
   })
 }
 

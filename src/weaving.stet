@@ -193,6 +193,22 @@ fn strip_to_change(state: State, key: StripKey) -> Strip {
     else fail error.conflict("Nobody has claimed that strip.", code: "unclaimed")
 }
 
+// The piece in the cloth, if the caller may change its measurements. One that was brought back has
+// to be named, since its weaver may still be working on the try that it displaced.
+fn strip_to_measure(state: State, tx: Tx, key: StripKey, named: PieceNumber?) -> Strip {
+  strip = strip_to_change(state, key)
+  access.check_is_weaver(tx, strip)
+  is_meant = if named is some(piece) { piece == strip.piece } else { not strip.was_brought_back }
+  if not is_meant {
+    fail error.conflict(
+      "Piece {strip.piece} is in the cloth. If you mean that one, add ?piece={strip.piece}.",
+      code: "wrong_piece",
+    )
+  }
+
+  strip
+}
+
 data Measurement is Json { measured_mm: Length }
 
 // Which piece a weaver says that she measured.
@@ -270,8 +286,7 @@ fn record_block(
 
   Found { key, design, index } = find(state, id, number)
   if not (1 <= block <= design.rows.size) { fail error.not_found("There's no such block.") }
-  var strip = strip_to_change(state, key)
-  access.check_is_weaver(tx, strip)
+  var strip = strip_to_measure(state, tx, key, named)
   if not strip.record(block - 1, length) {
     fail error.conflict("Report block {strip.measured.size + 1} first.", code: "block_skipped")
   }
