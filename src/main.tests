@@ -183,6 +183,10 @@ fn report(weaver: TestClient, strip: Str, block: Int, length: Int, piece: Int? =
   weaver.put(block_path(strip, block, piece), json.object().put("measured_mm", length).finish())
 }
 
+fn take_back(weaver: TestClient, strip: Str, block: Int, piece: Int? = none) -> Reply {
+  weaver.delete(block_path(strip, block, piece))
+}
+
 // Claims a strip, reports these lengths, and returns the strip's path.
 fn weave(weaver: TestClient, order: Str, number: Int, lengths: [Int]) -> Text {
   strip = "{order}/strips/{number}"
@@ -789,6 +793,7 @@ test "a piece that's brought back has to be named, even if it's the strip's only
     expect master.delete("{second}/claim").status() == 204
     expect bring_back(master, second, 1).status() == 204
     expect is_conflict(report(ama, second, 1, 100), "wrong_piece")
+    expect is_conflict(take_back(ama, second, 1), "wrong_piece")
     expect report(kofi, second, 1, 100).status() == 403
     finished = report(ama, second, 2, 93, piece: 1)
     expect finished.text_at("strip.status") == "woven" and finished.int_at("strip.drift_mm") == 0
@@ -835,6 +840,41 @@ test "a report that races with bringing back its weaver's first try never lands 
     expect_woven(master, second, "ama", [100, 106])
     expect master.get("{order}/strips").json_at("set_aside.0.measured_mm")
       == if reported.status() == 200 { "[101,99]" } else { "[101]" }
+  })
+}
+
+test "a weaver takes back her last measurement, until none is left" {
+  with_server(() => {
+    Stole { master, ama, kofi, order, second } = woven_stole([102, 100])
+    expect is_conflict(take_back(ama, second, 1), "not_last")
+    expect take_back(ama, second, 3).status() == 404
+    for other in [kofi, master] { expect take_back(other, second, 2).status() == 403 }
+    sheet = take_back(ama, second, 2)
+    expect sheet.status() == 200 and sheet.text_at("strip.status") == "weaving"
+    expect sheet.int_at("strip.drift_mm") == 2 and sheet.int_at("blocks.1.target_mm") == 98
+    expect is_conflict(take_back(ama, second, 2), "not_last")
+    expect is_conflict(master.get("{order}/plan"), "not_woven")
+    kill()
+    start([])
+    expect ama.get(second).body == sheet.body
+
+    blank = take_back(ama, second, 1)
+    for at in 0..2 { expect blank.int_at("blocks.{at}.target_mm") == 100 }
+    expect is_conflict(take_back(ama, second, 1), "not_last")
+    expect ama.delete("{second}/claim").status() == 204
+    expect kofi.post("{second}/claim", "").int_at("strip.piece") == 1
+  })
+}
+
+test "no measurement is taken back until an issued plan is withdrawn" {
+  with_server(() => {
+    Stole { master, ama, order, second, .. } = woven_stole([102, 100])
+    issued = master.post("{order}/plan", "")
+    expect is_conflict(take_back(ama, second, 2), "plan_issued")
+    expect_woven(master, second, "ama", [102, 100])
+    expect master.get("{order}/plan").body == issued.body
+    expect master.delete("{order}/plan").status() == 204
+    expect take_back(ama, second, 2).status() == 200
   })
 }
 
