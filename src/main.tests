@@ -1306,6 +1306,7 @@ fn Stage.act(self, person: Person, action: Action) -> Reply {
     :claim_strip(slot) => client.post("{@strip(slot)}/claim", "")
     :report(slot, block, length) => report(client, @strip(slot), block, length)
     :report_on(slot, piece, block, length) => report(client, @strip(slot), block, length, piece)
+    :take_back(slot, piece, block) => take_back(client, @strip(slot), block, piece)
     :release(slot) => client.delete("{@strip(slot)}/claim")
     :set_aside(slot) => client.post("{@strip(slot)}/set-aside", "")
     :bring_back(slot, piece) => bring_back(client, @strip(slot), piece)
@@ -1328,7 +1329,7 @@ fn Stage.step(edit self, edit workshop: Workshop, person: Person, action: Action
   expect reply.status() == workshop.act(person, action)
   if reply.status() >= 400 { return }
   match action {
-    :claim_strip(slot) | :report(slot, _, _) | :report_on(slot, _, _, _) =>
+    :claim_strip(slot) | :report(slot, _, _) | :report_on(slot, _, _, _) | :take_back(slot, _, _) =>
       expect json.decode<model.Sheet>(reply.body) == workshop.sheet(slot)
     :issue(cloth) => expect json.decode<model.Plan>(reply.body) == workshop.plan(cloth)
     :change_password => @log_in_again(person)
@@ -1416,6 +1417,8 @@ type Move =
   | claim_strip
   | report(model.Number, model.Measurement)
   | report_on(model.PieceNumber, model.Number, model.Measurement)
+  | take_back(model.Number)
+  | take_back_from(model.PieceNumber, model.Number)
   | release
   | set_aside
   | bring_back(model.PieceNumber)
@@ -1429,6 +1432,8 @@ fn Move.on(self, slot: Slot) -> Action {
     :claim_strip => :claim_strip(slot)
     :report(block, length) => :report(slot, block, length)
     :report_on(piece, block, length) => :report_on(slot, piece, block, length)
+    :take_back(block) => :take_back(slot, none, block)
+    :take_back_from(piece, block) => :take_back(slot, piece, block)
     :release => :release(slot)
     :set_aside => :set_aside(slot)
     :bring_back(piece) => :bring_back(slot, piece)

@@ -24,6 +24,7 @@ pub type Action =
   | claim_strip(Slot)
   | report(Slot, Number, Measurement)
   | report_on(Slot, PieceNumber, Number, Measurement)
+  | take_back(Slot, PieceNumber?, Number)
   | release(Slot)
   | set_aside(Slot)
   | bring_back(Slot, PieceNumber)
@@ -96,7 +97,7 @@ fn Workshop.report(
 // Returns the status that the server should reply with.
 pub fn Workshop.act(edit self, person: Person, action: Action) -> Int {
   is_open_to_workers =
-    action is :claim_strip(_) | :report(_, _, _) | :report_on(_, _, _, _) | :release(_)
+    action is :claim_strip(_) | :report(_, _, _) | :report_on(_, _, _, _) | :take_back(_, _, _) | :release(_)
   has_role = @known.has(person) and (is_open_to_workers or person == :nana)
   if not has_role and action is not :change_password { return 403 }
 
@@ -110,6 +111,13 @@ pub fn Workshop.act(edit self, person: Person, action: Action) -> Int {
     }
     :report(slot, block, length) => @report(person, slot, none, block, length)
     :report_on(slot, named, block, length) => @report(person, slot, named, block, length)
+    :take_back(slot, named, block) => {
+      if @refusal_to_measure(person, slot, named) is some(status) { return status }
+      edit piece = @strips.get(slot) else panic("it's claimed")
+      if block != piece.measured.size { return 409 }
+      piece.measured.truncate(block - 1)
+      200
+    }
     :release(slot) => {
       if @issued.has(slot.cloth) { return 409 }
       piece = @strips.get(slot) else return 409

@@ -259,10 +259,12 @@ pub State is saved_state.Stored {
     kept_holder = tx.keeps_rule("only its weaver or the master frees a strip", holder_lets_go)
     proved require kept_holder
 
+    // A weaver may take back her last measurement.
     work_is_credited = strips.all_changes(before.strips, (key, earlier, later) => {
       match (earlier, later) {
-        (some(was), some(strip)) =>
-          strip.measured.size >= was.measured.size or after.has_brought_back(before, key)
+        (some(was), some(strip)) => strip.measured.size >= was.measured.size
+          or strip.measured == was.measured[..was.measured.size - 1]
+          or after.has_brought_back(before, key)
         (some(was), none) => was.measured.is_empty() or after.has_set_aside(before, key)
         (none, _) => true
       }

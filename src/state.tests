@@ -171,7 +171,6 @@ fn begun_again() -> State {
 test "woven work stays on record" {
   rule = "woven work stays on record"
   expect breaks(rule, begun(), each("ama", "nana"), state => state.strips.remove(first_strip))
-  expect breaks(rule, begun(), "ama", state => state.strips.put(first_strip, strip_by("ama", [])))
   expect allows(begun(), "nana", state => set_aside(edit state, [amas_piece]))
   expect breaks(rule, begun(), "nana", state => set_aside(edit state, [strip_by("kofi", [100])]))
 
@@ -182,6 +181,31 @@ test "woven work stays on record" {
   // Two pieces that look alike are both on record.
   expect breaks(rule, begun_again(), "nana", state => state.strips.remove(first_strip))
   expect allows(begun_again(), "nana", state => set_aside(edit state, [amas_piece, amas_piece]))
+}
+
+test "only its weaver takes a measurement back, and only the last, and not from a plan" {
+  var before = entered()
+  before.strips.put(first_strip, strip_by("ama", [101, 102]))
+  shorter = strip_by("ama", [101])
+  expect allows(before, "ama", state => state.strips.put(first_strip, shorter))
+  expect allows(begun(), "ama", state => state.strips.put(first_strip, strip_by("ama", [])))
+  other = each("kofi", "nana")
+  expect breaks(
+    "a strip is the work of one weaver",
+    before,
+    other,
+    state => state.strips.put(first_strip, shorter),
+  )
+  wrong = strip_by("ama", each([], [102]))
+  expect breaks(
+    "woven work stays on record",
+    before,
+    "ama",
+    state => state.strips.put(first_strip, wrong),
+  )
+  expect breaks("an issued plan and its strips don't change", issued(), "ama", state => {
+    state.strips.put(("stole", 0), strip_by("ama", []))
+  })
 }
 
 test "a set-aside piece is the strip that was there" {
