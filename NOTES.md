@@ -15,7 +15,8 @@ None.
    back in its place. Nobody else can take it or report on it, only they or I can free it, and
    nobody claims a strip without knowing its patterns. Once I've dismissed someone, they can't
    change even their own strips.
-6. A measurement that the service has acknowledged isn't lost.
+6. A measurement that the service has acknowledged is lost only if its own weaver corrects it or
+   takes it back, and never while its plan is issued.
 7. A plan that I issue is for the strips as they're measured, all of them woven. Neither it nor its
    stagger changes under the sewer's hands unless I withdraw it.
 8. Nobody sees the workshop's orders unless I've let them in.
@@ -54,7 +55,8 @@ None.
   their list.
 - A piece comes back even if its weaver has been dismissed, or no longer has its patterns. If it's
   unfinished, they carry on with it, though someone who was dismissed has to be let in again first.
-- A piece that's released is gone, so a later claim may start one with the same number.
+- A piece that's released is gone, even if it had been brought back, so a later claim may start one
+  with the same number. Releasing needs no `piece`.
 - Asking to bring back an unknown piece gets 404, even while the plan is issued.
 - A `piece` of 2^63 or more gets 400, and so does one that's empty or given twice.
 - Dismissing someone clears their patterns.

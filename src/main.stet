@@ -13,8 +13,10 @@
 //   claims on `plan.make` rule out the second.
 // - A measurement is saved differently from how it was reported. The claims on
 //   `weaving.record_block` rule that out.
-// - A report lands on a piece that was brought back, without naming it. Those claims rule that out
-//   too, and `State.rules` keeps such a piece marked.
+// - A piece that was brought back is changed by a request that doesn't name it. The claims on
+//   `record_block` and `erase_block` rule that out, and `State.rules` keeps such a piece marked.
+// - A measurement is lost, other than by its weaver's correcting it or taking it back.
+//   `State.rules` refuses that.
 // - A plan alters the sequence of patterns, drops or repeats a strip, approves a seam that's out of
 //   tolerance, or marks one wrongly. The claims on `plan.make` and `seams.fit` rule that out.
 // - A plan is worse than the design's own order. The claims on `plan.make` rule that out too.

@@ -878,6 +878,37 @@ test "no measurement is taken back until an issued plan is withdrawn" {
   })
 }
 
+test "taking back races with issuing the plan, and just one of them succeeds" {
+  with_server(() => {
+    Stole { master, ama, order, second, .. } = woven_stole()
+    (issued, taken) = simulate(
+      only: [],
+      () => tasks.all(() => master.post("{order}/plan", ""), () => take_back(ama, second, 2)),
+    )
+
+    expect (issued.status(), taken.status()) is (201, 409) | (409, 200)
+    expect ama.get(second).int_at("strip.blocks_measured")
+      == if taken.status() == 200 { 1 } else { 2 }
+  })
+}
+
+test "whatever fails, a measurement that's taken back stays so, and a retry takes no other" {
+  set_time_limit(5m)
+  with_server(() => {
+    Stole { ama, second, .. } = woven_stole()
+    reply = simulate(() => take_back(ama, second, 2))
+    power_loss()
+    start([])
+
+    is_gone = ama.get(second).int_at("strip.blocks_measured") == 1
+    if reply.end is :status(200) { expect is_gone }
+    expect take_back(ama, second, 2).status() == if is_gone { 409 } else { 200 }
+    sheet = ama.get(second)
+    expect sheet.int_at("strip.blocks_measured") == 1
+      and sheet.int_at("blocks.0.measured_mm") == 105
+  })
+}
+
 // While AMA_NAME is set, this stands for the earlier version.
 fn main_on_old_pieces() -> u8 {
   if Env.get("AMA_NAME") != "ama" { return main() }
@@ -1485,6 +1516,9 @@ fn set_up_workshop(name: Str) -> Customer {
   _ = weave(leaver, order, 2, [99])
   _ = weave(hire(master, "{name}-fellow", ["a", "b"]), order, 3, [100])
   _ = bring_back(master, "{order}/strips/1", 1)
+  mistaken = weave(weaver, order, 4, [100])
+  _ = take_back(weaver, mistaken, 1)
+  _ = weaver.delete("{mistaken}/claim")
   finished = enter(master, ["a", "a"], "Stole for {name}")
   for number in 1..=2 { _ = weave(weaver, finished, number, [100]) }
   _ = master.post("{finished}/plan", "")

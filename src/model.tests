@@ -96,8 +96,11 @@ fn Workshop.report(
 
 // Returns the status that the server should reply with.
 pub fn Workshop.act(edit self, person: Person, action: Action) -> Int {
-  is_open_to_workers =
-    action is :claim_strip(_) | :report(_, _, _) | :report_on(_, _, _, _) | :take_back(_, _, _) | :release(_)
+  is_open_to_workers = action is :claim_strip(_)
+    | :report(_, _, _)
+    | :report_on(_, _, _, _)
+    | :take_back(_, _, _)
+    | :release(_)
   has_role = @known.has(person) and (is_open_to_workers or person == :nana)
   if not has_role and action is not :change_password { return 403 }
 

@@ -19,6 +19,7 @@ pub fn add_routes(edit router: http.Router<Text>) {
   router.write("POST /orders/:id/strips/:number/set-aside", set_aside)
   router.write("POST /orders/:id/strips/:number/bring-back", bring_back)
   router.write("PUT /orders/:id/strips/:number/blocks/:block", report)
+  router.write("DELETE /orders/:id/strips/:number/blocks/:block", take_back)
 }
 
 type Status = unclaimed | weaving | woven
@@ -138,6 +139,10 @@ fn find(state: State, order_id: Str, number: Int) -> Found {
   Found { key: (order_id, number - 1), design, index: number - 1 }
 }
 
+fn check_has_block(design: Design, block: Int) {
+  if not (1 <= block <= design.rows.size) { fail error.not_found("There's no such block.") }
+}
+
 fn list(worker: Worker, request: Request, id: Str) -> StripsResponse {
   database.read(request, state => {
     design = error.found(state.orders.get(id)).design
@@ -241,6 +246,15 @@ spec fn may_measure(state: State, user_id: Str, id: Str, number: Int, named: Int
     and (named == strip.piece or (named is none and not strip.was_brought_back))
 }
 
+// No piece changes if the weaver named another, or if it was brought back and she didn't name it.
+spec fn changes_only_if_meant(before: State, after: State, named: Int?) -> Bool {
+  every key: StripKey {
+    if before.strips.row(key) is some(was) and after.strips.row(key) != was {
+      named == was.piece or (named is none and not was.was_brought_back)
+    }
+  }
+}
+
 spec fn block_count(state: State, id: Str) -> Int { state.orders.row(id)?.design.rows.size else 0 }
 
 fn record_block(
@@ -258,12 +272,7 @@ fn record_block(
       and 1 <= block <= block_count(old state, id)
       and block <= measured_of((old state).strips.row((id, number - 1))).size + 1)
 
-  // No piece changes if the weaver named another, or if it was brought back and she didn't name it.
-  claim every key: StripKey {
-    if (old state).strips.row(key) is some(was) and state.strips.row(key) != was {
-      named == was.piece or (named is none and not was.was_brought_back)
-    }
-  }
+  claim changes_only_if_meant(old state, state, named)
 
   // It saves that length for that block, and changes no other measurement.
   claim if succeeds {
@@ -285,12 +294,68 @@ fn record_block(
   }
 
   Found { key, design, index } = find(state, id, number)
-  if not (1 <= block <= design.rows.size) { fail error.not_found("There's no such block.") }
+  check_has_block(design, block)
   var strip = strip_to_measure(state, tx, key, named)
   if not strip.record(block - 1, length) {
     fail error.conflict("Report block {strip.measured.size + 1} first.", code: "block_skipped")
   }
 
+  state.strips.put(key, strip)
+  sheet(design, index, strip)
+}
+
+// Undoes a report on a block that wasn't woven, as when a length was sent to the wrong strip.
+fn take_back(
+  worker: Worker,
+  request: Request,
+  id: Str,
+  number: Int,
+  block: Int,
+  named: Named,
+) -> Response {
+  database.write(request, worker.caller, (state, tx) => {
+    access.check_is_worker(tx)
+    http.json_of(200, erase_block(edit state, tx, id, number, named.piece, block))
+  })
+}
+
+fn erase_block(
+  edit state: State,
+  tx: Tx,
+  id: Str,
+  number: Int,
+  named: PieceNumber?,
+  block: Int,
+) -> Sheet {
+  // It accepts just the last block that was measured.
+  claim succeeds
+    == (may_measure(old state, tx.user_id, id, number, named)
+      and 1 <= block <= block_count(old state, id)
+      and block == measured_of((old state).strips.row((id, number - 1))).size)
+
+  claim changes_only_if_meant(old state, state, named)
+
+  // That measurement goes, and all the others stay.
+  claim if succeeds {
+    key = (id, number - 1)
+    state.strips.differs_only_at((old state).strips, key)
+      and measured_of(state.strips.row(key))
+        == measured_of((old state).strips.row(key))[..block - 1]
+  }
+
+  claim if succeeds {
+    state.orders.row(id) is some(order)
+      and result == sheet(order.design, number - 1, state.strips.row((id, number - 1)))
+  }
+
+  Found { key, design, index } = find(state, id, number)
+  check_has_block(design, block)
+  var strip = strip_to_measure(state, tx, key, named)
+  if block != strip.measured.size {
+    fail error.conflict("Only a strip's last measurement can be taken back.", code: "not_last")
+  }
+
+  strip.measured.truncate(block - 1)
   state.strips.put(key, strip)
   sheet(design, index, strip)
 }

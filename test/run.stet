@@ -103,7 +103,8 @@ fn slide_largest_order(api: web.Client) {
   if issued != (Plan { ..draft, status: "issued" }) { panic("the issued plan isn't the draft") }
 }
 
-// Weaves the first strip again, worse than before, and then brings the first try back.
+// Weaves the first strip again, worse than before, and then brings the first try back. Its last
+// block is taken back, and reported again.
 fn reweave_and_bring_back(api: web.Client, order_id: Str) {
   _ = api.post("/orders/{order_id}/strips/1/set-aside", :empty)
   weave(api, order_id, 1, _ => 110)
@@ -111,6 +112,10 @@ fn reweave_and_bring_back(api: web.Client, order_id: Str) {
     "/orders/{order_id}/strips/1/bring-back",
     :bytes("application/json", json.encode(ChosenPiece { piece: 1 })),
   )
+
+  last_block: Url = "/orders/{order_id}/strips/1/blocks/{block_count}?piece=1"
+  _ = api.request(last_block, web.Request { method: "DELETE" })
+  put(api, last_block, json.encode(Measurement { measured_mm: 101 }))
 }
 
 // A password has up to 4,096 bytes.
