@@ -998,6 +998,36 @@ test "a plan from before there were staggers is level, and says what to weave ag
   )
 }
 
+fn set_closed(master: TestClient, order: Str, closed: Bool) -> Reply {
+  master.put("{order}/closed", json.object().put("closed", closed).finish())
+}
+
+test "nobody claims a strip of a closed order, until the master reopens it" {
+  with_server(() => {
+    master = log_in("nana")
+    (ama, kofi) = (hire(master, "ama", ["a", "b"]), hire(master, "kofi", ["a", "b"]))
+    (other, order) = (enter(master, ["aa", "bb"]), enter(master, ["aa", "bb"]))
+    begun = weave(ama, order, 1, [100])
+    expect set_closed(ama, order, true).status() == 403
+    expect master.put("{order}/closed", `{"closed":"yes"}`).status() == 400
+    for _ in 0..2 { expect set_closed(master, order, true).status() == 204 }
+    kill()
+    start([])
+
+    expect ama.get(order).json_at("closed") == "true"
+      and ama.get(other).json_at("closed") == "false"
+    listed = ama.get("/orders")
+    expect listed.json_at("orders.0.closed") == "true"
+      and listed.json_at("orders.1.closed") == "false"
+    expect kofi.get("{order}/strips").json_at("claimable") == "[]"
+    expect is_conflict(kofi.post("{order}/strips/2/claim", ""), "closed")
+    expect report(ama, begun, 2, 100).status() == 200
+
+    expect set_closed(master, order, false).status() == 204
+    expect kofi.post("{order}/strips/2/claim", "").status() == 201
+  })
+}
+
 fn try_login(name: Str, password: Str) -> Reply {
   anonymous().post("/login", json.object().put("name", name).put("password", password).finish())
 }
