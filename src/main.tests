@@ -1372,6 +1372,7 @@ fn Stage.act(self, person: Person, action: Action) -> Reply {
     :set_aside(slot) => client.post("{@strip(slot)}/set-aside", "")
     :bring_back(slot, piece) => bring_back(client, @strip(slot), piece)
     :set_stagger(cloth, stagger) => set_stagger(client, @order(cloth), stagger)
+    :set_closed(cloth, closed) => set_closed(client, @order(cloth), closed)
     :issue(cloth) => client.post("{@order(cloth)}/plan", "")
     :withdraw(cloth) => client.delete("{@order(cloth)}/plan")
     :admit_kofi(true) => client.put(path_of(kofi), `{"patterns":["a","b","c"]}`)
@@ -1407,6 +1408,7 @@ fn Stage.log_in_again(edit self, person: Person) {
 fn Stage.expect_to_show(self, workshop: Workshop) {
   ama = @clients[Int(Person.ama)]
   for cloth in Cloth.all {
+    expect ama.get(@order(cloth)).json_at("closed") == "{workshop.is_closed(cloth)}"
     listing = ama.get("{@order(cloth)}/strips")
     expect json.decode<model.Listing>(listing.body) == workshop.listing(cloth, :ama)
     for slot in model.slots(cloth) {
@@ -1483,6 +1485,7 @@ type Move =
   | release
   | set_aside
   | bring_back(model.PieceNumber)
+  | set_closed(Bool)
   | issue
   | withdraw
 
@@ -1498,6 +1501,7 @@ fn Move.on(self, slot: Slot) -> Action {
     :release => :release(slot)
     :set_aside => :set_aside(slot)
     :bring_back(piece) => :bring_back(slot, piece)
+    :set_closed(closed) => :set_closed(slot.cloth, closed)
     :issue => :issue(slot.cloth)
     :withdraw => :withdraw(slot.cloth)
   }

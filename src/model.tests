@@ -29,6 +29,7 @@ pub type Action =
   | set_aside(Slot)
   | bring_back(Slot, PieceNumber)
   | set_stagger(Cloth, Stagger)
+  | set_closed(Cloth, Bool)
   | issue(Cloth)
   | withdraw(Cloth)
   | admit_kofi(knows_c: Bool)
@@ -43,6 +44,7 @@ pub type Workshop {
   strips: Map<Slot, Piece> = Map(),
   set_aside: List<(Slot, Piece)> = [],
   issued: Set<Cloth> = Set(),
+  closed: Set<Cloth> = Set(),
   staggers: Map<Cloth, Int> = Map(),
 }
 
@@ -63,6 +65,8 @@ fn Workshop.measured(self, slot: Slot) -> List<Int> { @strips.get(slot)?.measure
 fn Workshop.pieces_of(self, slot: Slot) -> List<Piece> {
   @set_aside.filter(entry => entry.0 == slot).map(entry => entry.1)
 }
+
+pub fn Workshop.is_closed(self, cloth: Cloth) -> Bool { @closed.has(cloth) }
 
 pub fn Workshop.is_woven(self, cloth: Cloth) -> Bool {
   slots(cloth).all(slot => @measured(slot).size == 2)
@@ -106,7 +110,7 @@ pub fn Workshop.act(edit self, person: Person, action: Action) -> Int {
 
   match action {
     :claim_strip(slot) => {
-      if @strips.has(slot) { return 409 }
+      if @is_closed(slot.cloth) or @strips.has(slot) { return 409 }
       if not @knows(person, slot) { return 403 }
       highest = @pieces_of(slot).map(piece => piece.number).max() else 0
       @strips[slot] = Piece { number: highest + 1, weaver: person }
@@ -148,6 +152,10 @@ pub fn Workshop.act(edit self, person: Person, action: Action) -> Int {
       if not (0 <= stagger <= 50) { return 400 }
       if @issued.has(cloth) { return 409 }
       @staggers[cloth] = stagger
+      204
+    }
+    :set_closed(cloth, is_closed) => {
+      _ = if is_closed { @closed.add(cloth) } else { @closed.swap_remove(cloth) }
       204
     }
     :issue(cloth) => if @is_woven(cloth) and @issued.add(cloth) { 201 } else { 409 }
@@ -220,7 +228,8 @@ pub fn Workshop.listing(self, cloth: Cloth, viewer: Person) -> Listing {
   var listing = Listing { strips: [], claimable: [], set_aside: [] }
   for slot in slots(cloth) {
     listing.strips.push(progress(slot, @strips.get(slot)))
-    if not @strips.has(slot) and @knows(viewer, slot) { listing.claimable.push(slot.number) }
+    is_free = not @is_closed(cloth) and not @strips.has(slot)
+    if is_free and @knows(viewer, slot) { listing.claimable.push(slot.number) }
     for piece in @pieces_of(slot) {
       listing.set_aside.push(Progress { ..progress(slot, piece), measured_mm: piece.measured })
     }

@@ -31,6 +31,7 @@ pub type State {
   pub set_aside: store.Table<StripKey, List<Strip>> = store.Table(),  // earlier tries at a strip
   pub plans: store.Table<Text, Plan> = store.Table(),                 // by order, once issued
   pub staggers: store.Table<Text, Stagger> = store.Table(),           // by order, once set
+  pub closed: store.Table<Text, Bool> = store.Table(),                // by order, once set
 
   // Only `number_pieces` adds to this, and the rules let that change through.
   repairs: Int = 0,
@@ -57,6 +58,8 @@ pub fn State.next_piece(self, key: StripKey) -> PieceNumber {
 }
 
 pub fn State.stagger_of(self, order_id: Str) -> Stagger { @staggers.get(order_id) else 0 }
+
+pub fn State.is_closed(self, order_id: Str) -> Bool { @closed.get(order_id) else false }
 
 pub fn State.check_not_issued(self, order_id: Str) {
   if @plans.has(order_id) {
@@ -160,7 +163,7 @@ pub State is saved_state.Stored {
   fn rules(before: State, after: State, edit tx: Tx) {
     if after.repairs > before.repairs { return }
 
-    State { skills, orders, strips, set_aside, plans, staggers, .. } = after
+    State { skills, orders, strips, set_aside, plans, staggers, closed, .. } = after
 
     // The rules read roles and skills for themselves, so a slip in a route's helper fails a proof.
     is_master = tx.role >= access.master_role
@@ -185,6 +188,10 @@ pub State is saved_state.Stored {
     kept_entering = tx.keeps_rule("only the master enters an order", master_enters)
     proved require kept_entering
 
+    master_closes = closed.all_changes(before.closed, (_, _, _) => is_master)
+    kept_closing = tx.keeps_rule("only the master closes or reopens an order", master_closes)
+    proved require kept_closing
+
     workers_only = strips.all_changes(before.strips, (_, _, _) => tx.role >= access.worker_role)
     kept_workers = tx.keeps_rule("only someone in the workshop changes a strip", workers_only)
     proved require kept_workers
@@ -199,6 +206,13 @@ pub State is saved_state.Stored {
 
     kept_qualified = tx.keeps_rule("a weaver claims only what they know", claims_are_qualified)
     proved require kept_qualified
+
+    claims_are_open = strips.all_changes(before.strips, (key, earlier, _) => {
+      earlier is not none or not before.is_closed(key.0) or after.has_brought_back(before, key)
+    })
+
+    kept_open = tx.keeps_rule("nobody claims a strip of a closed order", claims_are_open)
+    proved require kept_open
 
     weaver_acts = strips.all_changes(before.strips, (key, earlier, later) => {
       is_own_work = match (earlier, later) {

@@ -355,6 +355,30 @@ test "numbering a strip's old pieces changes their numbers, and nothing else" (
   expect state.plans.get("cloth") == if is_claimed { some(plan_of(state, [3, 2, 1])) } else { none }
 }
 
+test "only the master closes or reopens an order" {
+  rule = "only the master closes or reopens an order"
+  var before = entered()
+  expect allows(before, "nana", state => state.closed.put("cloth", true))
+  expect breaks(rule, before, "ama", state => state.closed.put("cloth", true))
+  before.closed.put("cloth", true)
+  expect breaks(rule, before, "ama", state => state.closed.put("cloth", false))
+  expect breaks(rule, before, "ama", state => state.closed.remove("cloth"))
+}
+
+test "nobody claims a strip of a closed order, though a piece may come back" {
+  rule = "nobody claims a strip of a closed order"
+  var before = shelved()
+  unbegun = strip_by("ama", [], 4)
+  before.closed.put("cloth", false)
+  expect allows(before, "ama", state => state.strips.put(first_strip, unbegun))
+  before.closed.put("cloth", true)
+  expect breaks(rule, before, "ama", state => state.strips.put(first_strip, unbegun))
+  expect allows(before, "nana", state => bring_back(edit state, amas_piece, [
+    kofis_piece,
+    yaws_piece,
+  ]))
+}
+
 test "a strip has no more blocks than its design" {
   rule = "a strip has no more blocks than its design"
   (before, too_long) = (each(entered(), begun()), strip_by("ama", [100, 100, 100]))
