@@ -33,6 +33,7 @@ None.
 16. A piece keeps its own number, which no other piece of that strip has, and a plan names the piece
     that it judged.
 17. Once a piece has been brought back, its measurements change only by a request that names it.
+18. Only a master closes or reopens an order, and nobody claims a strip of a closed one.
 
 ## Other rules
 - Pattern names that differ only in case, in outer spaces or in how an accent was typed are one
@@ -59,6 +60,8 @@ None.
   with the same number. Releasing needs no `piece`.
 - Asking to bring back an unknown piece gets 404, even while the plan is issued.
 - A `piece` of 2^63 or more gets 400, and so does one that's empty or given twice.
+- A claim on a closed order gets 409 `closed` even if the strip is taken, the plan is issued or the
+  caller doesn't know its patterns. Bringing a piece back isn't a claim, even if it's unfinished.
 - Dismissing someone clears their patterns.
 - Starting the server with a new `MASTER_NAME` adds a master who outranks all of the earlier ones,
   and they stay. A name that has been used before changes nobody's role, rank or password.

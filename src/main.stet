@@ -26,6 +26,8 @@
 // - A stagger makes for more doubtful seams. `plan.stagger_never_hurts` rules that out.
 // - A plan is issued that isn't true to its order's strips, or it, one of them or its stagger
 //   changes afterward. `State.rules` refuses that.
+// - Someone other than a master closes or reopens an order, or a closed one's strip is claimed.
+//   `State.rules` refuses that.
 // - An outsider sees an order. Each handler names a role, as the limits in package.stet require.
 // - Someone gets a role without the master. Those limits refuse that too.
 // - A request makes a master, or leaves the workshop without one. `State.rules` and those limits

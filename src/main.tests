@@ -107,6 +107,8 @@ test "someone outside the workshop can't tell what it's weaving, even from a ref
     _ = worlds.secretly(owner: master, outsiders: [leaver, newcomer, anonymous()], () => {
       order = enter(master, ["a"])
       _ = weave(master, order, 1, [100])
+      _ = set_stagger(master, order, 5)
+      _ = set_closed(master, order, true)
       master.post("{order}/plan", "")
     })
   })
@@ -940,6 +942,7 @@ test "whatever fails, an earlier version's pieces are numbered, even in an issue
     (master, ama) = (log_in("nana"), log_in("ama"))
     (order, second) = ("/orders/old", "/orders/old/strips/2")
     expect pieces_of(master, order) == [(2, "ama", 5), (2, "kofi", 8)]
+    expect master.get(order).json_at("closed") == "false"
     expect numbers_set_aside(master, order) == [1, 2]
     issued = master.get("{order}/plan")
     expect issued.text_at("status") == "issued" and numbers_in(issued, "places") == [1, 3]
@@ -1025,6 +1028,61 @@ test "nobody claims a strip of a closed order, until the master reopens it" {
 
     expect set_closed(master, order, false).status() == 204
     expect kofi.post("{order}/strips/2/claim", "").status() == 201
+  })
+}
+
+test "only a master closes an order, with true or false" {
+  with_server(() => {
+    master = log_in("nana")
+    entered = master.post("/orders", order_json(["a"]))
+    expect entered.json_at("closed") == "false"
+    order = "/orders/{entered.text_at("id")}"
+    expect set_closed(anonymous(), order, true).status() == 401
+    expect set_closed(join("kofi"), order, true).status() == 403
+    expect set_closed(master, "/orders/nothing", true).status() == 404
+    for wrong in ["1", "0", `"true"`, "null", "[]"] {
+      expect master.put("{order}/closed", `{"closed":` + wrong + `}`).status() == 400
+    }
+
+    for empty in ["", `{}`] { expect master.put("{order}/closed", empty).status() == 400 }
+    expect master.get(order).json_at("closed") == "false"
+  })
+}
+
+test "every claim on a closed order is refused as closed, and all else works as before" {
+  with_server(() => {
+    Stole { master, ama, order, second, .. } = woven_stole()
+    sewer = hire(master, "esi", [])
+    expect master.post("{order}/plan", "").status() == 201
+    expect set_closed(master, order, true).status() == 204
+    expect is_conflict(ama.post("{second}/claim", ""), "closed")
+    expect master.delete("{order}/plan").status() == 204
+    expect is_conflict(ama.post("{second}/claim", ""), "closed")
+    set_aside(master, second)
+    expect is_conflict(sewer.post("{second}/claim", ""), "closed")
+    expect ama.post("{order}/strips/3/claim", "").status() == 404
+
+    expect bring_back(master, second, 1).status() == 204
+    expect set_stagger(master, order, 10).status() == 204
+    expect master.post("{order}/plan", "").status() == 201
+  })
+}
+
+test "a claim that races with closing the order is either refused or kept" {
+  with_server(() => {
+    master = log_in("nana")
+    (ama, order) = (hire(master, "ama", ["a"]), enter(master, ["a"]))
+    (closing, claiming) = simulate(
+      only: [],
+      () => tasks.all(
+        () => set_closed(master, order, true),
+        () => ama.post("{order}/strips/1/claim", ""),
+      ),
+    )
+
+    expect closing.status() == 204 and (claiming.status() == 201 or is_conflict(claiming, "closed"))
+    expect ama.get("{order}/strips/1").text_at("strip.status")
+      == if claiming.status() == 201 { "weaving" } else { "unclaimed" }
   })
 }
 
@@ -1557,6 +1615,7 @@ fn set_up_workshop(name: Str) -> Customer {
   for number in 1..=2 { _ = weave(weaver, finished, number, [100]) }
   _ = master.post("{finished}/plan", "")
   _ = weaver.get("{finished}/plan")
+  _ = set_closed(master, finished, true)
 
   // `leavers` may still use what's shared, which here is everything. So this one is `refused`.
   expect master.delete(path_of(leaver)).status() == 204
@@ -1569,6 +1628,7 @@ fn set_up_workshop(name: Str) -> Customer {
       (weaver, "/people/*"),
       (weaver, "POST /orders"),
       (weaver, "/orders/:id/stagger"),
+      (weaver, "/orders/:id/closed"),
       (weaver, "/orders/:id/strips/:number/set-aside"),
       (weaver, "/orders/:id/strips/:number/bring-back"),
       (weaver, "POST DELETE /orders/:id/plan"),

@@ -208,7 +208,7 @@ pub State is saved_state.Stored {
     proved require kept_qualified
 
     claims_are_open = strips.all_changes(before.strips, (key, earlier, _) => {
-      earlier is not none or not before.is_closed(key.0) or after.has_brought_back(before, key)
+      earlier is not none or before.closed.get(key.0) != true or after.has_brought_back(before, key)
     })
 
     kept_open = tx.keeps_rule("nobody claims a strip of a closed order", claims_are_open)

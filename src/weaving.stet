@@ -151,7 +151,8 @@ fn list(worker: Worker, request: Request, id: Str) -> StripsResponse {
     for index in 0..design.strip_count() {
       claimed = state.strips.get((id, index))
       response.strips.push(progress(design, index, claimed))
-      if claimed is none and can_weave(known, design, index) { response.claimable.push(index + 1) }
+      is_free = claimed is none and not state.is_closed(id)
+      if is_free and can_weave(known, design, index) { response.claimable.push(index + 1) }
       for piece in state.set_aside_for((id, index)) {
         response.set_aside.push(SetAsidePiece {
           progress: Flat(progress(design, index, piece)),
@@ -175,6 +176,7 @@ fn claim_strip(worker: Worker, request: Request, id: Str, number: Int) -> Respon
   database.write(request, worker.caller, (state, tx) => {
     access.check_is_worker(tx)
     Found { key, design, index } = find(state, id, number)
+    if state.is_closed(id) { fail error.conflict("That order is closed.", code: "closed") }
     state.check_not_issued(id)
     if state.strips.has(key) {
       fail error.conflict("That strip is already claimed.", code: "already_claimed")
