@@ -44,12 +44,23 @@ When every strip is woven, the master issues the plan:
     report 1 2 115; report 2 1 101; report 2 2 119; report 3 1 99; report 3 2 121
     api "$nana" POST "$order/plan"
 
-It lists the `places` from left to right, each with its strip and weaver, and the `seams` between
-them. In this seam, block 1 ends 6 mm earlier on the right than on the left:
+It lists the `places` from left to right, each with its strip, piece and weaver, and the `seams`
+between them. In this seam, block 1 ends 6 mm earlier on the right than on the left:
 
 ```json
 {"left_strip":1,"right_strip":2,"fit":{"verdict":"doubtful","worst_offset_mm":6,"mismatches":[{"block":1,"offset_mm":-6}]}}
 ```
+
+## Mending mistakes
+
+**A wrong length** is corrected by reporting that block again. **A block that was never woven** is
+taken back with `DELETE /orders/:id/strips/:n/blocks/:b`, which answers with the sheet. Only the
+strip's last measurement can be taken back, and any other block gets 409 `not_last`. Its weaver may
+go on until none is left, and can then release the strip. An issued plan has to be withdrawn first.
+
+**A mistaken order** is closed by sending `{"closed":true}` to `PUT /orders/:id/closed`, and
+reopened with `false`. Every order shows `closed`. In a closed one, `claimable` is empty and a claim
+gets 409 `closed`. All else works as before, so tell anyone who's already weaving it.
 
 ## Sliding strips
 
@@ -77,7 +88,10 @@ smallest total of worst offsets. If sliding saves no seam, it stays as it is wit
 
 A plan's `reweave` lists, from each doubtful seam, the strip that strays further from the design's
 boundaries, with no shift counted. The furthest astray comes first, and ties go to the lower number.
-With no stagger, the first cloth's is `[1]`. To act on it:
+With no stagger, the first cloth's is `[1]`.
+
+**Try other staggers before weaving again,** smaller ones too. The search may miss the best order of
+strips, so a larger stagger can give a worse plan. If a seam is still doubtful:
 1. If the plan is issued, the master tells the sewer, and withdraws it with `DELETE /orders/:id/plan`.
 2. The master sets the first strip on the list aside, with `POST /orders/:id/strips/:n/set-aside`.
 3. A weaver claims that strip, and weaves it afresh.
@@ -85,7 +99,13 @@ With no stagger, the first cloth's is `[1]`. To act on it:
 
 It's only advice. The master can issue the plan as it is, or set aside any other strip.
 
-**If the first strip was better,** the master brings it back. Here strip 1 is set aside, comes out
+Each try at a strip is a **piece**, with a lasting number, so write that on the cloth. A claim
+starts a piece numbered one above that strip's highest in `set_aside`, or else 1. It's shown as
+`piece` on each claimed strip, each place in a plan, and each entry in `set_aside`, which also lists
+its lengths as `measured_mm`. Pieces that an earlier version saved are numbered as the server
+starts: from 1 in the order shown, with the one in the cloth last.
+
+**If the first piece was better,** the master brings it back. Here strip 1 is set aside, comes out
 worse, and is replaced by the first try:
 
     api "$nana" POST "$order/strips/1/set-aside"
@@ -93,14 +113,20 @@ worse, and is replaced by the first try:
     api "$nana" GET "$order/strips"
     api "$nana" POST "$order/strips/1/bring-back" '{"piece":1}'
 
-`piece` counts from 1 among that strip's own entries in the `set_aside` list, as it's shown at the
-time. The piece leaves the list, and is that strip again, with its weaver and measurements, even if
+The piece leaves the list, and is that strip again, with its weaver and measurements, even if
 they've since been dismissed. If it's unfinished, its weaver carries on from the next block. An
-issued plan has to be withdrawn first.
+issued plan has to be withdrawn first. Whatever was in the cloth is set aside in turn, at the end of
+that strip's entries, so tell anyone who's still weaving it. Asking for the piece that's in the
+cloth gets 409 `in_cloth` and changes nothing, so the request is safe to repeat.
 
-Whatever was at that number is set aside in turn, as the strip's last piece, so tell anyone who's
-still weaving it. Since the pieces' numbers change, look at the list again before bringing back
-another. A repeated request may swap the two back, unless both have the same `idempotency-key`.
+**A weaver may name her piece** when she reports a block or takes one back. On a piece that has been
+brought back, she has to:
+
+    api "$ama" PUT "$order/strips/1/blocks/1?piece=1" '{"measured_mm":106}'
+
+If she names another, or none when she has to, she gets 409 `wrong_piece`, whose message says which
+piece is in the cloth. **The piece that she names is taken on trust.** The service can't tell which
+one she really measured.
 
 ## People and passwords
 
@@ -155,13 +181,15 @@ A worker is a master, or anyone whom a master has let in. A sewer needs no patte
 | `DELETE /people/:id` | master | Dismisses someone whom you outrank. Their strips stay in their name |
 | `PUT /people/:id/password` | master | Sets the `password` of someone whom you outrank, and ends all their tokens |
 | `POST /orders` | master | Enters an order, which can't be removed afterward, nor its title or design edited |
-| `GET /orders`, `GET /orders/:id` | worker | Lists the orders, newest first, or shows one's design and `stagger_mm` |
+| `GET /orders`, `GET /orders/:id` | worker | Lists the orders, newest first, or shows one's design and `stagger_mm`. Both show `closed` |
 | `PUT /orders/:id/stagger` | master | Sets `stagger_mm`, from 0 to 50, unless the plan is issued |
+| `PUT /orders/:id/closed` | master | Sets `closed`, true or false. Nobody claims a strip of a closed order |
 | `GET /orders/:id/strips` | worker | Shows progress, what you could claim, and what was set aside |
 | `GET /orders/:id/strips/:n` | worker | Shows a strip's patterns, measurements and targets |
 | `POST /orders/:id/strips/:n/claim` | worker | Claims a strip |
 | `DELETE /orders/:id/strips/:n/claim` | its weaver, master | Releases a strip that isn't begun |
-| `PUT /orders/:id/strips/:n/blocks/:b` | its weaver | Reports the next block's `measured_mm`, or corrects an earlier one |
+| `PUT /orders/:id/strips/:n/blocks/:b` | its weaver | Reports the next block's `measured_mm`, or corrects an earlier one. Takes `?piece=` |
+| `DELETE /orders/:id/strips/:n/blocks/:b` | its weaver | Takes back the strip's last measurement. Takes `?piece=` |
 | `POST /orders/:id/strips/:n/set-aside` | master | Frees a strip to be woven afresh, and keeps the old one on record |
 | `POST /orders/:id/strips/:n/bring-back` | master | Makes a set-aside `piece` that strip again, and sets aside any that was there |
 | `GET /orders/:id/plan` | worker | Shows the issued plan, or a draft once every strip is woven |
@@ -179,7 +207,7 @@ gets 409 `already_done`. If the reply to changing your own is lost, log in with 
 
 Proved of how a plan and a weaver's sheet are worked out from a design, its strips and a stagger:
 - Each place in a plan has a strip with the master's sequence of patterns for that place.
-- A plan uses each strip exactly once, and names that strip's weaver.
+- A plan uses each strip exactly once, and names that strip's weaver and piece.
 - No strip is shifted beyond the stagger, and no step exceeds the tolerance.
 - A seam is approved if, with its strips as shifted, all of its boundaries match within the
   tolerance, and only then.
@@ -193,39 +221,50 @@ Proved of how a plan and a weaver's sheet are worked out from a design, its stri
 - A stagger either saves a doubtful seam, or leaves the places and seams as they'd be without it.
 - `reweave` has just the strip that strays further at each doubtful seam. Each is there once, with the
   furthest astray first, and ties go to the lower number.
-- A sheet shows the strip's patterns, its measurements, and its drift, which is how far it has run
-  long or short. Each block that isn't measured yet has a target.
+- A sheet shows the strip's piece, patterns and measurements, and its drift, which is how far it has
+  run long or short. Each block that isn't measured yet has a target.
 - Each target is in the master's range, and ends its block as near the design's boundary as that
   range allows. Following one never takes a strip further out of line.
 
 Proved of every route, trusting the library's store and its record of who is calling, and checked
 again at each change:
 - Nobody who has joined or been dismissed is promoted to master.
-- Only a master enters orders, records patterns, sets staggers, sets strips aside, brings pieces
-  back, and issues or withdraws plans.
+- Only a master enters, closes or reopens orders, records patterns, sets staggers, sets strips
+  aside, brings pieces back, and issues or withdraws plans.
+- Nobody claims a strip of a closed order.
 - An order's title and design are never altered.
 - Only someone who's in the workshop changes a strip. That dismissing a weaver takes them out of it
   is only tested.
 - A strip is claimed only by someone who's on record as knowing its patterns, and in their own name.
   Unless a master brings a piece back in its place, it stays in their name and only they can change
   its measurements. Only they or a master can free it.
+- A claim starts a piece numbered one above the strip's highest that's set aside, or else 1. The
+  piece keeps that number, and it's marked as brought back just if it has been.
+- A piece gets shorter only by its last measurement, and only at its own weaver's request.
 - A strip has no more measurements than its design has blocks. For a piece that's brought back,
   that's checked on every call.
 - A begun strip is never discarded. If it's set aside, or a piece takes its place, it joins the
   `set_aside` list just as it was. Nothing else joins that list.
-- A piece leaves that list only to be the strip at its own number again, with just the weaver and
+- A piece leaves that list only to be the same strip again, with just the number, weaver and
   measurements that it had.
 - A plan is issued only once every strip is woven. It uses each of its order's strips once, keeps
-  the master's patterns, names the right weavers, and marks the seams by the latest measurements
-  and its own shifts. Those are within the order's stagger, and its steps are within the tolerance.
+  the master's patterns, names the right weavers and pieces, and marks the seams by the latest
+  measurements and its own shifts. Those are within the order's stagger, and its steps are within
+  the tolerance.
 - While a plan is issued, it, its strips and its stagger don't change.
 
-Proved of recording a measurement: it accepts just the next block or an earlier one, of the weaver's
-own strip, while no plan is issued. It sets that length and no other, and the sheet shows the result.
+Also proved of every route: if a strip's pieces all have different numbers, they still do afterward.
 
-Proved of bringing a piece back: it accepts just a piece that the strip has, while no plan is
-issued. That piece becomes the strip, the others keep their order, and whatever was there follows
-them. No strip or piece is lost, altered, doubled or moved to another number.
+Proved of recording a measurement, and of taking one back: each accepts just the weaver's own strip,
+while no plan is issued, and only if she names its piece, or names none and it wasn't brought back.
+Recording accepts just the next block or an earlier one, and sets that length and no other. Taking
+back accepts just the last block that was measured, and removes that length and no other. The sheet
+shows the result.
+
+Proved of bringing a piece back: it accepts just the number of a piece that the strip has set aside,
+while no plan is issued. That piece becomes the strip, the others keep their order, and whatever was
+there follows them. No piece is lost, doubled or moved to another strip, or has its number, weaver
+or lengths altered. Asking again straight afterward is refused.
 
 Proved of passwords and ranks: changing or setting a password changes nobody's role. Given the list
 of people, the rank that's chosen for a new master is above all of theirs.
@@ -235,15 +274,17 @@ workshop always has a master left. The compiler keeps every route from removing 
 
 The proofs stop in these places:
 - They say nothing of a request that panics or runs out of time.
-- They don't tie what's saved to what was sent. It's only tested that a design, a stagger and a
-  weaver's patterns are saved as the master entered them, that a plan uses that stagger, and that a
-  request reaches the strip, block or piece that it names.
+- They don't tie what's saved to what was sent. It's only tested that a design, a stagger, `closed`
+  and a weaver's patterns are saved as the master entered them, that a plan uses that stagger, and
+  that a request reaches the strip, block or piece that it names.
 - They end at a reply's values. Writing its JSON is only tested.
-- They can't tell which try a report was meant for. If a weaver's first try is brought back while
-  she's weaving her second, her next report lands on the first, and can overwrite a measurement.
-  Its seams are then judged by the wrong length.
+- They take on trust which piece a weaver names. If she names the one in the cloth but measured
+  another, its seams are judged by the wrong length.
+- The rules on routes can't see a request's `piece`. It's only tested that a piece's measurements
+  change by no route but reporting and taking back.
 - They take the library's word for which pattern names are the same.
-- The rules on routes cover changes, and don't look back at rows that were saved before them.
+- The rules on routes cover changes, and don't look back at rows that were saved before them. Nor do
+  they cover the numbering of an earlier version's pieces as the server starts.
 
 Only tested:
 - That the routes accept valid requests, and that the ones that read show the right order's latest
@@ -255,15 +296,16 @@ Only tested:
 - That the largest order, with the largest stagger, is drafted and issued within two seconds each.
   Each took from 0.5 to 1 s when measured.
 - That a plan issued before there were staggers still opens, with shifts of 0 and a `reweave`.
-- That `piece` counts a strip's pieces in the order that `set_aside` shows them, and that a piece
-  which an earlier version saved can be brought back.
+- That an earlier version's pieces get the right numbers, in issued plans too, and change in no
+  other way, even if that start is cut short. They can be brought back.
+- Which refusal a request gets, and that `set_aside` shows each piece's own lengths.
 - Who may use each route, and that nobody outside the workshop can tell what it's weaving. The
   compiler does make every route ask for a role, outside the modules for accounts and people, but
   not for the right one. It also keeps a route from giving a role without the master.
 - That the largest order and list of patterns are accepted, even if their JSON is indented and
   escaped, and that the rules check each change to them in time.
-- That an acknowledged measurement, or the bringing back of a piece, survives a crash, a power loss
-  or a full disk.
+- That an acknowledged measurement, taking one back, or bringing back a piece survives a crash, a
+  power loss or a full disk, and that closing an order survives a kill.
 - That a new password ends the old one and every earlier token, through those same failures, and
   leaves everyone's patterns, strips and credit alone.
 - That only its owner, or a master who outranks them, changes a password, that guesses are slowed,

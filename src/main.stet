@@ -7,7 +7,7 @@
 // - A strip is credited to someone who didn't weave it, freed by another weaver, or claimed by
 //   someone who doesn't know its patterns. `State.rules` refuses that.
 // - A dismissed weaver changes a strip that's still in their name. `State.rules` refuses that too.
-// - A piece comes back altered, at another number or without a master, or the strip that it
+// - A piece comes back altered, as another strip or without a master, or the strip that it
 //   displaces is lost. `State.rules` refuses that as well.
 // - A piece's number changes, or a plan names the wrong piece. `State.rules` refuses that, and the
 //   claims on `plan.make` rule out the second.

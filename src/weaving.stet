@@ -448,7 +448,7 @@ fn swap_in_piece(edit state: State, id: Str, number: Int, piece: PieceNumber) {
     }
   }
 
-  // Nobody's work is lost, altered, doubled or moved to another number.
+  // Nobody's work is lost, altered, doubled or moved to another strip.
   claim every key: StripKey {
     every strip: Strip {
       copies_at(state, key, strip) == copies_at(old state, key, strip)
