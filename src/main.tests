@@ -472,13 +472,20 @@ fn is_conflict(reply: Reply, code: Str) -> Bool {
 // An order of two strips whose patterns Ama and Kofi both know.
 data Stole { master: TestClient, ama: TestClient, kofi: TestClient, order: Text, second: Text }
 
-// Ama has woven the first strip, and has reported these lengths for the second.
-fn woven_stole(lengths: [Int] = [105, 100]) -> Stole {
+// Nobody has claimed either strip.
+fn new_stole() -> Stole {
   master = log_in("nana")
   (ama, kofi) = (hire(master, "ama", ["a", "b"]), hire(master, "kofi", ["a", "b"]))
   order = enter(master, ["aa", "bb"])
-  _ = weave(ama, order, 1, [100, 100])
-  Stole { master, ama, kofi, order, second: weave(ama, order, 2, lengths) }
+  Stole { master, ama, kofi, order, second: "{order}/strips/2" }
+}
+
+// Ama has woven the first strip, and has reported these lengths for the second.
+fn woven_stole(lengths: [Int] = [105, 100]) -> Stole {
+  stole = new_stole()
+  _ = weave(stole.ama, stole.order, 1, [100, 100])
+  _ = weave(stole.ama, stole.order, 2, lengths)
+  stole
 }
 
 fn expect_woven(viewer: TestClient, strip: Str, weaver: Str, lengths: [Int]) {
@@ -1402,6 +1409,131 @@ test "a thief can't keep a master's account by changing its password just as it'
 
     expect try_login("nana", "the thief's own").status() == 401
     expect try_login("nana", "a second long one").status() == 200
+  })
+}
+
+fn names_in(page: Reply) -> List<Text> {
+  List.filled_by(page.int_at("people.size"), at => page.text_at("people.{at}.name"))
+}
+
+test "people are listed in pages of up to 100" {
+  with_server(() => {
+    master = new_stole().master
+    first = master.get("/people?limit=2")
+    expect names_in(first) == ["nana", "ama"]
+    last = master.get("/people?limit=2&from={first.text_at("next")}")
+    expect names_in(last) == ["kofi"] and last.json_at("next") == "null"
+    for (limit, status) in [(0, 400), (101, 400), (100, 200)] {
+      expect master.get("/people?limit={limit}").status() == status
+    }
+  })
+}
+
+test "logging out ends just that token, even after a kill" {
+  with_server(() => {
+    (first, second) = (new_stole().ama, log_in("ama"))
+    expect second.post("/logout", "").status() == 204
+    kill()
+    start([])
+    expect second.get("/me").status() == 401 and first.get("/me").status() == 200
+  })
+}
+
+// Like `order_json`, but with each row's patterns spelled out, and with no limit on its size.
+fn grid_json(rows: [List<Text>], title: Str = "Wedding cloth") -> Text {
+  start = `{"length_mm":{"ideal":100,"min":90,"max":110},"patterns":`
+  grid = rows.map(patterns => start + json.encode(patterns) + `}`).join(",")
+  `{"title":` + json.quote(title) + `,"design":{"tolerance_mm":3,"rows":[` + grid + `]}}`
+}
+
+test "a pattern is the same however its accent was typed, and is shown as it was typed" {
+  with_server(() => {
+    Stole { master, kofi, .. } = new_stole()
+    (composed, decomposed) = ("Oyok\u{F3}", " OYOKO\u{301}")
+    design = grid_json(List.filled(2, [composed, decomposed, "Oyoko"]))
+    order = "/orders/{master.post("/orders", design).text_at("id")}"
+    expect master.put(path_of(kofi), json.object().put("patterns", [composed]).finish()).status()
+      == 200
+
+    expect kofi.get("{order}/strips").json_at("claimable") == "[1,2]"
+    expect kofi.post("{order}/strips/2/claim", "").text_at("blocks.0.pattern") == decomposed
+    refusal = kofi.post("{order}/strips/3/claim", "")
+    expect refusal.status() == 403 and refusal.text_at("error") == "unknown_pattern"
+  })
+}
+
+test "whatever is just past a limit is refused, and nothing is saved" {
+  with_server(() => {
+    Stole { master, ama, .. } = new_stole()
+    (orders, person) = (master.get("/orders").body, ama.get("/me").body)
+    (pattern, title) = ("ɛ".repeat(60), "ɛ".repeat(200))
+    too_large: List<(Text, Str)> = [
+      (grid_json(List.filled(2, List.filled(65, "a"))), "patterns"),
+      (grid_json(List.filled(201, ["a", "b"])), "rows"),
+      (grid_json(List.filled(2, [pattern + "a", "b"])), "120 bytes"),
+      (order_json(["aa", "bb"], title + "a"), "400 bytes"),
+    ]
+
+    for (order, reason) in too_large {
+      reply = master.post("/orders", order)
+      expect reply.status() == 400 and reply.contains(reason)
+    }
+
+    patterns = List.filled_by(501, number => "pattern {number}")
+    expect master.put(path_of(ama), json.object().put("patterns", patterns).finish()).status()
+      == 400
+    expect master.get("/orders").body == orders and ama.get("/me").body == person
+    expect master.post("/orders", grid_json(List.filled(2, [pattern, "b"]), title)).status() == 201
+  })
+}
+
+test "a piece that's brought back, emptied and released is gone, and its number is used again" {
+  with_server(() => {
+    Stole { master, ama, kofi, order, second } = new_stole()
+    for length in [105, 103] { set_aside(master, weave(ama, order, 2, [length])) }
+    expect bring_back(master, second, 2).status() == 204
+    expect take_back(ama, second, 1, piece: 2).status() == 200
+    expect ama.delete("{second}/claim").status() == 204
+
+    listed = master.get("{order}/strips")
+    expect numbers_in(listed, "set_aside") == [1]
+    expect listed.json_at("set_aside.0.measured_mm") == "[105]"
+    expect bring_back(master, second, 2).status() == 404
+    expect kofi.post("{second}/claim", "").int_at("strip.piece") == 2
+    expect report(kofi, second, 1, 100).status() == 200
+  })
+}
+
+test "a dismissed weaver who's let in again finishes her piece, even in a closed order" {
+  with_server(() => {
+    Stole { master, ama, order, second, .. } = new_stole()
+    set_aside(master, weave(ama, order, 2, [107]))
+    expect set_closed(master, order, true).status() == 204
+    expect master.delete(path_of(ama)).status() == 204
+    expect bring_back(master, second, 1).status() == 204
+    expect report(ama, second, 2, 93, piece: 1).status() == 403
+
+    expect master.put(path_of(ama), `{"patterns":[]}`).status() == 200
+    expect is_conflict(report(ama, second, 2, 93), "wrong_piece")
+    finished = report(ama, second, 2, 93, piece: 1)
+    expect finished.text_at("strip.status") == "woven" and finished.int_at("strip.drift_mm") == 0
+  })
+}
+
+test "issuing again with the same key gives the first reply, even once that plan is withdrawn" {
+  with_server(() => {
+    Stole { master, ama, order, second, .. } = woven_stole([100, 100])
+    (plan, keyed) = ("{order}/plan", master.with_header("idempotency-key", "issue the stole"))
+    issued = keyed.post(plan, "")
+    expect issued.status() == 201 and issued.int_at("doubtful_seams") == 0
+    expect master.delete(plan).status() == 204
+    expect report(ama, second, 2, 109).status() == 200
+
+    repeated = keyed.post(plan, "")
+    expect repeated.status() == 201 and repeated.body == issued.body
+    draft = master.get(plan)
+    expect draft.text_at("status") == "draft" and draft.json_at("reweave") == "[2]"
+    expect draft.int_at("seams.0.fit.worst_offset_mm") == 9
   })
 }
 
