@@ -1,8 +1,8 @@
-// A plain model of the workshop, written from README.md, for main.tests to compare the server with.
-// It shares no logic with the server.
+// A plain model of the workshop, written from README.md, for against_model.tests to compare the
+// server with. It shares no logic with the server.
 import json { Json }
-import ./design { Length }
-import ./sliding_model
+import ../design { Length }
+import ../sliding_model
 
 // Nana is the master.
 pub type Person = nana | ama | kofi

@@ -3,13 +3,13 @@ import server/members
 import server/rules
 import server/saved_state
 import server/store
-import ./access
-import ./design { Length }
-import ./plan { Seam }
-import ./samples { design_of }
-import ./seams { Fit, Mismatch }
-import ./state { Order, StripKey }
-import ./strip { Weaver }
+import ../access
+import ../design { Length }
+import ../plan { Seam }
+import ../samples { design_of }
+import ../seams { Fit, Mismatch }
+import ../state { Order, StripKey }
+import ../strip { Weaver }
 
 data Strip { weaver: Weaver, measured: List<Length> = [] }
 data Place { strip: Int, weaver: Weaver }
