@@ -3,8 +3,8 @@ import json
 import server/scenarios { Reply, TestClient, power_loss, start }
 import ./model { Action, Cloth, Person, Slot, Workshop }
 import ./steps {
-  bring_back, change_password, enter, hire, join, log_in, path_of, report, set_closed, set_password,
-  set_stagger, take_back, with_server,
+  admit, bring_back, change_password, enter, hire, is_conflict, join, log_in, path_of, report,
+  set_closed, set_password, set_stagger, take_back, with_server,
 }
 
 with scenarios
@@ -37,8 +37,8 @@ fn Stage.act(self, person: Person, action: Action) -> Reply {
     :set_closed(cloth, closed) => set_closed(client, @order(cloth), closed)
     :issue(cloth) => client.post("{@order(cloth)}/plan", "")
     :withdraw(cloth) => client.delete("{@order(cloth)}/plan")
-    :admit_kofi(true) => client.put(path_of(kofi), `{"patterns":["a","b","c"]}`)
-    :admit_kofi(false) => client.put(path_of(kofi), `{"patterns":["a","b"]}`)
+    :admit_kofi(true) => admit(client, kofi, ["a", "b", "c"])
+    :admit_kofi(false) => admit(client, kofi, ["a", "b"])
     :dismiss_kofi => client.delete(path_of(kofi))
     // These keep the password that `log_in` uses, but still replace its hash and end its tokens.
     :change_password => change_password(client, "{person.name} password", "{person.name} password")
@@ -81,7 +81,7 @@ fn Stage.expect_to_show(self, workshop: Workshop) {
     if workshop.is_woven(cloth) {
       expect json.decode<model.Plan>(plan.body) == workshop.plan(cloth)
     } else {
-      expect plan.text_at("error") == "not_woven"
+      expect is_conflict(plan, "not_woven")
     }
   }
 }

@@ -2,7 +2,9 @@
 import json
 import tasks
 import server/scenarios
-import ./steps { enter, grid_json, hire, log_in, new_stole, path_of, Stole, weave, with_server }
+import ./steps {
+  admit, enter, grid_json, hire, is_conflict, log_in, new_stole, Stole, weave, with_server,
+}
 
 with scenarios
 
@@ -31,8 +33,7 @@ test "a pattern is the same however its accent was typed, and is shown as it was
     (composed, decomposed) = ("Oyok\u{F3}", " OYOKO\u{301}")
     design = grid_json(List.filled(2, [composed, decomposed, "Oyoko"]))
     order = "/orders/{master.post("/orders", design).text_at("id")}"
-    expect master.put(path_of(kofi), json.object().put("patterns", [composed]).finish()).status()
-      == 200
+    expect admit(master, kofi, [composed]).status() == 200
 
     expect kofi.get("{order}/strips").json_at("claimable") == "[1,2]"
     expect kofi.post("{order}/strips/2/claim", "").text_at("blocks.0.pattern") == decomposed
@@ -68,6 +69,6 @@ test "a strip that isn't begun can be released by its weaver or the master" {
     }
 
     begun = weave(kofi, order, 1, [100])
-    expect kofi.delete("{begun}/claim").text_at("error") == "begun"
+    expect is_conflict(kofi.delete("{begun}/claim"), "begun")
   })
 }

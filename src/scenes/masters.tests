@@ -1,9 +1,8 @@
 // Adding masters, and what their ranks let them do to each other.
-import tasks
 import server/scenarios { as_user, start }
 import ./steps {
-  add_master, change_password, enter, expect_not_to_outrank, hire, log_in, path_of, set_password,
-  try_login, weave, with_server,
+  add_master, admit, change_password, enter, expect_not_to_outrank, hire, log_in, path_of, race,
+  set_aside, set_password, try_login, weave, with_server,
 }
 
 with scenarios
@@ -13,12 +12,12 @@ test "masters of every rank are shown alike, and can do the same work" {
     (nana, kwaku) = (log_in("nana"), add_master("kwaku"))
     for (master, other) in [(nana, kwaku), (kwaku, nana)] {
       expect try_login(master.name, "{master.name} password").int_at("role") == 2
-      expect master.put(path_of(other), `{"patterns":["a"]}`).text_at("role") == "master"
+      expect admit(master, other, ["a"]).text_at("role") == "master"
       order = enter(master, ["a"])
       strip = weave(other, order, 1, [100])
       expect other.post("{order}/plan", "").status() == 201
       expect master.delete("{order}/plan").status() == 204
-      expect master.post("{strip}/set-aside", "").status() == 204
+      set_aside(master, strip)
     }
 
     expect_not_to_outrank(nana, kwaku)
@@ -39,7 +38,7 @@ test "a later master sets an earlier one's password" {
 test "a dismissed master's orders and plans stay, and she can come back only as a worker" {
   with_server(() => {
     nana = log_in("nana")
-    expect nana.put(path_of(nana), `{"patterns":["a"]}`).status() == 200
+    expect admit(nana, nana, ["a"]).status() == 200
     order = enter(nana, ["a"])
     _ = weave(nana, order, 1, [100])
     issued = nana.post("{order}/plan", "")
@@ -55,7 +54,7 @@ test "a dismissed master's orders and plans stay, and she can come back only as 
     expect try_login("nana", "a fresh long one").status() == 401
     shown = log_in("nana").get("/me")
     expect shown.text_at("role") == "newcomer" and shown.json_at("patterns") == "[]"
-    expect kwaku.put(path_of(nana), `{"patterns":[]}`).text_at("role") == "worker"
+    expect admit(kwaku, nana, []).text_at("role") == "worker"
   })
 }
 
@@ -83,14 +82,12 @@ test "each new master outranks all earlier ones, and a name that's been used cha
 test "when two masters dismiss each other at once, the later one stays" {
   set_time_limit(5m)
   with_server(() => {
-    masters = [log_in("nana"), add_master("kwaku")]
-    paths = masters.map(master => path_of(master))
-    statuses = simulate(only: [], () => {
-      tasks.map_index(2, at => masters[at].delete(paths[1 - at]).status())
-    })
+    (nana, kwaku) = (log_in("nana"), add_master("kwaku"))
+    (nanas_path, kwakus_path) = (path_of(nana), path_of(kwaku))
+    (by_nana, by_kwaku) = race(() => nana.delete(kwakus_path), () => kwaku.delete(nanas_path))
 
-    expect statuses == [403, 204]
-    expect masters.map(master => master.get("/me").text_at("role")) == ["newcomer", "master"]
+    expect by_nana.status() == 403 and by_kwaku.status() == 204
+    expect [nana, kwaku].map(master => master.get("/me").text_at("role")) == ["newcomer", "master"]
   })
 }
 
@@ -99,12 +96,9 @@ test "a thief can't keep a master's account by changing its password just as it'
   with_server(() => {
     (thief, kwaku) = (log_in("nana"), add_master("kwaku"))
     path = path_of(thief)
-    (rescue, theft) = simulate(
-      only: [],
-      () => tasks.all(
-        () => set_password(kwaku, path, "a second long one"),
-        () => change_password(thief, "nana password", "the thief's own"),
-      ),
+    (rescue, theft) = race(
+      () => set_password(kwaku, path, "a second long one"),
+      () => change_password(thief, "nana password", "the thief's own"),
     )
 
     expect rescue.status() == 204

@@ -2,7 +2,7 @@
 import tasks
 import server/scenarios { kill, power_loss, start }
 import ./steps {
-  enter, expect_woven, hire, is_conflict, log_in, report, set_aside, Stole, take_back, weave,
+  enter, expect_woven, hire, is_conflict, log_in, race, report, set_aside, Stole, take_back, weave,
   with_server, woven_stole,
 }
 
@@ -33,7 +33,7 @@ test "only a strip's weaver reports its blocks, in order and in whole millimeter
     order = enter(master, ["aa", "aa"])
     strip = weave(ama, order, 1, [])
     for other in [kofi, master] { expect report(other, strip, 1, 100).status() == 403 }
-    expect report(ama, "{order}/strips/2", 1, 100).text_at("error") == "unclaimed"
+    expect is_conflict(report(ama, "{order}/strips/2", 1, 100), "unclaimed")
     expect report(ama, strip, 2, 100).text_at("message") == "Report block 1 first."
     for block in [Int.min_value(), 0, 3] { expect report(ama, strip, block, 100).status() == 404 }
     for length in [-1, 0, 10_001] { expect report(ama, strip, 1, length).status() == 400 }
@@ -125,10 +125,7 @@ test "no measurement is taken back until an issued plan is withdrawn" {
 test "taking back races with issuing the plan, and just one of them succeeds" {
   with_server(() => {
     Stole { master, ama, order, second, .. } = woven_stole()
-    (issued, taken) = simulate(
-      only: [],
-      () => tasks.all(() => master.post("{order}/plan", ""), () => take_back(ama, second, 2)),
-    )
+    (issued, taken) = race(() => master.post("{order}/plan", ""), () => take_back(ama, second, 2))
 
     expect (issued.status(), taken.status()) is (201, 409) | (409, 200)
     expect ama.get(second).int_at("strip.blocks_measured")

@@ -1,9 +1,8 @@
 // Entering, listing and closing orders.
 import json
-import tasks
 import server/scenarios { anonymous, kill, start }
 import ./steps {
-  bring_back, enter, grid_json, hire, is_conflict, join, log_in, new_stole, order_json, path_of,
+  admit, bring_back, enter, grid_json, hire, is_conflict, join, log_in, new_stole, order_json, race,
   report, set_aside, set_closed, set_stagger, Stole, weave, with_server, woven_stole,
 }
 
@@ -61,8 +60,7 @@ test "whatever is just past a limit is refused, and nothing is saved" {
     }
 
     patterns = List.filled_by(501, number => "pattern {number}")
-    expect master.put(path_of(ama), json.object().put("patterns", patterns).finish()).status()
-      == 400
+    expect admit(master, ama, patterns).status() == 400
     expect master.get("/orders").body == orders and ama.get("/me").body == person
     expect master.post("/orders", grid_json(List.filled(2, [pattern, "b"]), title)).status() == 201
   })
@@ -98,9 +96,8 @@ test "only a master closes an order, with true or false" {
 
 test "nobody claims a strip of a closed order, until the master reopens it" {
   with_server(() => {
-    master = log_in("nana")
-    (ama, kofi) = (hire(master, "ama", ["a", "b"]), hire(master, "kofi", ["a", "b"]))
-    (other, order) = (enter(master, ["aa", "bb"]), enter(master, ["aa", "bb"]))
+    Stole { master, ama, kofi, order: other, .. } = new_stole()
+    order = enter(master, ["aa", "bb"])
     begun = weave(ama, order, 1, [100])
     expect set_closed(ama, order, true).status() == 403
     expect master.put("{order}/closed", `{"closed":"yes"}`).status() == 400
@@ -145,13 +142,8 @@ test "a claim that races with closing the order is either refused or kept" {
   with_server(() => {
     master = log_in("nana")
     (ama, order) = (hire(master, "ama", ["a"]), enter(master, ["a"]))
-    (closing, claiming) = simulate(
-      only: [],
-      () => tasks.all(
-        () => set_closed(master, order, true),
-        () => ama.post("{order}/strips/1/claim", ""),
-      ),
-    )
+    (closing, claiming) =
+      race(() => set_closed(master, order, true), () => ama.post("{order}/strips/1/claim", ""))
 
     expect closing.status() == 204 and (claiming.status() == 201 or is_conflict(claiming, "closed"))
     expect ama.get("{order}/strips/1").text_at("strip.status")

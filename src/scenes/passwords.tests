@@ -4,8 +4,8 @@ import tasks
 import unicode
 import server/scenarios { Reply, anonymous, as_user, kill, power_loss, start, wait }
 import ./steps {
-  change_password, hire, join, log_in, order_json, path_of, report, set_password, try_login, weave,
-  with_server,
+  change_password, hire, join, log_in, order_json, path_of, race, report, set_password, try_login,
+  weave, with_server,
 }
 
 with scenarios
@@ -126,10 +126,13 @@ test "repeated guesses at the old password are slowed" {
 test "when a password is changed twice at once, just one change is made" {
   set_time_limit(5m)
   with_server(() => {
-    clients = [join("ama"), log_in("ama")]
-    statuses = simulate(only: [], () => tasks.map_index(2, at => {
-      change_password(clients[at], "ama password", "new password {at}").status()
-    }))
+    (first, second) = (join("ama"), log_in("ama"))
+    (one, other) = race(
+      () => change_password(first, "ama password", "new password 0"),
+      () => change_password(second, "ama password", "new password 1"),
+    )
+
+    statuses = [one.status(), other.status()]
 
     // The loser finds either that their token has ended, or that their old password is now wrong.
     expect statuses.sorted() is [200, 401] | [200, 403]

@@ -4,7 +4,7 @@ import server/scenarios { Reply, anonymous, kill, start }
 import server/two_worlds
 import ../samples { design_of }
 import ./steps {
-  enter, hire, join, log_in, new_stole, path_of, set_closed, set_stagger, weave, with_server,
+  admit, enter, hire, join, log_in, new_stole, path_of, set_closed, set_stagger, weave, with_server,
 }
 
 with scenarios
@@ -19,10 +19,10 @@ test "someone sees the orders only while the master has them in the workshop" {
     order = enter(master, ["ab", "ba"])
     expect ama.get("/me").text_at("role") == "newcomer"
     expect ama.get(order).status() == 403
-    expect ama.put(path_of(ama), `{"patterns":["a"]}`).status() == 403
+    expect admit(ama, ama, ["a"]).status() == 403
 
     expect master.get("/people").text_at("people.1.name") == "ama"
-    expect master.put(path_of(ama), `{"patterns":["a"]}`).text_at("role") == "worker"
+    expect admit(master, ama, ["a"]).text_at("role") == "worker"
     expect ama.get("/me").json_at("patterns") == `["a"]`
     expect ama.get(order).json_at("design") == json.encode(design_of(["ab", "ba"]))
 
@@ -38,7 +38,7 @@ test "someone outside the workshop can't tell what it's weaving, even from a ref
   two_worlds.run(with_server, worlds => {
     master = log_in("nana")
     (leaver, newcomer) = (hire(master, "ama", ["a"]), join("kofi"))
-    expect master.put(path_of(master), `{"patterns":["a"]}`).status() == 200
+    expect admit(master, master, ["a"]).status() == 200
     expect master.delete(path_of(leaver)).status() == 204
     _ = worlds.secretly(owner: master, outsiders: [leaver, newcomer, anonymous()], () => {
       order = enter(master, ["a"])
@@ -53,7 +53,7 @@ test "someone outside the workshop can't tell what it's weaving, even from a ref
 test "the master can record their own patterns, and can't lose the workshop" {
   with_server(() => {
     master = log_in("nana")
-    expect master.put(path_of(master), `{"patterns":["a"]}`).text_at("role") == "master"
+    expect admit(master, master, ["a"]).text_at("role") == "master"
     expect master.delete(path_of(master)).status() == 403
   })
 }

@@ -1,10 +1,9 @@
 // Setting a piece aside, bringing it back, and working on it afterward.
-import tasks
 import server/scenarios { Reply, TestClient, kill, power_loss, start }
 import ./steps {
-  bring_back, enter, expect_woven, hire, is_conflict, join, log_in, new_stole, numbers_in,
-  numbers_set_aside, path_of, pieces_of, report, set_aside, set_closed, set_stagger, shifts_in,
-  Stole, take_back, weave, with_server, woven_stole,
+  admit, bring_back, enter, expect_woven, hire, is_conflict, join, log_in, new_stole, numbers_in,
+  numbers_set_aside, path_of, pieces_of, race, report, set_aside, set_closed, set_stagger,
+  shifts_in, Stole, take_back, weave, with_server, woven_stole,
 }
 
 with scenarios
@@ -19,9 +18,8 @@ fn woven_worse() -> Stole {
 
 // Ama's second strip is set aside, and so is Kofi's try at it.
 fn twice_set_aside() -> Stole {
-  stole = woven_stole()
+  stole = woven_worse()
   set_aside(stole.master, stole.second)
-  set_aside(stole.master, weave(stole.kofi, stole.order, 2, [108, 100]))
   stole
 }
 
@@ -44,7 +42,7 @@ test "a strip whose weaver has left is set aside, still credited, and woven afre
     expect master.delete(path_of(ama)).status() == 204
     expect report(ama, strip, 2, 100).status() == 403
 
-    expect master.post("{strip}/set-aside", "").status() == 204
+    set_aside(master, strip)
     expect kofi.post("{strip}/claim", "").int_at("blocks.0.target_mm") == 100
     piece = `{"number":1,"status":"weaving","piece":1,"weaver":"ama","blocks_measured":1,`
       + `"drift_mm":7,"measured_mm":[107]}`
@@ -82,8 +80,7 @@ test "a piece that's brought back leaves the list, and the draft is as it was" {
     draft = master.get("{order}/plan")
     expect draft.int_at("doubtful_seams") == 1 and draft.json_at("reweave") == "[2]"
     set_aside(master, second)
-    missing = master.get("{order}/plan")
-    expect missing.status() == 409 and missing.text_at("error") == "not_woven"
+    expect is_conflict(master.get("{order}/plan"), "not_woven")
 
     expect bring_back(master, second, 1).status() == 204
     expect_woven(master, second, "ama", [105, 100])
@@ -117,9 +114,7 @@ test "the later of two pieces comes back" {
     expect bring_back(master, second, 2).status() == 204
     expect_woven(master, second, "kofi", [108, 100])
     expect pieces_of(master, order) == [(2, "ama", 5)]
-    draft = master.get("{order}/plan")
-    expect draft.text_at("seams.0.fit.verdict") == "doubtful"
-    expect draft.int_at("seams.0.fit.worst_offset_mm") == 8
+    expect seam_of(master, order) == ("doubtful", 8)
   })
 }
 
@@ -150,28 +145,21 @@ test "only a master brings a piece back, and it's counted among its own strip's"
   })
 }
 
-test "the strip that a piece displaces is set aside, and can be brought back in turn" {
+test "a displaced piece is set aside, and comes back in turn, but not by a repeated request" {
   with_server(() => {
     Stole { master, order, second, .. } = woven_worse()
     expect bring_back(master, second, 1).status() == 204
-    expect_woven(master, second, "ama", [105, 100])
-    expect pieces_of(master, order) == [(2, "kofi", 8)]
-    expect bring_back(master, second, 2).status() == 204
-    expect_woven(master, second, "kofi", [108, 100])
-    expect pieces_of(master, order) == [(2, "ama", 5)]
-  })
-}
+    for _ in 0..2 {
+      expect_woven(master, second, "ama", [105, 100])
+      expect pieces_of(master, order) == [(2, "kofi", 8)]
+      expect numbers_set_aside(master, order) == [2]
+      expect is_conflict(bring_back(master, second, 1), "in_cloth")
+    }
 
-test "asking again for the piece that was brought back changes nothing" {
-  with_server(() => {
-    Stole { master, order, second, .. } = woven_worse()
-    expect bring_back(master, second, 1).status() == 204
-    expect is_conflict(bring_back(master, second, 1), "in_cloth")
-    expect_woven(master, second, "ama", [105, 100])
-    expect pieces_of(master, order) == [(2, "kofi", 8)] and numbers_set_aside(master, order) == [2]
     expect bring_back(master, second, 3).status() == 404
     expect bring_back(master, second, 2).status() == 204
     expect_woven(master, second, "kofi", [108, 100])
+    expect pieces_of(master, order) == [(2, "ama", 5)]
   })
 }
 
@@ -179,8 +167,7 @@ test "no piece comes back until an issued plan is withdrawn" {
   with_server(() => {
     Stole { master, order, second, .. } = woven_worse()
     issued = master.post("{order}/plan", "")
-    refusal = bring_back(master, second, 1)
-    expect refusal.status() == 409 and refusal.text_at("error") == "plan_issued"
+    expect is_conflict(bring_back(master, second, 1), "plan_issued")
     expect is_conflict(bring_back(master, second, 2), "in_cloth")
     expect bring_back(master, second, 3).status() == 404
     expect master.get("{order}/plan").body == issued.body
@@ -194,15 +181,11 @@ test "no piece comes back until an issued plan is withdrawn" {
 
 test "an unfinished piece displaces a claim, and its weaver carries on" {
   with_server(() => {
-    master = log_in("nana")
-    (ama, kofi) = (hire(master, "ama", ["a", "b"]), hire(master, "kofi", ["a", "b"]))
-    order = enter(master, ["aa", "bb"])
+    Stole { master, ama, kofi, order, .. } = new_stole()
     strip = weave(ama, order, 1, [107])
     set_aside(master, strip)
     _ = weave(kofi, order, 1, [])
-    if each(false, true) {
-      expect master.put(path_of(ama), `{"patterns":[]}`).status() == 200
-    }
+    if each(false, true) { expect admit(master, ama, []).status() == 200 }
 
     expect bring_back(master, strip, 1).status() == 204
     expect pieces_of(master, order) == [(1, "kofi", 0)]
@@ -237,7 +220,7 @@ test "a dismissed weaver who's let in again finishes her piece, even in a closed
     expect bring_back(master, second, 1).status() == 204
     expect report(ama, second, 2, 93, piece: 1).status() == 403
 
-    expect master.put(path_of(ama), `{"patterns":[]}`).status() == 200
+    expect admit(master, ama, []).status() == 200
     expect is_conflict(report(ama, second, 2, 93), "wrong_piece")
     finished = report(ama, second, 2, 93, piece: 1)
     expect finished.text_at("strip.status") == "woven" and finished.int_at("strip.drift_mm") == 0
@@ -303,9 +286,8 @@ test "a piece that's brought back, emptied and released is gone, and its number 
 test "when a piece is asked for twice at once, it comes back once" {
   with_server(() => {
     Stole { master, order, second, .. } = woven_worse()
-    statuses =
-      simulate(only: [], () => tasks.map_index(2, _ => bring_back(master, second, 1).status()))
-    expect statuses.sorted() == [204, 409]
+    (one, other) = race(() => bring_back(master, second, 1), () => bring_back(master, second, 1))
+    expect (one.status(), other.status()) is (204, 409) | (409, 204)
     expect_woven(master, second, "ama", [105, 100])
     expect numbers_set_aside(master, order) == [2]
   })
@@ -314,10 +296,8 @@ test "when a piece is asked for twice at once, it comes back once" {
 test "a report that races with bringing a piece back is either refused or kept on record" {
   with_server(() => {
     Stole { master, kofi, order, second, .. } = woven_worse()
-    (brought, reported) = simulate(
-      only: [],
-      () => tasks.all(() => bring_back(master, second, 1), () => report(kofi, second, 2, 101)),
-    )
+    (brought, reported) =
+      race(() => bring_back(master, second, 1), () => report(kofi, second, 2, 101))
 
     expect brought.status() == 204 and reported.status() is 200 | 403
     expect_woven(master, second, "ama", [105, 100])
@@ -331,10 +311,8 @@ test "a report that races with bringing back its weaver's first try never lands 
     set_aside(master, second)
     _ = weave(ama, order, 2, [101])
     piece = each(none, some(2))
-    (brought, reported) = simulate(
-      only: [],
-      () => tasks.all(() => bring_back(master, second, 1), () => report(ama, second, 2, 99, piece)),
-    )
+    (brought, reported) =
+      race(() => bring_back(master, second, 1), () => report(ama, second, 2, 99, piece))
 
     expect brought.status() == 204
     expect reported.status() == 200 or is_conflict(reported, "wrong_piece")
@@ -347,10 +325,8 @@ test "a report that races with bringing back its weaver's first try never lands 
 test "a piece that races with issuing the plan is either refused or in the plan" {
   with_server(() => {
     Stole { master, order, second, .. } = woven_worse()
-    (issued, brought) = simulate(
-      only: [],
-      () => tasks.all(() => master.post("{order}/plan", ""), () => bring_back(master, second, 1)),
-    )
+    (issued, brought) =
+      race(() => master.post("{order}/plan", ""), () => bring_back(master, second, 1))
 
     expect (issued.status(), brought.status()) is (201, 204) | (201, 409) | (409, 204)
     plan = master.get("{order}/plan")

@@ -1,9 +1,8 @@
 // Drafting, issuing and withdrawing a plan, with and without a stagger.
-import tasks
 import server/scenarios { kill, power_loss, start }
 import ./steps {
-  enter, five_out, hire, join, log_in, report, set_stagger, shifts_in, Stole, weave, with_server,
-  woven_stole,
+  enter, five_out, hire, is_conflict, join, log_in, race, report, set_aside, set_stagger, shifts_in,
+  Stole, weave, with_server, woven_stole,
 }
 
 with scenarios
@@ -19,7 +18,7 @@ test "once every strip is woven, the sewer gets their order, their weavers and t
     _ = weave(kofi, order, 4, [108, 92])
     expect sewer.get("{order}/plan").text_at("message") == "Strip 3 isn't woven yet."
     last = weave(kofi, order, 3, [98])
-    expect sewer.get("{order}/plan").text_at("error") == "not_woven"
+    expect is_conflict(sewer.get("{order}/plan"), "not_woven")
 
     _ = report(kofi, last, 2, 102)
     plan = sewer.get("{order}/plan")
@@ -41,7 +40,7 @@ test "an issued plan holds its strips as they are, until the master withdraws it
     master = log_in("nana")
     (ama, order) = (hire(master, "ama", ["a"]), enter(master, ["a", "a"]))
     (plan, strip) = ("{order}/plan", weave(ama, order, 1, [105]))
-    expect master.post(plan, "").text_at("error") == "not_woven"
+    expect is_conflict(master.post(plan, ""), "not_woven")
     _ = weave(ama, order, 2, [100])
     draft = ama.get(plan)
     expect draft.text_at("status") == "draft" and draft.int_at("doubtful_seams") == 1
@@ -49,15 +48,15 @@ test "an issued plan holds its strips as they are, until the master withdraws it
 
     issued = master.post(plan, "")
     expect issued.body == draft.body.replace("draft", "issued")
-    expect report(ama, strip, 1, 100).text_at("error") == "plan_issued"
-    expect master.post("{strip}/set-aside", "").text_at("error") == "plan_issued"
-    expect master.post(plan, "").text_at("error") == "plan_issued"
+    expect is_conflict(report(ama, strip, 1, 100), "plan_issued")
+    expect is_conflict(master.post("{strip}/set-aside", ""), "plan_issued")
+    expect is_conflict(master.post(plan, ""), "plan_issued")
     power_loss()
     start([])
     expect ama.get(plan).body == issued.body
 
     expect master.delete(plan).status() == 204
-    expect master.post("{strip}/set-aside", "").status() == 204
+    set_aside(master, strip)
     _ = weave(hire(master, "kofi", ["a"]), order, 1, [101])
     mended = master.post(plan, "")
     expect mended.int_at("doubtful_seams") == 0 and mended.text_at("places.0.weaver.name") == "kofi"
@@ -83,12 +82,9 @@ test "issuing again with the same key gives the first reply, even once that plan
 
 test "the master has the strip that the plan names woven again" {
   with_server(() => {
-    master = log_in("nana")
-    (ama, order) = (hire(master, "ama", ["a", "b"]), enter(master, ["aa", "bb"]))
-    _ = weave(ama, order, 1, [100, 100])
-    astray = weave(ama, order, 2, [105, 100])
+    Stole { master, ama, order, second, .. } = woven_stole()
     expect ama.get("{order}/plan").json_at("reweave") == "[2]"
-    expect master.post("{astray}/set-aside", "").status() == 204
+    set_aside(master, second)
     _ = weave(ama, order, 2, [101, 100])
     expect master.post("{order}/plan", "").json_at("reweave") == "[]"
   })
@@ -112,8 +108,7 @@ test "only a master sets a stagger, from 0 to 50, and not while the plan is issu
     _ = weave(ama, order, 1, [100])
     expect set_stagger(master, order, 7).status() == 204
     expect master.post("{order}/plan", "").int_at("stagger_mm") == 7
-    late = set_stagger(master, order, 7)
-    expect late.status() == 409 and late.text_at("error") == "plan_issued"
+    expect is_conflict(set_stagger(master, order, 7), "plan_issued")
     expect master.delete("{order}/plan").status() == 204
     expect ama.get("{order}/plan").int_at("stagger_mm") == 7
   })
@@ -121,9 +116,7 @@ test "only a master sets a stagger, from 0 to 50, and not while the plan is issu
 
 test "a stagger closes a seam, in the draft and in the issued plan, until it's taken away" {
   with_server(() => {
-    master = log_in("nana")
-    (ama, order) = (hire(master, "ama", ["a", "b"]), enter(master, ["aa", "bb"]))
-    for at, first in [100, 105] { _ = weave(ama, order, at + 1, [first, 100]) }
+    Stole { master, ama, order, .. } = woven_stole()
     plan = "{order}/plan"
     level = ama.get(plan)
     expect level.int_at("stagger_mm") == 0 and shifts_in(level) == [0, 0]
@@ -138,7 +131,7 @@ test "a stagger closes a seam, in the draft and in the issued plan, until it's t
       == `{"verdict":"approved","worst_offset_mm":3,"mismatches":[]}`
     issued = master.post(plan, "")
     expect issued.body == slid.body.replace("draft", "issued")
-    expect set_stagger(master, order, 0).text_at("error") == "plan_issued"
+    expect is_conflict(set_stagger(master, order, 0), "plan_issued")
     kill()
     start([])
     expect ama.get(plan).body == issued.body
@@ -155,15 +148,13 @@ test "a correction that races with issuing the plan is either refused or in the 
     (ama, order) = (hire(master, "ama", ["a"]), enter(master, ["a", "a"]))
     _ = weave(ama, order, 1, [100])
     strip = weave(ama, order, 2, [100])
-    statuses = simulate(only: [], () => tasks.map_index(2, at => {
-      reply = if at == 0 { master.post("{order}/plan", "") } else { report(ama, strip, 1, 109) }
-      reply.status()
-    }))
+    (issued, corrected) =
+      race(() => master.post("{order}/plan", ""), () => report(ama, strip, 1, 109))
 
-    expect (statuses[0], statuses[1]) is (201, 200) | (201, 409) | (409, 200)
+    expect (issued.status(), corrected.status()) is (201, 200) | (201, 409) | (409, 200)
     plan = ama.get("{order}/plan")
-    expect (plan.text_at("status") == "issued") == (statuses[0] == 201)
-    expect (plan.int_at("doubtful_seams") == 1) == (statuses[1] == 200)
+    expect (plan.text_at("status") == "issued") == (issued.status() == 201)
+    expect (plan.int_at("doubtful_seams") == 1) == (corrected.status() == 200)
   })
 }
 
@@ -173,15 +164,13 @@ test "a stagger that races with issuing the plan is either refused or in the pla
     (ama, order) = (hire(master, "ama", ["a", "b"]), enter(master, ["a", "b"]))
     for at, length in [100, 105] { _ = weave(ama, order, at + 1, [length]) }
     expect set_stagger(master, order, 10).status() == 204
-    statuses = simulate(only: [], () => tasks.map_index(2, at => {
-      reply = if at == 0 { master.post("{order}/plan", "") } else { set_stagger(master, order, 0) }
-      reply.status()
-    }))
+    (issued, leveled) =
+      race(() => master.post("{order}/plan", ""), () => set_stagger(master, order, 0))
 
-    expect (statuses[0], statuses[1]) is (201, 204) | (201, 409) | (409, 204)
+    expect (issued.status(), leveled.status()) is (201, 204) | (201, 409) | (409, 204)
     plan = ama.get("{order}/plan")
-    expect (plan.text_at("status") == "issued") == (statuses[0] == 201)
+    expect (plan.text_at("status") == "issued") == (issued.status() == 201)
     expect (plan.int_at("stagger_mm"), shifts_in(plan)[0])
-      == if statuses[1] == 204 { (0, 0) } else { (10, 2) }
+      == if leveled.status() == 204 { (0, 0) } else { (10, 2) }
   })
 }

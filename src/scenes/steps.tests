@@ -1,5 +1,6 @@
 // What the scenes share. They run the real server on a simulated network, disk and clock.
 import json
+import tasks
 import server/scenarios { Reply, TestClient, anonymous, as_user, start }
 import ../main
 import ../samples { design_of }
@@ -11,6 +12,11 @@ pub fn with_server(scenario: fn()) {
     settings: ["MASTER_NAME=nana", "MASTER_PASSWORD=nana password"],
     scenario,
   )
+}
+
+// Sends two requests at once. The scene is run again for each order of the server's tasks.
+pub fn race(first: fn() -> Reply, second: concurrent fn() -> Reply) -> (Reply, Reply) {
+  simulate(only: [], () => tasks.all(first, second))
 }
 
 pub fn log_in(name: Str) -> TestClient {
@@ -33,10 +39,14 @@ pub fn add_master(name: Str) -> TestClient {
 
 pub fn path_of(person: TestClient) -> Text { "/people/{person.get("/me").text_at("id")}" }
 
+// Lets someone in, or replaces the patterns of someone who's in already.
+pub fn admit(master: TestClient, person: TestClient, patterns: List<Text>) -> Reply {
+  master.put(path_of(person), json.object().put("patterns", patterns).finish())
+}
+
 pub fn hire(master: TestClient, name: Str, patterns: List<Text>) -> TestClient {
   worker = join(name)
-  skills = json.object().put("patterns", patterns).finish()
-  expect master.put(path_of(worker), skills).status() == 200
+  expect admit(master, worker, patterns).status() == 200
   worker
 }
 
