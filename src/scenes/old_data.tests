@@ -1,4 +1,5 @@
-// Saves orders in the types that the server had before there were staggers or numbered pieces.
+// Stands in for the server as it was before there were ranks, staggers or numbered pieces, and
+// saves data in the types that it had.
 import server/members
 import server/rules
 import server/saved_state
@@ -7,7 +8,7 @@ import ../access
 import ../design { Length }
 import ../plan { Seam }
 import ../samples { design_of }
-import ../seams { Fit, Mismatch }
+import ../seams { Fit }
 import ../state { Order, StripKey }
 import ../strip { Weaver }
 
@@ -32,60 +33,42 @@ State is saved_state.Stored {
 
 const database = saved_state.Database<State>.new()
 
-// Its strips' first blocks are 100 and 105 mm long.
-pub fn save_issued_order(id: Str) {
-  weaver = Weaver { id: "0", name: "ama" }
-  strips = [Strip { weaver, measured: [100, 100] }, Strip { weaver, measured: [105, 100] }]
-  mismatches = [1, 2].map(block => Mismatch { block, offset_mm: 5 })
-  fit = Fit { verdict: :doubtful, worst_offset_mm: 5, mismatches }
-  issued = Plan {
-    places: List.filled_by(2, at => Place { strip: at + 1, weaver: strips[at].weaver }),
-    seams: [Seam { left_strip: 1, right_strip: 2, fit }],
-  }
-
-  with saved_state.Store = database.open() {
-    database.change(rules.no_caller(), (state, _) => {
-      state.orders.insert(id, Order { title: "Stole", design: design_of(["aa", "bb"]) })
-      for index, strip in strips { state.strips.insert((id, index), strip) }
-      state.plans.insert(id, issued)
-    })
-  }
+// An order of two strips, whose id is "old". Ama has woven the first as (100, 100).
+pub data OldStole {
+  second: List<Length>? = none,                // Ama's piece in the cloth
+  set_aside: List<(Text, List<Length>)> = [],  // earlier tries at that strip, with their weavers
+  issued_seam: Fit? = none,                    // only if a plan was issued
 }
 
-// Ama has woven both strips, and the second, which runs 5 mm long, is set aside.
-pub fn save_order_with_a_piece(id: Str) {
-  weaver = Weaver { id: "0", name: "ama" }
+// Adds the master in MASTER_NAME. The first run also saves the stole, and lets Ama in.
+pub fn run(stole: OldStole) {
   with saved_state.Store = database.open() {
-    database.change(rules.no_caller(), (state, _) => {
-      state.orders.insert(id, Order { title: "Stole", design: design_of(["aa", "bb"]) })
-      state.strips.insert((id, 0), Strip { weaver, measured: [100, 100] })
-      state.set_aside.insert((id, 1), [Strip { weaver, measured: [105, 100] }])
-    })
-  }
-}
-
-// Ama's first try at the second strip is set aside, and so is Kofi's. Her next is in the plan. She
-// and the master have accounts, whose names and passwords are in the environment.
-pub fn save_issued_order_with_pieces(id: Str) {
-  with saved_state.Store = database.open() {
-    members.add_admin_from_env("AMA_NAME", "AMA_PASSWORD", database, access.worker_role)
-    [account] = database.members().list().items else panic("only Ama has an account")
     members.add_admin_from_env("MASTER_NAME", "MASTER_PASSWORD", database, access.master_role)
-    (ama, kofi) = (Weaver { id: account.id, name: "ama" }, Weaver { id: "0", name: "kofi" })
-    fit = Fit { verdict: :approved, worst_offset_mm: 1, mismatches: [] }
-    database.change(rules.no_caller(), (state, _) => {
-      state.orders.insert(id, Order { title: "Stole", design: design_of(["aa", "bb"]) })
-      state.strips.insert((id, 0), Strip { weaver: ama, measured: [100, 100] })
-      state.strips.insert((id, 1), Strip { weaver: ama, measured: [101, 100] })
-      state.set_aside.insert((id, 1), [
-        Strip { weaver: ama, measured: [105, 100] },
-        Strip { weaver: kofi, measured: [108, 100] },
-      ])
+    if database.state().orders.has("old") { return }
 
-      state.plans.insert(id, Plan {
-        places: [Place { strip: 1, weaver: ama }, Place { strip: 2, weaver: ama }],
-        seams: [Seam { left_strip: 1, right_strip: 2, fit }],
-      })
+    password = members.hash_password("ama password", database)
+    database.change(rules.no_caller(), (state, tx) => {
+      id = members.add_account(edit tx, "ama", password, database).id
+      members.set_role(edit tx, id, access.worker_role, members.allowed_by_app(), database)
+      state.add_stole(stole, Weaver { id, name: "ama" })
+    })
+  }
+}
+
+fn State.add_stole(edit self, stole: OldStole, ama: Weaver) {
+  @orders.insert("old", Order { title: "Stole", design: design_of(["aa", "bb"]) })
+  @strips.insert(("old", 0), Strip { weaver: ama, measured: [100, 100] })
+  if stole.second is some(measured) { @strips.insert(("old", 1), Strip { weaver: ama, measured }) }
+
+  earlier = stole.set_aside.map(((name, measured)) => {
+    Strip { weaver: if name == "ama" { ama } else { Weaver { id: "0", name } }, measured }
+  })
+
+  if not earlier.is_empty() { @set_aside.insert(("old", 1), earlier) }
+  if stole.issued_seam is some(fit) {
+    @plans.insert("old", Plan {
+      places: [Place { strip: 1, weaver: ama }, Place { strip: 2, weaver: ama }],
+      seams: [Seam { left_strip: 1, right_strip: 2, fit }],
     })
   }
 }

@@ -1,12 +1,8 @@
 // Starting on the data that an earlier version saved.
-import server/auth
-import server/http
-import server/members
-import server/saved_state
-import server/scenarios { kill, start }
+import server/scenarios { anonymous, becomes_true, kill, run_command, start }
 import ../main
-import ../state { database }
-import ./old_data
+import ../seams { Fit, Mismatch }
+import ./old_data { OldStole }
 import ./steps {
   add_master, bring_back, expect_not_to_outrank, expect_woven, five_out, log_in, numbers_in,
   numbers_set_aside, path_of, pieces_of, report, set_stagger, shifts_in,
@@ -14,93 +10,72 @@ import ./steps {
 
 with scenarios
 
-fn main_on_an_old_plan() -> u8 {
-  old_data.save_issued_order("old") catch _ { return 1 }
-  main.main()
-}
+const order = "/orders/old"
+const second = "/orders/old/strips/2"
 
-fn main_on_an_old_piece() -> u8 {
-  old_data.save_order_with_a_piece("old") catch _ { return 1 }
-  main.main()
-}
+// Runs the earlier version once for each master. It's then up to the scene to start the server.
+fn with_old_data(stole: OldStole, masters: [Str], scene: fn()) {
+  scenarios.run(
+    main.main,
+    autostart: false,
+    settings: ["MASTER_NAME=nana", "MASTER_PASSWORD=nana password"],
+    other_programs: _ => {
+      old_data.run(stole) catch _ { return 1 }
+      0
+    },
+    () => {
+      for name in masters {
+        login = "MASTER_NAME={name} MASTER_PASSWORD='{name} password'"
+        expect run_command(login, program: "earlier-version").exit_code == 0
+      }
 
-// While AMA_NAME is set, this stands for the earlier version.
-fn main_on_old_pieces() -> u8 {
-  if Env.get("AMA_NAME") != "ama" { return main.main() }
-  old_data.save_issued_order_with_pieces("old") catch _ { return 1 }
-  http.serve(
-    "127.0.0.1",
-    8090,
-    http.Config {},
-    auth.no_sign_in,
-    http.coded_errors,
-    _ => {},
-  ) catch _ {
-    return 1
-  }
-
-  0
-}
-
-// This is what the server did before there were ranks.
-fn save_unranked_master() {
-  with saved_state.Store = database.open() {
-    members.add_admin_from_env("MASTER_NAME", "MASTER_PASSWORD", database, 2)
-  }
-}
-
-fn main_on_old_data() -> u8 {
-  if Env.get("RANKS") is none {
-    save_unranked_master() catch _ { return 1 }
-  }
-
-  main.main()
+      scene()
+    },
+  )
 }
 
 test "a plan from before there were staggers is level, and says what to weave again" {
-  scenarios.run(
-    main_on_an_old_plan,
-    settings: ["MASTER_NAME=nana", "MASTER_PASSWORD=nana password"],
-    () => {
-      (master, plan) = (log_in("nana"), "/orders/old/plan")
-      issued = master.get(plan)
-      expect issued.text_at("status") == "issued" and issued.json_at("seams.0.fit") == five_out
-      expect issued.int_at("stagger_mm") == 0 and shifts_in(issued) == [0, 0]
-      expect issued.json_at("reweave") == "[2]"
-      expect master.delete(plan).status() == 204
-      expect set_stagger(master, "/orders/old", 10).status() == 204
-      expect shifts_in(master.get(plan)) == [2, 0]
-    },
-  )
+  mismatches = [1, 2].map(block => Mismatch { block, offset_mm: 5 })
+  issued_seam = Fit { verdict: :doubtful, worst_offset_mm: 5, mismatches }
+  with_old_data(OldStole { second: [105, 100], issued_seam }, ["nana"], () => {
+    start([])
+    (master, plan) = (log_in("nana"), "{order}/plan")
+    issued = master.get(plan)
+    expect issued.text_at("status") == "issued" and issued.json_at("seams.0.fit") == five_out
+    expect issued.int_at("stagger_mm") == 0 and shifts_in(issued) == [0, 0]
+    expect issued.json_at("reweave") == "[2]"
+    expect master.delete(plan).status() == 204
+    expect set_stagger(master, order, 10).status() == 204
+    expect shifts_in(master.get(plan)) == [2, 0]
+  })
 }
 
 test "a piece that an earlier version set aside can be brought back" {
-  scenarios.run(
-    main_on_an_old_piece,
-    settings: ["MASTER_NAME=nana", "MASTER_PASSWORD=nana password"],
-    () => {
-      (master, second) = (log_in("nana"), "/orders/old/strips/2")
-      expect bring_back(master, second, 1).status() == 204
-      expect_woven(master, second, "ama", [105, 100])
-      expect pieces_of(master, "/orders/old") == []
-      draft = master.get("/orders/old/plan")
-      expect draft.json_at("seams.0.fit") == five_out and draft.json_at("reweave") == "[2]"
-    },
-  )
+  with_old_data(OldStole { set_aside: [("ama", [105, 100])] }, ["nana"], () => {
+    start([])
+    master = log_in("nana")
+    expect bring_back(master, second, 1).status() == 204
+    expect_woven(master, second, "ama", [105, 100])
+    expect pieces_of(master, order) == []
+    draft = master.get("{order}/plan")
+    expect draft.json_at("seams.0.fit") == five_out and draft.json_at("reweave") == "[2]"
+  })
 }
 
 test "whatever fails, an earlier version's pieces are numbered, even in an issued plan" {
   set_time_limit(5m)
-  logins: List<Text> = [
-    "AMA_NAME=ama",
-    "AMA_PASSWORD=ama password",
-    "MASTER_NAME=nana",
-    "MASTER_PASSWORD=nana password",
-  ]
-  scenarios.run(main_on_old_pieces, settings: logins, () => {
-    simulate(() => start(["AMA_NAME="]))
+  stole = OldStole {
+    second: [101, 100],
+    set_aside: [("ama", [105, 100]), ("kofi", [108, 100])],
+    issued_seam: Fit { verdict: :approved, worst_offset_mm: 1, mismatches: [] },
+  }
+
+  with_old_data(stole, ["nana"], () => {
+    simulate(() => start([]))
+
+    // A simulation resumes tasks late, so a first start may return before the server listens.
+    expect becomes_true(1m, () => anonymous().get("/healthz").end is :status(200))
     (master, ama) = (log_in("nana"), log_in("ama"))
-    (order, second) = ("/orders/old", "/orders/old/strips/2")
     expect pieces_of(master, order) == [(2, "ama", 5), (2, "kofi", 8)]
     expect master.get(order).json_at("closed") == "false"
     expect numbers_set_aside(master, order) == [1, 2]
@@ -120,9 +95,9 @@ test "whatever fails, an earlier version's pieces are numbered, even in an issue
 }
 
 test "masters from before there were ranks are equals, and a new one outranks them all" {
-  scenarios.run(main_on_old_data, () => {
-    (nana, kwaku) = (add_master("nana"), add_master("kwaku"))
-    start(["RANKS=yes"])
+  with_old_data(OldStole {}, ["nana", "kwaku"], () => {
+    for name in ["nana", "kwaku"] { start(["MASTER_NAME={name}"]) }
+    (nana, kwaku) = (log_in("nana"), log_in("kwaku"))
     expect_not_to_outrank(nana, kwaku)
     expect_not_to_outrank(kwaku, nana)
     yaa = add_master("yaa")
