@@ -20,18 +20,19 @@ pub type Stagger = Int where -1 <= it <= 51
 pub type PieceNumber = Int where 0 <= it <= 4
 pub data Slot { cloth: Cloth, number: Number }
 
+// Each is taken at a slot, which names the strip or the order that it's about, if any. A report and
+// a take-back may name a piece.
 pub type Action =
-  | claim_strip(Slot)
-  | report(Slot, Number, Measurement)
-  | report_on(Slot, PieceNumber, Number, Measurement)
-  | take_back(Slot, PieceNumber?, Number)
-  | release(Slot)
-  | set_aside(Slot)
-  | bring_back(Slot, PieceNumber)
-  | set_stagger(Cloth, Stagger)
-  | set_closed(Cloth, Bool)
-  | issue(Cloth)
-  | withdraw(Cloth)
+  | claim_strip
+  | report(PieceNumber?, Number, Measurement)
+  | take_back(PieceNumber?, Number)
+  | release
+  | set_aside
+  | bring_back(PieceNumber)
+  | set_stagger(Stagger)
+  | set_closed(Bool)
+  | issue
+  | withdraw
   | admit_kofi(knows_c: Bool)
   | dismiss_kofi
   | change_password
@@ -82,84 +83,71 @@ fn Workshop.refusal_to_measure(self, person: Person, slot: Slot, named: Int?) ->
   none
 }
 
-fn Workshop.report(
-  edit self,
-  person: Person,
-  slot: Slot,
-  named: Int?,
-  block: Number,
-  length: Int,
-) -> Int {
-  if @refusal_to_measure(person, slot, named) is some(status) { return status }
-  edit piece = @strips.get(slot) else panic("it's claimed")
-  if block > piece.measured.size + 1 { return 409 }
-  piece.measured.grow_to(block, 0)
-  piece.measured[block - 1] = length
-  200
-}
-
 // Returns the status that the server should reply with.
-pub fn Workshop.act(edit self, person: Person, action: Action) -> Int {
-  is_open_to_workers = action is :claim_strip(_)
-    | :report(_, _, _)
-    | :report_on(_, _, _, _)
-    | :take_back(_, _, _)
-    | :release(_)
+pub fn Workshop.act(edit self, person: Person, slot: Slot, action: Action) -> Int {
+  is_open_to_workers = action is :claim_strip | :report(_, _, _) | :take_back(_, _) | :release
   has_role = @known.has(person) and (is_open_to_workers or person == :nana)
   if not has_role and action is not :change_password { return 403 }
 
+  cloth = slot.cloth
   match action {
-    :claim_strip(slot) => {
-      if @is_closed(slot.cloth) or @strips.has(slot) { return 409 }
+    :claim_strip => {
+      if @is_closed(cloth) or @strips.has(slot) { return 409 }
       if not @knows(person, slot) { return 403 }
       highest = @pieces_of(slot).map(piece => piece.number).max() else 0
       @strips[slot] = Piece { number: highest + 1, weaver: person }
       201
     }
-    :report(slot, block, length) => @report(person, slot, none, block, length)
-    :report_on(slot, named, block, length) => @report(person, slot, named, block, length)
-    :take_back(slot, named, block) => {
+    :report(named, block, length) => {
+      if @refusal_to_measure(person, slot, named) is some(status) { return status }
+      edit piece = @strips.get(slot) else panic("it's claimed")
+      if block > piece.measured.size + 1 { return 409 }
+      piece.measured.grow_to(block, 0)
+      piece.measured[block - 1] = length
+      200
+    }
+    :take_back(named, block) => {
       if @refusal_to_measure(person, slot, named) is some(status) { return status }
       edit piece = @strips.get(slot) else panic("it's claimed")
       if block != piece.measured.size { return 409 }
       piece.measured.truncate(block - 1)
       200
     }
-    :release(slot) => {
-      if @issued.has(slot.cloth) { return 409 }
+    :release => {
+      if @issued.has(cloth) { return 409 }
       piece = @strips.get(slot) else return 409
       if person != piece.weaver and person != :nana { return 403 }
       if not piece.measured.is_empty() { return 409 }
       _ = @strips.swap_remove(slot)
       204
     }
-    :set_aside(slot) => {
-      if @issued.has(slot.cloth) { return 409 }
+    :set_aside => {
+      if @issued.has(cloth) { return 409 }
       @set_aside.push((slot, @strips.swap_remove(slot) else return 409))
       204
     }
-    :bring_back(slot, number) => {
+    :bring_back(number) => {
       if number < 1 { return 400 }
       if @strips.get(slot)?.number == number { return 409 }
       chosen =
         @set_aside.find_where(entry => entry.0 == slot and entry.1.number == number) else return 404
-      if @issued.has(slot.cloth) { return 409 }
+      if @issued.has(cloth) { return 409 }
       if @strips.swap_remove(slot) is some(displaced) { @set_aside.push((slot, displaced)) }
       @strips[slot] = Piece { ..@set_aside.remove(chosen).1, came_back: true }
       204
     }
-    :set_stagger(cloth, stagger) => {
+    :set_stagger(stagger) => {
       if not (0 <= stagger <= 50) { return 400 }
       if @issued.has(cloth) { return 409 }
       @staggers[cloth] = stagger
       204
     }
-    :set_closed(cloth, is_closed) => {
+    :set_closed(is_closed) => {
       _ = if is_closed { @closed.add(cloth) } else { @closed.swap_remove(cloth) }
       204
     }
-    :issue(cloth) => if @is_woven(cloth) and @issued.add(cloth) { 201 } else { 409 }
-    :withdraw(cloth) => if @issued.swap_remove(cloth) { 204 } else { 404 }
+    :issue => if @is_woven(cloth) and @issued.add(cloth) { 201 } else { 409 }
+    :withdraw => if @issued.swap_remove(cloth) { 204 } else { 404 }
     :admit_kofi(knows_c) => {
       @known[:kofi] = if knows_c { "abc" } else { "ab" }
       200
