@@ -5,7 +5,7 @@ import server/http
 import server/members { Member }
 import server/saved_state { Tx }
 import server/verbs
-import ./strip { Strip }
+import ./piece { Piece }
 
 // Anyone may join, but a newcomer sees nothing until the master lets them in.
 pub const newcomer_role = 0
@@ -44,8 +44,8 @@ pub fn check_is_worker(tx: Tx) {
   if tx.role < worker_role { fail error.forbidden() }
 }
 
-pub fn check_is_weaver(tx: Tx, strip: Strip) {
-  if strip.weaver.id != tx.user_id {
+pub fn check_is_weaver(tx: Tx, piece: Piece) {
+  if piece.weaver.id != tx.user_id {
     fail error.forbidden("That's another weaver's strip.", code: "not_your_strip")
   }
 }

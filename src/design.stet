@@ -71,3 +71,14 @@ pub fn Design.sequence(self, strip: Size) -> List<Text> {
 
   @rows.map(row => unicode.name_key(row.patterns[strip]))
 }
+
+// Whether someone who knows these patterns can weave the whole of a strip.
+pub fn can_weave(known: [Pattern], design: Design, strip: Size) -> Bool {
+  require strip < design.strip_count()
+  claim result == every needed in design.sequence(strip) {
+    any pattern in known { unicode.name_key(pattern) == needed }
+  }
+
+  keys = known.map(pattern => unicode.name_key(pattern))
+  design.sequence(strip).all(needed => keys.has(needed))
+}

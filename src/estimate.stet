@@ -3,7 +3,7 @@
 import ./design { Stagger, Tolerance }
 import ./seams { Spread }
 import ./sliding { seam_cost, step_cost }
-import ./strip { Strip }
+import ./piece { Piece }
 
 // Whole millimeters from `low` through `high`. There are none if `low` is the greater.
 data Span { low: Int, high: Int }
@@ -19,7 +19,7 @@ fn Leeway.new(spread: Spread, slides: Span, tolerance: Tolerance) -> Leeway {
 // `closed` is the same as `open` if no slide would close the seam.
 data Pair { closed: Leeway, open: Leeway }
 
-fn Pair.new(left: Strip, right: Strip, tolerance: Tolerance) -> Pair {
+fn Pair.new(left: Piece, right: Piece, tolerance: Tolerance) -> Pair {
   spread = seams.spread(left.measured, right.measured)
   open = Leeway(spread, Span { low: -tolerance, high: tolerance }, tolerance)
   closing = Span { low: -tolerance - spread.lowest, high: tolerance - spread.highest }
@@ -30,7 +30,7 @@ fn Pair.new(left: Strip, right: Strip, tolerance: Tolerance) -> Pair {
 // `pairs[left][right]` is for a seam between those two strips.
 pub type Estimator { pairs: List<List<Pair>>, stagger: Stagger }
 
-pub fn Estimator.new(woven: [Strip], tolerance: Tolerance, stagger: Stagger) -> Estimator {
+pub fn Estimator.new(woven: [Piece], tolerance: Tolerance, stagger: Stagger) -> Estimator {
   Estimator { pairs: woven.map(left => woven.map(right => Pair(left, right, tolerance))), stagger }
 }
 

@@ -9,7 +9,7 @@ import ./estimate { Estimator }
 import ./seams { Fit }
 import ./search
 import ./sliding { cost_in, doubtful_in, is_allowed, is_best }
-import ./strip { PieceNumber, Strip, Weaver }
+import ./piece { Piece, PieceNumber, Weaver }
 
 // `strip` is the number that it was woven under, and `piece` says which try at it to sew. Its
 // starting end lies `shift_mm` further along. Plans that were saved before there were shifts read
@@ -26,7 +26,7 @@ pub fn Plan.doubtful_seams(self) -> Size { @seams.count(seam => seam.fit.verdict
 
 // Whether it's safe to sew these strips by this plan. It needn't have them in the best order, or
 // with the best shifts.
-pub fn Plan.is_true_to(self, design: Design, woven: [Strip], stagger: Stagger) -> Bool {
+pub fn Plan.is_true_to(self, design: Design, woven: [Piece], stagger: Stagger) -> Bool {
   is_finished(design, woven)
     and @uses_each_once(woven.size)
     and @keeps_to(design, woven)
@@ -34,8 +34,8 @@ pub fn Plan.is_true_to(self, design: Design, woven: [Strip], stagger: Stagger) -
     and @marks_seams(woven, design.tolerance_mm)
 }
 
-fn is_finished(design: Design, woven: [Strip]) -> Bool {
-  woven.size == design.strip_count() and woven.all(strip => strip.is_woven(design))
+fn is_finished(design: Design, woven: [Piece]) -> Bool {
+  woven.size == design.strip_count() and woven.all(piece => piece.is_woven(design))
 }
 
 fn Plan.uses_each_once(self, strips: Size) -> Bool {
@@ -43,10 +43,10 @@ fn Plan.uses_each_once(self, strips: Size) -> Bool {
     and every index in 0..strips { @places.count(place => place.strip == index + 1) == 1 }
 }
 
-fn Plan.keeps_to(self, design: Design, woven: [Strip]) -> Bool {
+fn Plan.keeps_to(self, design: Design, woven: [Piece]) -> Bool {
   every at, place in @places {
     woven.get(place.strip - 1)?.weaver == place.weaver
-      and woven[place.strip - 1].piece == place.piece
+      and woven[place.strip - 1].number == place.piece
       and design.sequence(place.strip - 1) == design.sequence(at)
   }
 }
@@ -58,7 +58,7 @@ fn Plan.slides_within(self, stagger: Stagger, tolerance: Tolerance) -> Bool {
     and every at in 0..@places.size - 1 { @slide_at(at).abs() <= tolerance }
 }
 
-fn Plan.marks_seams(self, woven: [Strip], tolerance: Tolerance) -> Bool {
+fn Plan.marks_seams(self, woven: [Piece], tolerance: Tolerance) -> Bool {
   @seams.size == @places.size - 1 and every at, seam in @seams {
     (left, right) = (@places[at].strip, @places[at + 1].strip)
     seam.left_strip == left
@@ -69,29 +69,29 @@ fn Plan.marks_seams(self, woven: [Strip], tolerance: Tolerance) -> Bool {
 }
 
 // `is_true_to` never says no. A type's claim can't call it directly, since it may panic.
-spec fn is_true(plan: Plan, design: Design, woven: [Strip], stagger: Stagger) -> Bool {
+spec fn is_true(plan: Plan, design: Design, woven: [Piece], stagger: Stagger) -> Bool {
   if plan.is_true_to(design, woven, stagger) returns passes { passes }
 }
 
 // A plan with all that it depends on, so that it can be made first and issued afterward.
-pub type Draft { design: Design, woven: List<Strip>, stagger: Stagger, plan: Plan }
+pub type Draft { design: Design, woven: List<Piece>, stagger: Stagger, plan: Plan }
   claim is_true(@plan, @design, @woven, @stagger)
 
-pub fn Draft.new(design: Design, woven: [Strip], stagger: Stagger) -> Draft {
+pub fn Draft.new(design: Design, woven: [Piece], stagger: Stagger) -> Draft {
   plan = make(design, woven, stagger)
   prove plan.uses_each_once(woven.size)
   Draft { design, woven, stagger, plan }
 }
 
 // Returns none if the draft was made for anything else, as when a strip has since been corrected.
-pub fn Draft.plan_for(self, design: Design, woven: [Strip], stagger: Stagger) -> Plan? {
+pub fn Draft.plan_for(self, design: Design, woven: [Piece], stagger: Stagger) -> Plan? {
   claim (result is not none) == (design == @design and woven == @woven and stagger == @stagger)
   claim if result is some(plan) { is_true(plan, design, woven, stagger) }
 
   if design == @design and woven == @woven and stagger == @stagger { @plan } else { none }
 }
 
-spec fn cloth_of(plan: Plan, woven: [Strip]) -> [Strip] {
+spec fn cloth_of(plan: Plan, woven: [Piece]) -> [Piece] {
   require every place in plan.places { 1 <= place.strip <= woven.size }
   claim result.size == plan.places.size
 
@@ -101,7 +101,7 @@ spec fn cloth_of(plan: Plan, woven: [Strip]) -> [Strip] {
 spec fn shifts_of(plan: Plan) -> [Int] { plan.places.map(place => place.shift_mm) }
 
 // However its strips are shifted, this cloth has at least that many doubtful seams.
-spec fn has_at_least(cloth: [Strip], doubtful: Int, tolerance: Int, stagger: Int) -> Bool {
+spec fn has_at_least(cloth: [Piece], doubtful: Int, tolerance: Int, stagger: Int) -> Bool {
   every shifts: [Int] {
     if is_allowed(shifts, cloth.size, tolerance, stagger) {
       doubtful <= doubtful_in(cloth, shifts, tolerance)
@@ -110,7 +110,7 @@ spec fn has_at_least(cloth: [Strip], doubtful: Int, tolerance: Int, stagger: Int
 }
 
 // No strip moves, unless that's better than the design's own order with any shifts.
-spec fn moves_only_to_gain(plan: Plan, woven: [Strip], tolerance: Int, stagger: Int) -> Bool {
+spec fn moves_only_to_gain(plan: Plan, woven: [Piece], tolerance: Int, stagger: Int) -> Bool {
   if any at, place in plan.places { place.strip != at + 1 } {
     every shifts: [Int] {
       if is_allowed(shifts, woven.size, tolerance, stagger) {
@@ -122,8 +122,8 @@ spec fn moves_only_to_gain(plan: Plan, woven: [Strip], tolerance: Int, stagger: 
 }
 
 // A stagger either saves a doubtful seam, or changes nothing.
-pub proof fn stagger_never_hurts(design: Design, woven: [Strip], stagger: Stagger) {
-  require woven.size == design.strip_count() and woven.all(strip => strip.is_woven(design))
+pub proof fn stagger_never_hurts(design: Design, woven: [Piece], stagger: Stagger) {
+  require woven.size == design.strip_count() and woven.all(piece => piece.is_woven(design))
   claim if make(design, woven, stagger) returns plan {
     if make(design, woven, 0) returns level {
       plan == level or plan.doubtful_seams() < level.doubtful_seams()
@@ -132,8 +132,8 @@ pub proof fn stagger_never_hurts(design: Design, woven: [Strip], stagger: Stagge
 }
 
 // `woven` has a finished strip for each of the design's columns.
-pub fn make(design: Design, woven: [Strip], stagger: Stagger) -> Plan {
-  require woven.size == design.strip_count() and woven.all(strip => strip.is_woven(design))
+pub fn make(design: Design, woven: [Piece], stagger: Stagger) -> Plan {
+  require woven.size == design.strip_count() and woven.all(piece => piece.is_woven(design))
 
   // Each strip is used once.
   claim result.places.size == woven.size
@@ -146,7 +146,7 @@ pub fn make(design: Design, woven: [Strip], stagger: Stagger) -> Plan {
   }
 
   // The plan names the piece whose measurements it judged.
-  claim every place in result.places { place.piece == woven[place.strip - 1].piece }
+  claim every place in result.places { place.piece == woven[place.strip - 1].number }
 
   // Each pair of neighbours has a seam, which is approved just if all of its boundaries match.
   claim result.seams.size == woven.size - 1
@@ -184,8 +184,8 @@ pub fn make(design: Design, woven: [Strip], stagger: Stagger) -> Plan {
   if stagger == 0 { return level }
 
   // The search starts from whichever order slides better, and the design's own wins a tie.
-  level_order_wins = cost_of(level_order.strips, woven, tolerance, stagger)
-    < cost_of(designed.strips, woven, tolerance, stagger)
+  level_order_wins = least_cost(level_order.strips, woven, tolerance, stagger)
+    < least_cost(designed.strips, woven, tolerance, stagger)
   start = if level_order_wins { level_order } else { designed }
   slid_order = arrange(start, woven, tolerance, stagger)
   slid = lay_out(slid_order.strips, woven, tolerance, stagger)
@@ -198,7 +198,7 @@ pub fn make(design: Design, woven: [Strip], stagger: Stagger) -> Plan {
 
 fn arrange(
   start: Arrangement,
-  woven: [Strip],
+  woven: [Piece],
   tolerance: Tolerance,
   stagger: Stagger,
 ) -> Arrangement {
@@ -211,7 +211,7 @@ fn arrange(
     start,
     search_rounds(woven.size, stagger),
     order => estimator.cost(order),
-    order => cost_of(order, woven, tolerance, stagger),
+    order => least_cost(order, woven, tolerance, stagger),
   )
 }
 
@@ -222,7 +222,7 @@ fn search_rounds(strips: Size, stagger: Stagger) -> Int {
   search.full_rounds * 32 * 32 / strips.pow(2)
 }
 
-fn cost_of(order: [Size], woven: [Strip], tolerance: Tolerance, stagger: Stagger) -> Int {
+fn least_cost(order: [Size], woven: [Piece], tolerance: Tolerance, stagger: Stagger) -> Int {
   claim is_least_cost(in_order(order, woven), result, tolerance, stagger)
 
   cloth = order.map(index => woven[index])
@@ -230,7 +230,7 @@ fn cost_of(order: [Size], woven: [Strip], tolerance: Tolerance, stagger: Stagger
 }
 
 // Gives the strips their best shifts for this order, and judges the seams.
-fn lay_out(order: [Size], woven: [Strip], tolerance: Tolerance, stagger: Stagger) -> Plan {
+fn lay_out(order: [Size], woven: [Piece], tolerance: Tolerance, stagger: Stagger) -> Plan {
   claim is_laid_out(result, order, woven, tolerance, stagger)
   claim result.slides_within(stagger, tolerance) and result.marks_seams(woven, tolerance)
   claim every index in 0..woven.size {
@@ -244,7 +244,7 @@ fn lay_out(order: [Size], woven: [Strip], tolerance: Tolerance, stagger: Stagger
       strip: order[at] + 1,
       weaver: cloth[at].weaver,
       shift_mm: shifts[at],
-      piece: cloth[at].piece,
+      piece: cloth[at].number,
     }
   })
 

@@ -1,10 +1,10 @@
 import random
 import ./design { Length }
-import ./samples { design_of, random_lengths, strips_of }
+import ./samples { design_of, pieces_of, random_lengths }
 import ./sliding_model
 
 fn plan_for(patterns: [Str], lengths: [List<Length>], stagger: Stagger = 0) -> Plan {
-  make(design_of(patterns), strips_of(lengths), stagger)
+  make(design_of(patterns), pieces_of(lengths), stagger)
 }
 
 fn Plan.order(self) -> List<Int> { @places.map(place => place.strip) }
@@ -165,7 +165,7 @@ test "on cloths of 24 strips, choosing the order closes more seams than sliding 
   var rng = random.new(each(0..3))
   columns = List.filled_by(24, at => (if at % 2 == 0 { "a" } else { "b" }).repeat(35))
   design = Design { ..design_of(columns.map(column => column[..])), tolerance_mm: 5 }
-  woven = strips_of(random_lengths(24, 35, edit rng))
+  woven = pieces_of(random_lengths(24, 35, edit rng))
   level = make(design, woven, 0)
   same_order = lay_out(level.places.map(place => Size(place.strip - 1)), woven, 5, 10)
   expect make(design, woven, 10).doubtful_seams() < same_order.doubtful_seams()

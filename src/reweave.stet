@@ -1,7 +1,7 @@
 // Advises the master which strips to weave again, to mend a plan's doubtful seams.
 import ./design { Design, Length }
 import ./plan { Seam }
-import ./strip { Strip }
+import ./piece { Piece }
 import ./targets
 
 // The greatest distance, either way, between one of a strip's boundaries and the design's.
@@ -26,12 +26,12 @@ fn stray(design: Design, measured: [Length]) -> Int {
   furthest
 }
 
-spec fn strays_further(number: Int, other: Int, design: Design, woven: [Strip]) -> Bool {
+spec fn strays_further(number: Int, other: Int, design: Design, woven: [Piece]) -> Bool {
   lead = stray_of(design, woven[number - 1].measured) - stray_of(design, woven[other - 1].measured)
   lead > 0 or (lead == 0 and number <= other)
 }
 
-spec fn blames(seam: Seam, number: Int, design: Design, woven: [Strip]) -> Bool {
+spec fn blames(seam: Seam, number: Int, design: Design, woven: [Piece]) -> Bool {
   (left, right) = (seam.left_strip, seam.right_strip)
   seam.fit.verdict is :doubtful
     and number == if strays_further(left, right, design, woven) { left } else { right }
@@ -46,7 +46,7 @@ fn further_astray(seam: Seam, strays: [Int]) -> Int {
 }
 
 // Returns the number of the strip that strays further at each doubtful seam.
-pub fn advise(design: Design, woven: [Strip], seams: [Seam]) -> List<Int> {
+pub fn advise(design: Design, woven: [Piece], seams: [Seam]) -> List<Int> {
   require seams.all(
     seam => 1 <= seam.left_strip <= woven.size and 1 <= seam.right_strip <= woven.size
   )
@@ -58,7 +58,7 @@ pub fn advise(design: Design, woven: [Strip], seams: [Seam]) -> List<Int> {
   claim every number: Int { result.count(each => each == number) <= 1 }
   claim every at in 1..result.size { strays_further(result[at - 1], result[at], design, woven) }
 
-  strays = woven.map(strip => stray(design, strip.measured))
+  strays = woven.map(piece => stray(design, piece.measured))
   var numbers = List<Int>()
   for at, seam in seams {
     invariant every number: Int {

@@ -1,9 +1,9 @@
 import ./design { Stagger }
 import ./plan
-import ./samples { design_of, strips_of }
+import ./samples { design_of, pieces_of }
 
 fn advice_for(patterns: [Str], lengths: [List<Length>], stagger: Stagger = 0) -> List<Int> {
-  (design, woven) = (design_of(patterns), strips_of(lengths))
+  (design, woven) = (design_of(patterns), pieces_of(lengths))
   advise(design, woven, plan.make(design, woven, stagger).seams)
 }
 

@@ -1,7 +1,7 @@
-// Designs and strips for the tests to share.
+// Designs and pieces for the tests to share.
 import random
 import ./design { Allowance, Design, Length, Pattern, Row }
-import ./strip { Strip, Weaver }
+import ./piece { Piece, Weaver }
 
 // Each text is a strip, and each of its letters is a block's pattern. Blocks are 100 mm long, and
 // may be adjusted by 10 mm. The tolerance is 3 mm.
@@ -15,11 +15,11 @@ pub fn design_of(strips: [Str]) -> Design {
   Design { tolerance_mm: 3, rows }
 }
 
-// Each strip has a weaver and a piece number of its own.
-pub fn strips_of(lengths: [List<Length>]) -> List<Strip> {
+// Each piece has a weaver and a number of its own.
+pub fn pieces_of(lengths: [List<Length>]) -> List<Piece> {
   List.filled_by(lengths.size, at => {
     weaver = Weaver { id: "{at}", name: "weaver {at + 1}" }
-    Strip { weaver, measured: lengths[at], piece: at + 11 }
+    Piece { weaver, measured: lengths[at], number: at + 11 }
   })
 }
 

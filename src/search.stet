@@ -14,7 +14,7 @@ const moves_per_pair_of_strips = 10
 const seed = 1
 
 // A claim can say that this returns, but not that a closure does.
-fn cost_of(cloth: Arrangement, cost: fn([Size]) -> Int) -> Int { cost(cloth.strips) }
+fn apply_cost(cloth: Arrangement, cost: fn([Size]) -> Int) -> Int { cost(cloth.strips) }
 
 // Returns `start` itself unless something costs less, so strips don't move for nothing. Moves are
 // judged by `estimate`, which has to be quick, and only the end of each round by its real `cost`.
@@ -26,17 +26,17 @@ pub fn improve(
 ) -> Arrangement {
   require not start.strips.is_empty()
   claim result.kinds == start.kinds
-  claim cost_of(result, cost) returns _ and cost_of(start, cost) returns _
-  claim result == start or cost_of(result, cost) < cost_of(start, cost)
+  claim apply_cost(result, cost) returns _ and apply_cost(start, cost) returns _
+  claim result == start or apply_cost(result, cost) < apply_cost(start, cost)
 
-  var best = copy start, least = cost_of(start, cost), rng = random.new(seed)
+  var best = copy start, least = apply_cost(start, cost), rng = random.new(seed)
   for _ in 0..rounds {
-    invariant cost_of(best, cost) returns _ and cost_of(best, cost) == least
+    invariant apply_cost(best, cost) returns _ and apply_cost(best, cost) == least
 
     var shuffled = copy best
     for _ in 0..start.strips.size { move_at_random(edit shuffled, edit rng) }
     found = descend(shuffled, estimate, edit rng)
-    found_cost = cost_of(found, cost)
+    found_cost = apply_cost(found, cost)
     if found_cost < least {
       best = found
       least = found_cost

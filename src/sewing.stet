@@ -9,7 +9,7 @@ import ./design { Design, Stagger }
 import ./plan { Draft, Place, Plan, Seam }
 import ./reweave
 import ./state { database, State }
-import ./strip { Strip }
+import ./piece { Piece }
 
 pub fn add_routes(edit router: http.Router<Text>) {
   router.read("GET /orders/:id/plan", show)
@@ -32,7 +32,7 @@ fn describe(sewing_plan: Plan, woven: WovenOrder, status: Status) -> PlanRespons
   claim result.status == status and result.stagger_mm == woven.stagger
   claim result.places == sewing_plan.places and result.seams == sewing_plan.seams
   claim result.doubtful_seams == result.seams.count(seam => seam.fit.verdict is not :approved)
-  claim result.reweave == reweave.advise(woven.design, woven.strips, result.seams)
+  claim result.reweave == reweave.advise(woven.design, woven.pieces, result.seams)
 
   Plan { places, seams } = sewing_plan
   PlanResponse {
@@ -41,22 +41,22 @@ fn describe(sewing_plan: Plan, woven: WovenOrder, status: Status) -> PlanRespons
     doubtful_seams: sewing_plan.doubtful_seams(),
     places,
     seams,
-    reweave: reweave.advise(woven.design, woven.strips, seams),
+    reweave: reweave.advise(woven.design, woven.pieces, seams),
   }
 }
 
 // All that a plan depends on.
-data WovenOrder { design: Design, strips: List<Strip>, stagger: Stagger }
+data WovenOrder { design: Design, pieces: List<Piece>, stagger: Stagger }
 
 fn woven_order(state: State, id: Str) -> WovenOrder {
   design = error.found(state.orders.get(id)).design
-  strips = state.strips_of(id, design)
-  ready = strips.find_where(strip => not strip.is_woven(design)) else strips.size
+  pieces = state.pieces_in_cloth(id, design)
+  ready = pieces.find_where(piece => not piece.is_woven(design)) else pieces.size
   if ready < design.strip_count() {
     fail error.conflict("Strip {ready + 1} isn't woven yet.", code: "not_woven")
   }
 
-  WovenOrder { design, strips, stagger: state.stagger_of(id) }
+  WovenOrder { design, pieces, stagger: state.stagger_of(id) }
 }
 
 fn show(_: Worker, request: Request, id: Str) -> PlanResponse {
@@ -64,19 +64,19 @@ fn show(_: Worker, request: Request, id: Str) -> PlanResponse {
     // None of this can change while a plan is issued, so it's what that plan was made from.
     woven = woven_order(state, id)
     if state.plans.get(id) is some(issued) { return describe(issued, woven, :issued) }
-    describe(plan.make(woven.design, woven.strips, woven.stagger), woven, :draft)
+    describe(plan.make(woven.design, woven.pieces, woven.stagger), woven, :draft)
   })
 }
 
 fn issue(master: Master, request: Request, id: Str) -> Response {
   // The search is done first, since every other writer waits for a change.
   woven = database.read(request, state => woven_order(state, id))
-  draft = request.compute(() => Draft(woven.design, woven.strips, woven.stagger))
+  draft = request.compute(() => Draft(woven.design, woven.pieces, woven.stagger))
   database.write(request, master, (state, tx) => {
     access.check_is_master(tx)
     state.check_not_issued(id)
     now = woven_order(state, id)
-    made = draft.plan_for(now.design, now.strips, now.stagger) else fail error.conflict(
+    made = draft.plan_for(now.design, now.pieces, now.stagger) else fail error.conflict(
       "A strip or the stagger has just changed. Look at the draft again.",
       code: "changed",
     )

@@ -3,7 +3,7 @@ part proofs/sliding
 
 import ./design { Length, max_blocks, max_length, max_stagger, max_strips, Stagger, Tolerance }
 import ./seams { Spread }
-import ./strip { Strip }
+import ./piece { Piece }
 
 // No strip is shifted beyond the stagger, and no step exceeds the tolerance.
 pub spec fn is_allowed(shifts: [Int], strips: Int, tolerance: Int, stagger: Int) -> Bool {
@@ -16,14 +16,14 @@ pub spec fn slide_at(shifts: [Int], seam: Int) -> Int {
   (shifts.get(seam + 1) else 0) - (shifts.get(seam) else 0)
 }
 
-spec fn lengths_at(cloth: [Strip], place: Int) -> [Length] { cloth.get(place)?.measured else [] }
+spec fn lengths_at(cloth: [Piece], place: Int) -> [Length] { cloth.get(place)?.measured else [] }
 
-spec fn worst_at(cloth: [Strip], seam: Int, slide: Int) -> Int {
+spec fn worst_at(cloth: [Piece], seam: Int, slide: Int) -> Int {
   seams.worst_offset(lengths_at(cloth, seam), lengths_at(cloth, seam + 1), slide)
 }
 
 // How many seams would be doubtful if these strips were sewn from left to right, with these shifts.
-pub spec fn doubtful_in(cloth: [Strip], shifts: [Int], tolerance: Int) -> Int {
+pub spec fn doubtful_in(cloth: [Piece], shifts: [Int], tolerance: Int) -> Int {
   range_list(0, cloth.size - 1).count(at => {
     not seams.lines_up(
       lengths_at(cloth, at),
@@ -39,7 +39,7 @@ spec fn steps_in(shifts: [Int]) -> Int {
 }
 
 // The total of the seams' worst offsets.
-spec fn offsets_in(cloth: [Strip], shifts: [Int]) -> Int {
+spec fn offsets_in(cloth: [Piece], shifts: [Int]) -> Int {
   range_list(0, cloth.size - 1).sum(at => worst_at(cloth, at, slide_at(shifts, at)))
 }
 
@@ -53,28 +53,28 @@ spec fn cost_for(worst: Int, slide: Int, tolerance: Int) -> Int {
   worst + step_cost * slide.abs() + if worst > tolerance { doubtful_cost } else { 0 }
 }
 
-spec fn cost_at(cloth: [Strip], seam: Int, slide: Int, tolerance: Int) -> Int {
+spec fn cost_at(cloth: [Piece], seam: Int, slide: Int, tolerance: Int) -> Int {
   cost_for(worst_at(cloth, seam, slide), slide, tolerance)
 }
 
 // The cost of the seams left of a place.
-spec fn cost_through(cloth: [Strip], shifts: [Int], tolerance: Int, place: Int) -> Int {
+spec fn cost_through(cloth: [Piece], shifts: [Int], tolerance: Int, place: Int) -> Int {
   range_list(0, place).sum(at => cost_at(cloth, at, slide_at(shifts, at), tolerance))
 }
 
-pub spec fn cost_in(cloth: [Strip], shifts: [Int], tolerance: Int) -> Int {
+pub spec fn cost_in(cloth: [Piece], shifts: [Int], tolerance: Int) -> Int {
   cost_through(cloth, shifts, tolerance, cloth.size - 1)
 }
 
 // The strips could be those of one order, all woven.
-pub spec fn is_cloth(cloth: [Strip]) -> Bool {
-  1 <= cloth.size <= max_strips and every strip in cloth {
-    strip.measured.size == cloth[0].measured.size and strip.measured.size <= max_blocks
+pub spec fn is_cloth(cloth: [Piece]) -> Bool {
+  1 <= cloth.size <= max_strips and every piece in cloth {
+    piece.measured.size == cloth[0].measured.size and piece.measured.size <= max_blocks
   }
 }
 
 // So wherever a claim compares costs, it compares these three, in this order.
-pub proof fn cost_keeps_priorities(cloth: [Strip], shifts: [Int], tolerance: Int) {
+pub proof fn cost_keeps_priorities(cloth: [Piece], shifts: [Int], tolerance: Int) {
   require is_cloth(cloth) and is_allowed(shifts, cloth.size, tolerance, max_stagger)
   claim cost_in(cloth, shifts, tolerance)
     == doubtful_cost * doubtful_in(cloth, shifts, tolerance)
@@ -97,14 +97,14 @@ spec fn first_differs_lower(shifts: [Int], other: [Int], at: Int) -> Bool {
 
 // `other` costs no less, and if it's smaller at the leftmost place where they differ, it costs
 // more.
-spec fn is_preferred(shifts: [Int], other: [Int], cloth: [Strip], tolerance: Int) -> Bool {
+spec fn is_preferred(shifts: [Int], other: [Int], cloth: [Piece], tolerance: Int) -> Bool {
   (cost, other_cost) = (cost_in(cloth, shifts, tolerance), cost_in(cloth, other, tolerance))
   cost <= other_cost and every at in 0..cloth.size {
     if first_differs_lower(other, shifts, at) { cost < other_cost }
   }
 }
 
-pub spec fn is_best(shifts: [Int], cloth: [Strip], tolerance: Int, stagger: Int) -> Bool {
+pub spec fn is_best(shifts: [Int], cloth: [Piece], tolerance: Int, stagger: Int) -> Bool {
   is_allowed(shifts, cloth.size, tolerance, stagger) and every other: [Int] {
     if is_allowed(other, cloth.size, tolerance, stagger) {
       is_preferred(shifts, other, cloth, tolerance)
@@ -151,7 +151,7 @@ fn best_next(spread: Spread, left: Int, onward: [Int], tolerance: Tolerance) -> 
 }
 
 // Returns a shift for each strip, when they're sewn in this order.
-pub fn best_shifts(cloth: [Strip], tolerance: Tolerance, stagger: Stagger) -> List<Int> {
+pub fn best_shifts(cloth: [Piece], tolerance: Tolerance, stagger: Stagger) -> List<Int> {
   require not cloth.is_empty()
   claim is_best(result, cloth, tolerance, stagger)
 
@@ -195,7 +195,7 @@ pub fn best_shifts(cloth: [Strip], tolerance: Tolerance, stagger: Stagger) -> Li
   shifts
 }
 
-pub fn total_cost(cloth: [Strip], shifts: [Int], tolerance: Tolerance) -> Int {
+pub fn total_cost(cloth: [Piece], shifts: [Int], tolerance: Tolerance) -> Int {
   claim result == cost_in(cloth, shifts, tolerance)
 
   var total = 0

@@ -1,10 +1,10 @@
 import random
 import ./design { Length }
-import ./samples { random_lengths, strips_of }
+import ./samples { pieces_of, random_lengths }
 import ./sliding_model
 
 fn shifts_for(lengths: [List<Length>], stagger: Stagger) -> List<Int> {
-  best_shifts(strips_of(lengths), 3, stagger)
+  best_shifts(pieces_of(lengths), 3, stagger)
 }
 
 test "a strip slides just far enough to close its seam" {
@@ -24,7 +24,7 @@ test "a doubtful seam takes a step if that closes another, but not one beyond th
 test "the largest offsets don't outweigh a step" {
   (short, long) = (List.filled(max_blocks, Length(1)), List.filled(max_blocks, Length(max_length)))
   lengths = List.filled_by(max_strips, at => if at % 2 == 0 { short } else { long })
-  expect best_shifts(strips_of(lengths), max_length, max_stagger).all(shift => shift == 0)
+  expect best_shifts(pieces_of(lengths), max_length, max_stagger).all(shift => shift == 0)
 }
 
 test "the shifts are the ones that trying every choice finds" {
@@ -32,7 +32,7 @@ test "the shifts are the ones that trying every choice finds" {
   for _ in 0..100 {
     lengths = random_lengths(rng.between(1, 5), rng.between(1, 3), edit rng)
     (tolerance, stagger) = (rng.between(0, 5), rng.between(0, 4))
-    expect best_shifts(strips_of(lengths), tolerance, stagger)
+    expect best_shifts(pieces_of(lengths), tolerance, stagger)
       == sliding_model.best(lengths, tolerance, stagger).shifts
   }
 }

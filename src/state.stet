@@ -5,9 +5,9 @@ import server/rules
 import server/saved_state { Tx }
 import server/store
 import ./access
-import ./design { Design, Pattern, Stagger }
+import ./design { can_weave, Design, Pattern, Stagger }
 import ./plan { Plan }
-import ./strip { can_weave, PieceNumber, Strip }
+import ./piece { Piece, PieceNumber }
 
 pub type Title = Text
   where it.size <= 400 and not unicode.trim(it).is_empty(), "must be a title of up to 400 bytes"
@@ -27,8 +27,8 @@ pub type StripKey = (Text, Int)
 pub type State {
   pub skills: store.Table<Text, Skills> = store.Table(),  // by member
   pub orders: store.Table<Text, Order> = store.Table(),
-  pub strips: store.Table<StripKey, Strip> = store.Table(),           // only those that are claimed
-  pub set_aside: store.Table<StripKey, List<Strip>> = store.Table(),  // earlier tries at a strip
+  pub strips: store.Table<StripKey, Piece> = store.Table(),           // the piece in the cloth
+  pub set_aside: store.Table<StripKey, List<Piece>> = store.Table(),  // earlier tries at a strip
   pub plans: store.Table<Text, Plan> = store.Table(),                 // by order, once issued
   pub staggers: store.Table<Text, Stagger> = store.Table(),           // by order, once set
   pub closed: store.Table<Text, Bool> = store.Table(),                // by order, once set
@@ -45,15 +45,15 @@ pub fn State.skills_of(self, member_id: Str) -> Skills {
   @skills.get(member_id) else Skills { patterns: [] }
 }
 
-pub fn State.set_aside_for(self, key: StripKey) -> List<Strip> { @set_aside.get(key) else [] }
+pub fn State.set_aside_for(self, key: StripKey) -> List<Piece> { @set_aside.get(key) else [] }
 
 // The number of the piece that a claim on this strip would start.
-pub fn State.next_piece(self, key: StripKey) -> PieceNumber {
-  claim every earlier in @set_aside_for(key) { earlier.piece < result }
-  claim result == 1 or any earlier in @set_aside_for(key) { earlier.piece + 1 == result }
+pub fn State.next_piece_number(self, key: StripKey) -> PieceNumber {
+  claim every earlier in @set_aside_for(key) { earlier.number < result }
+  claim result == 1 or any earlier in @set_aside_for(key) { earlier.number + 1 == result }
 
   var highest = 0
-  for earlier in @set_aside_for(key) { highest = max(highest, earlier.piece) }
+  for earlier in @set_aside_for(key) { highest = max(highest, earlier.number) }
   highest + 1
 }
 
@@ -74,13 +74,13 @@ fn State.is_qualified(self, member_id: Str, key: StripKey) -> Bool {
   0 <= index < order.design.strip_count() and can_weave(skills.patterns, order.design, index)
 }
 
-// An order's strips from left to right, as far as the first that's unclaimed.
-pub fn State.strips_of(self, order_id: Str, design: Design) -> List<Strip> {
+// The piece at each of an order's strips, from left to right, as far as the first that's unclaimed.
+pub fn State.pieces_in_cloth(self, order_id: Str, design: Design) -> List<Piece> {
   claim result.size <= design.strip_count()
-  claim every index, strip in result { @strips.row((order_id, index)) == strip }
+  claim every index, piece in result { @strips.row((order_id, index)) == piece }
   claim result.size == design.strip_count() or @strips.row((order_id, result.size)) is none
 
-  var found = List<Strip>()
+  var found = List<Piece>()
   for index in 0..design.strip_count() { found.push(@strips.get((order_id, index)) else break) }
   found
 }
@@ -91,8 +91,8 @@ pub fn number_old_pieces() {
   saved = database.state()
   for key in saved.set_aside.all().keys() {
     var pieces = saved.set_aside_for(key)
-    if saved.strips.get(key) is some(strip) { pieces.push(strip) }
-    if pieces.count(each => each.piece == 1) > 1 {
+    if saved.strips.get(key) is some(piece) { pieces.push(piece) }
+    if pieces.count(each => each.number == 1) > 1 {
       database.change(rules.no_caller(), (state, _) => state.number_pieces(key))
     }
   }
@@ -101,10 +101,10 @@ pub fn number_old_pieces() {
 // Numbers a strip's pieces from 1, with the one in the cloth last, and has any plan name that one.
 fn State.number_pieces(edit self, key: StripKey) {
   var pieces = @set_aside_for(key)
-  for at in 0..pieces.size { pieces[at].piece = at + 1 }
+  for at in 0..pieces.size { pieces[at].number = at + 1 }
   last = pieces.size + 1
   @set_aside.put(key, pieces)
-  _ = @strips.update(key, strip => { strip.piece = last })
+  _ = @strips.update(key, piece => { piece.number = last })
   _ = @plans.update(key.0, issued => {
     for edit place in issued.places {
       if place.strip == key.1 + 1 { place.piece = last }
@@ -114,14 +114,14 @@ fn State.number_pieces(edit self, key: StripKey) {
   @repairs += 1
 }
 
-// Whether a strip has moved, just as it was, to the end of its set-aside record.
+// Whether a piece has moved, just as it was, from the cloth to the end of its strip's record.
 fn State.has_set_aside(self, before: State, key: StripKey) -> Bool {
   was = before.strips.get(key) else return false
   not @strips.has(key) and @set_aside_for(key) == before.set_aside_for(key) + [was]
 }
 
 // Whether `rest` is `pieces` without one that has been brought back as `piece`.
-fn is_taken_from(pieces: [Strip], piece: Strip, rest: [Strip]) -> Bool {
+fn is_taken_from(pieces: [Piece], piece: Piece, rest: [Piece]) -> Bool {
   claim result == any at in 0..pieces.size {
     pieces[at].brought_back() == piece and rest == pieces[..at] + pieces[at + 1..]
   }
@@ -135,7 +135,7 @@ fn is_taken_from(pieces: [Strip], piece: Strip, rest: [Strip]) -> Bool {
 }
 
 // Whether a piece has moved, just as it was, from a strip's set-aside record to the cloth, and any
-// strip that was there has moved to the end of that record.
+// piece that was there has moved to the end of that record.
 fn State.has_brought_back(self, before: State, key: StripKey) -> Bool {
   // So it takes a master.
   claim if result { @set_aside_for(key) != before.set_aside_for(key) }
@@ -143,17 +143,17 @@ fn State.has_brought_back(self, before: State, key: StripKey) -> Bool {
   piece = @strips.get(key) else return false
   var rest = @set_aside_for(key)
   if before.strips.get(key) is some(displaced) {
-    if displaced.piece == piece.piece or rest.pop() != displaced { return false }
+    if displaced.number == piece.number or rest.pop() != displaced { return false }
   }
 
   is_taken_from(before.set_aside_for(key), piece, rest)
 }
 
 spec fn State.tells_pieces_apart(self, key: StripKey) -> Bool {
-  pieces: [Strip] = @set_aside.row(key) else []
+  pieces: [Piece] = @set_aside.row(key) else []
   every at, one in pieces {
-    @strips.row(key)?.piece != one.piece
-      and every earlier in 0..at { pieces[earlier].piece != one.piece }
+    @strips.row(key)?.number != one.number
+      and every earlier in 0..at { pieces[earlier].number != one.number }
   }
 }
 
@@ -216,8 +216,8 @@ pub State is saved_state.Stored {
 
     weaver_acts = strips.all_changes(before.strips, (key, earlier, later) => {
       is_own_work = match (earlier, later) {
-        (none, some(strip)) => strip.weaver.id == tx.user_id
-        (some(was), some(strip)) => strip.weaver.id == tx.user_id and strip.weaver == was.weaver
+        (none, some(piece)) => piece.weaver.id == tx.user_id
+        (some(was), some(piece)) => piece.weaver.id == tx.user_id and piece.weaver == was.weaver
         (_, none) => true
       }
 
@@ -241,8 +241,8 @@ pub State is saved_state.Stored {
     proved require kept_names
 
     numbers_last = strips.all_changes(before.strips, (key, earlier, later) => {
-      strip = later else return true
-      strip.piece == (earlier?.piece else before.next_piece(key))
+      piece = later else return true
+      piece.number == (earlier?.number else before.next_piece_number(key))
         or after.has_brought_back(before, key)
     })
 
@@ -258,8 +258,8 @@ pub State is saved_state.Stored {
 
     // `has_brought_back` holds only if the piece is marked.
     marks_are_true = strips.all_changes(before.strips, (key, earlier, later) => {
-      strip = later else return true
-      strip.was_brought_back == (earlier?.was_brought_back else false)
+      piece = later else return true
+      piece.was_brought_back == (earlier?.was_brought_back else false)
         or after.has_brought_back(before, key)
     })
 
@@ -276,8 +276,8 @@ pub State is saved_state.Stored {
     // A weaver may take back her last measurement.
     work_is_credited = strips.all_changes(before.strips, (key, earlier, later) => {
       match (earlier, later) {
-        (some(was), some(strip)) => strip.measured.size >= was.measured.size
-          or strip.measured == was.measured[..was.measured.size - 1]
+        (some(was), some(piece)) => piece.measured.size >= was.measured.size
+          or piece.measured == was.measured[..was.measured.size - 1]
           or after.has_brought_back(before, key)
         (some(was), none) => was.measured.is_empty() or after.has_set_aside(before, key)
         (none, _) => true
@@ -305,8 +305,8 @@ pub State is saved_state.Stored {
     proved require kept_setter
 
     strips_fit = strips.all_changes(before.strips, ((order_id, _), _, later) => {
-      strip = later else return true
-      orders.read(order_id, order => strip.measured.size <= order.design.rows.size) else false
+      piece = later else return true
+      orders.read(order_id, order => piece.measured.size <= order.design.rows.size) else false
     })
 
     kept_fit = tx.keeps_rule("a strip has no more blocks than its design", strips_fit)
@@ -341,7 +341,7 @@ pub State is saved_state.Stored {
       order = orders.get(order_id) else return false
       issued.is_true_to(
         order.design,
-        after.strips_of(order_id, order.design),
+        after.pieces_in_cloth(order_id, order.design),
         after.stagger_of(order_id),
       )
     })

@@ -6,7 +6,7 @@ import ./design { Length, max_blocks, max_strips }
 import ./plan { Place, Seam }
 import ./seams
 import ./samples { design_of }
-import ./strip { Weaver }
+import ./piece { Weaver }
 
 // Nana is the master, and Abena has been dismissed.
 table role_of(user: Str) -> Int {
@@ -41,8 +41,8 @@ fn entered() -> State {
   state
 }
 
-fn strip_by(name: Str, measured: List<Length>, piece: PieceNumber = 1) -> Strip {
-  Strip { weaver: Weaver { id: name, name }, measured, piece }
+fn piece_by(name: Str, measured: List<Length>, number: PieceNumber = 1) -> Piece {
+  Piece { weaver: Weaver { id: name, name }, measured, number }
 }
 
 const first_strip: StripKey = ("cloth", 0)
@@ -50,7 +50,7 @@ const first_strip: StripKey = ("cloth", 0)
 // Ama has woven one block of the first strip.
 fn begun() -> State {
   var state = entered()
-  state.strips.insert(first_strip, strip_by("ama", [100]))
+  state.strips.insert(first_strip, piece_by("ama", [100]))
   state
 }
 
@@ -101,7 +101,7 @@ test "only the master says who knows a pattern" {
 
 test "only someone in the workshop changes a strip, even their own" {
   rule = "only someone in the workshop changes a strip"
-  (unbegun, measured) = (strip_by("abena", []), strip_by("abena", [100]))
+  (unbegun, measured) = (piece_by("abena", []), piece_by("abena", [100]))
   var before = entered()
   before.skills.insert("abena", Skills { patterns: ["a", "b"] })
   expect breaks(rule, before, "abena", state => state.strips.put(first_strip, unbegun))
@@ -114,15 +114,15 @@ test "only someone in the workshop changes a strip, even their own" {
 
 test "a weaver claims only what they know" {
   rule = "a weaver claims only what they know"
-  expect allows(entered(), "ama", state => state.strips.put(first_strip, strip_by("ama", [])))
-  expect breaks(rule, entered(), "yaw", state => state.strips.put(first_strip, strip_by("yaw", [])))
+  expect allows(entered(), "ama", state => state.strips.put(first_strip, piece_by("ama", [])))
+  expect breaks(rule, entered(), "yaw", state => state.strips.put(first_strip, piece_by("yaw", [])))
   missing: StripKey = each(("cloth", -1), ("cloth", 2), ("stole", 0))
-  expect breaks(rule, entered(), "ama", state => state.strips.put(missing, strip_by("ama", [])))
+  expect breaks(rule, entered(), "ama", state => state.strips.put(missing, piece_by("ama", [])))
 }
 
 test "a strip is the work of one weaver" {
   rule = "a strip is the work of one weaver"
-  (longer, taken) = (strip_by("ama", [100, 99]), strip_by("kofi", [100]))
+  (longer, taken) = (piece_by("ama", [100, 99]), piece_by("kofi", [100]))
   expect allows(begun(), "ama", state => state.strips.put(first_strip, longer))
   expect breaks(rule, begun(), each("kofi", "nana"), state => state.strips.put(first_strip, longer))
   expect breaks(rule, begun(), each("kofi", "ama"), state => state.strips.put(first_strip, taken))
@@ -138,7 +138,7 @@ test "a strip is claimed in its weaver's own name" {
 
   name = each("esi", "kofi")
   var after = copy before
-  after.strips.put(first_strip, Strip { weaver: Weaver { id, name } })
+  after.strips.put(first_strip, Piece { weaver: Weaver { id, name } })
   saved_state.run_rules(before, after, edit tx)
   expect tx.broken_rule.map(broken => "{broken.text()}")
     == if name == "esi" { none } else { "a strip is claimed in its weaver's own name" }
@@ -147,16 +147,16 @@ test "a strip is claimed in its weaver's own name" {
 test "only its weaver or the master frees a strip" {
   rule = "only its weaver or the master frees a strip"
   var claimed = entered()
-  claimed.strips.insert(first_strip, strip_by("ama", []))
+  claimed.strips.insert(first_strip, piece_by("ama", []))
   expect allows(claimed, each("ama", "nana"), state => state.strips.remove(first_strip))
   expect breaks(rule, claimed, "kofi", state => state.strips.remove(first_strip))
   expect breaks(rule, begun(), "kofi", state => set_aside(edit state, [amas_piece]))
 }
 
-const amas_piece = strip_by("ama", [100])
+const amas_piece = piece_by("ama", [100])
 
 // Frees the first strip, and leaves these pieces on its record.
-fn set_aside(edit state: State, pieces: List<Strip>) {
+fn set_aside(edit state: State, pieces: List<Piece>) {
   state.strips.remove(first_strip)
   state.set_aside.put(first_strip, pieces)
 }
@@ -172,7 +172,7 @@ test "woven work stays on record" {
   rule = "woven work stays on record"
   expect breaks(rule, begun(), each("ama", "nana"), state => state.strips.remove(first_strip))
   expect allows(begun(), "nana", state => set_aside(edit state, [amas_piece]))
-  expect breaks(rule, begun(), "nana", state => set_aside(edit state, [strip_by("kofi", [100])]))
+  expect breaks(rule, begun(), "nana", state => set_aside(edit state, [piece_by("kofi", [100])]))
 
   var restarted = entered()
   restarted.set_aside.put(first_strip, [amas_piece])
@@ -185,10 +185,10 @@ test "woven work stays on record" {
 
 test "only its weaver takes a measurement back, and only the last, and not from a plan" {
   var before = entered()
-  before.strips.put(first_strip, strip_by("ama", [101, 102]))
-  shorter = strip_by("ama", [101])
+  before.strips.put(first_strip, piece_by("ama", [101, 102]))
+  shorter = piece_by("ama", [101])
   expect allows(before, "ama", state => state.strips.put(first_strip, shorter))
-  expect allows(begun(), "ama", state => state.strips.put(first_strip, strip_by("ama", [])))
+  expect allows(begun(), "ama", state => state.strips.put(first_strip, piece_by("ama", [])))
   other = each("kofi", "nana")
   expect breaks(
     "a strip is the work of one weaver",
@@ -196,7 +196,7 @@ test "only its weaver takes a measurement back, and only the last, and not from 
     other,
     state => state.strips.put(first_strip, shorter),
   )
-  wrong = strip_by("ama", each([], [102]))
+  wrong = piece_by("ama", each([], [102]))
   expect breaks(
     "woven work stays on record",
     before,
@@ -204,7 +204,7 @@ test "only its weaver takes a measurement back, and only the last, and not from 
     state => state.strips.put(first_strip, wrong),
   )
   expect breaks("an issued plan and its strips don't change", issued(), "ama", state => {
-    state.strips.put(("stole", 0), strip_by("ama", []))
+    state.strips.put(("stole", 0), piece_by("ama", []))
   })
 }
 
@@ -215,9 +215,9 @@ test "a set-aside piece is the strip that was there" {
 
   // An unbegun strip may go without a record, but not with a false one.
   var claimed = entered()
-  claimed.strips.insert(first_strip, strip_by("ama", []))
-  expect allows(claimed, "nana", state => set_aside(edit state, [strip_by("ama", [])]))
-  false_piece = each(amas_piece, strip_by("kofi", []))
+  claimed.strips.insert(first_strip, piece_by("ama", []))
+  expect allows(claimed, "nana", state => set_aside(edit state, [piece_by("ama", [])]))
+  false_piece = each(amas_piece, piece_by("kofi", []))
   expect breaks(rule, claimed, "nana", state => set_aside(edit state, [false_piece]))
 }
 
@@ -226,26 +226,26 @@ test "only the master sets a strip aside" {
   expect breaks(rule, begun(), "ama", state => set_aside(edit state, [amas_piece]))
 }
 
-const kofis_piece = strip_by("kofi", [102], 2)
-const yaws_piece = strip_by("yaw", [104, 98], 3)
+const kofis_piece = piece_by("kofi", [102], 2)
+const yaws_piece = piece_by("yaw", [104, 98], 3)
 
 // The first strip's record has three pieces, and it may be claimed again.
-fn shelved(current: Strip? = none) -> State {
+fn shelved(current: Piece? = none) -> State {
   var state = entered()
   state.set_aside.put(first_strip, [amas_piece, kofis_piece, yaws_piece])
-  if current is some(strip) { state.strips.put(first_strip, strip) }
+  if current is some(piece) { state.strips.put(first_strip, piece) }
   state
 }
 
 // Makes `piece` the first strip, and leaves these pieces on its record.
-fn bring_back(edit state: State, piece: Strip, pieces: List<Strip>) {
+fn bring_back(edit state: State, piece: Piece, pieces: List<Piece>) {
   state.strips.put(first_strip, piece.brought_back())
   state.set_aside.put(first_strip, pieces)
 }
 
 test "only the master brings a piece back" {
   rule = "only the master sets aside or brings back"
-  rest: List<Strip> = [kofis_piece, yaws_piece]
+  rest: List<Piece> = [kofis_piece, yaws_piece]
   expect allows(shelved(), "nana", state => bring_back(edit state, amas_piece, rest))
   expect breaks(
     rule,
@@ -257,13 +257,13 @@ test "only the master brings a piece back" {
 
 test "a piece comes back just as it was, and at its own number" {
   rule = "a weaver claims only what they know"
-  rest: List<Strip> = [amas_piece, yaws_piece]
+  rest: List<Piece> = [amas_piece, yaws_piece]
   expect allows(shelved(), "nana", state => bring_back(edit state, kofis_piece, rest))
   for altered in [
-    strip_by("kofi", [103], 2),
-    strip_by("kofi", [102, 98], 2),
-    strip_by("ama", [102], 2),
-    strip_by("kofi", [102], 4),
+    piece_by("kofi", [103], 2),
+    piece_by("kofi", [102, 98], 2),
+    piece_by("ama", [102], 2),
+    piece_by("kofi", [102], 4),
   ] {
     expect breaks(rule, shelved(), "nana", state => bring_back(edit state, altered, rest))
   }
@@ -277,7 +277,7 @@ test "a piece comes back just as it was, and at its own number" {
 
 test "a piece that comes back leaves the record, and the others stay as they were" {
   rule = "a weaver claims only what they know"
-  wrong: List<Strip> = each(
+  wrong: List<Piece> = each(
     [amas_piece, kofis_piece, yaws_piece],
     [amas_piece, kofis_piece],
     [yaws_piece, amas_piece],
@@ -290,11 +290,11 @@ test "a piece that comes back leaves the record, and the others stay as they wer
 
 test "the strip that a piece displaces goes on record, just as it was" {
   rule = "a strip is the work of one weaver"
-  displaced = strip_by(each("ama", "kofi"), each([], [101, 99]), 4)
+  displaced = piece_by(each("ama", "kofi"), each([], [101, 99]), 4)
   before = shelved(displaced)
-  rest: List<Strip> = [amas_piece, yaws_piece]
+  rest: List<Piece> = [amas_piece, yaws_piece]
   expect allows(before, "nana", state => bring_back(edit state, kofis_piece, rest + [displaced]))
-  for wrong in [rest, rest + [strip_by("ama", [101], 4)]] {
+  for wrong in [rest, rest + [piece_by("ama", [101], 4)]] {
     expect breaks(rule, before, "nana", state => bring_back(edit state, kofis_piece, wrong))
   }
 }
@@ -302,12 +302,12 @@ test "the strip that a piece displaces goes on record, just as it was" {
 test "a piece gets the next number, and keeps it" {
   rule = "a piece gets the next number, and keeps it"
   var restarted = entered()
-  restarted.set_aside.put(first_strip, [strip_by("ama", [100], 4), strip_by("kofi", [], 2)])
+  restarted.set_aside.put(first_strip, [piece_by("ama", [100], 4), piece_by("kofi", [], 2)])
   (before, right) = each((entered(), 1), (restarted, 5), (begun(), 1))
-  for piece in 1..=6 {
-    strip = strip_by("ama", [100], piece)
-    expect broken_rule(before, "ama", state => state.strips.put(first_strip, strip))
-      == if piece == right { none } else { rule }
+  for number in 1..=6 {
+    piece = piece_by("ama", [100], number)
+    expect broken_rule(before, "ama", state => state.strips.put(first_strip, piece))
+      == if number == right { none } else { rule }
   }
 }
 
@@ -342,11 +342,11 @@ test "numbering a strip's old pieces changes their numbers, and nothing else" (
     state.strips.remove(first_strip)
   }
 
-  state.set_aside.put(first_strip, lengths.map(length => strip_by("yaw", [length])))
+  state.set_aside.put(first_strip, lengths.map(length => piece_by("yaw", [length])))
   state.number_pieces(first_strip)
   expect state.set_aside_for(first_strip)
-    == List.filled_by(lengths.size, at => strip_by("yaw", [lengths[at]], at + 1))
-  last = strip_by("ama", [100, 100], lengths.size + 1)
+    == List.filled_by(lengths.size, at => piece_by("yaw", [lengths[at]], at + 1))
+  last = piece_by("ama", [100, 100], lengths.size + 1)
   expect state.strips.get(first_strip) == if is_claimed { some(last) } else { none }
   for index in 1..3 {
     expect state.strips.get(("cloth", index)) == woven().strips.get(("cloth", index))
@@ -368,7 +368,7 @@ test "only the master closes or reopens an order" {
 test "nobody claims a strip of a closed order, though a piece may come back" {
   rule = "nobody claims a strip of a closed order"
   var before = shelved()
-  unbegun = strip_by("ama", [], 4)
+  unbegun = piece_by("ama", [], 4)
   before.closed.put("cloth", false)
   expect allows(before, "ama", state => state.strips.put(first_strip, unbegun))
   before.closed.put("cloth", true)
@@ -381,17 +381,17 @@ test "nobody claims a strip of a closed order, though a piece may come back" {
 
 test "a strip has no more blocks than its design" {
   rule = "a strip has no more blocks than its design"
-  (before, too_long) = (each(entered(), begun()), strip_by("ama", [100, 100, 100]))
-  expect allows(before, "ama", state => state.strips.put(first_strip, strip_by("ama", [100, 100])))
+  (before, too_long) = (each(entered(), begun()), piece_by("ama", [100, 100, 100]))
+  expect allows(before, "ama", state => state.strips.put(first_strip, piece_by("ama", [100, 100])))
   expect breaks(rule, before, "ama", state => state.strips.put(first_strip, too_long))
 }
 
-fn plan_crediting(name: Str) -> Plan { plan.make(design_of(["a"]), [strip_by(name, [100])], 0) }
+fn plan_crediting(name: Str) -> Plan { plan.make(design_of(["a"]), [piece_by(name, [100])], 0) }
 
 fn issued() -> State {
   var state = entered()
   state.orders.insert("stole", order_of(["a"]))
-  state.strips.insert(("stole", 0), strip_by("ama", [100]))
+  state.strips.insert(("stole", 0), piece_by("ama", [100]))
   state.plans.insert("stole", plan_crediting("ama"))
   state
 }
@@ -409,10 +409,10 @@ test "only the master issues or withdraws a plan" {
 test "an issued plan and its strips don't change" {
   rule = "an issued plan and its strips don't change"
   expect breaks(rule, issued(), "nana", state => state.plans.put("stole", plan_crediting("kofi")))
-  expect breaks(rule, issued(), "ama", state => state.strips.put(("stole", 0), strip_by("ama", [
+  expect breaks(rule, issued(), "ama", state => state.strips.put(("stole", 0), piece_by("ama", [
     99,
   ])))
-  expect allows(issued(), "ama", state => state.strips.put(first_strip, strip_by("ama", [])))
+  expect allows(issued(), "ama", state => state.strips.put(first_strip, piece_by("ama", [])))
 }
 
 test "only the master sets a stagger" {
@@ -437,26 +437,26 @@ fn woven() -> State {
   var state = State {}
   state.orders.insert("cloth", order_of(["ab", "ba", "ab"]))
   state.staggers.insert("cloth", 4)
-  state.strips.insert(("cloth", 0), strip_by("ama", [100, 100]))
-  state.strips.insert(("cloth", 1), strip_by("kofi", [101, 100]))
-  state.strips.insert(("cloth", 2), strip_by("ama", [106, 95]))
+  state.strips.insert(("cloth", 0), piece_by("ama", [100, 100]))
+  state.strips.insert(("cloth", 1), piece_by("kofi", [101, 100]))
+  state.strips.insert(("cloth", 2), piece_by("ama", [106, 95]))
   state
 }
 
 // A plan that has the strips in this order, with true seams and the right weavers.
 fn plan_of(state: State, order: [Int], shifts: [Int] = [0; max_strips]) -> Plan {
-  strips = order.map(number => state.strips.get(("cloth", number - 1)) else panic("it's woven"))
+  pieces = order.map(number => state.strips.get(("cloth", number - 1)) else panic("it's woven"))
   places = List.filled_by(order.size, at => Place {
     strip: order[at],
-    weaver: strips[at].weaver,
+    weaver: pieces[at].weaver,
     shift_mm: shifts[at],
-    piece: strips[at].piece,
+    piece: pieces[at].number,
   })
 
   judged = List.filled_by(order.size - 1, at => Seam {
     left_strip: order[at],
     right_strip: order[at + 1],
-    fit: seams.fit(strips[at].measured, strips[at + 1].measured, 3, shifts[at + 1] - shifts[at]),
+    fit: seams.fit(pieces[at].measured, pieces[at + 1].measured, 3, shifts[at + 1] - shifts[at]),
   })
 
   Plan { places, seams: judged }
@@ -536,12 +536,12 @@ test "an issued plan is for strips that are all woven, as they're measured now" 
   expect is_untrue(woven(), made, "no such order")
 
   var state = woven()
-  state.strips.put(last, strip_by("ama", [107, 95]))
+  state.strips.put(last, piece_by("ama", [107, 95]))
   expect is_untrue(state, made)
   state.strips.remove(last)
   expect is_untrue(state, made)
 
-  for index in 0..3 { state.strips.put(("cloth", index), strip_by("ama", [100])) }
+  for index in 0..3 { state.strips.put(("cloth", index), piece_by("ama", [100])) }
   expect is_untrue(state, plan_of(state, [1, 2, 3]))
 }
 
@@ -555,8 +555,8 @@ fn change_in_time(edit state: State, user: Str, make_edit: fn(edit State)) {
   make_edit(edit state)
 }
 
-fn long_record() -> List<Strip> {
-  List.filled_by(20_000, at => strip_by("ama", [1 + at / 2], at + 1))
+fn long_record() -> List<Piece> {
+  List.filled_by(20_000, at => piece_by("ama", [1 + at / 2], at + 1))
 }
 
 test "a strip can be set aside again, however long its record is" {
@@ -581,8 +581,8 @@ test "every kind of change is checked in time, for the largest order and a long 
   column = "a".repeat(max_blocks)
   order = order_of(List.filled(max_strips, column[..]))
   skills = Skills { patterns: List.filled(max_known_patterns, "a") }
-  unbegun = strip_by("ama", [], 20_001)
-  finished = Strip { ..unbegun, measured: List.filled(max_blocks, 100) }
+  unbegun = piece_by("ama", [], 20_001)
+  finished = Piece { ..unbegun, measured: List.filled(max_blocks, 100) }
   var state = State {}
   state.set_aside.put(first_strip, long_record())
   for index in 1..max_strips { state.strips.put(("cloth", index), finished) }

@@ -6,9 +6,9 @@ import server/http { Request, Response }
 import server/saved_state { Tx }
 import server/verbs { Verbs }
 import ./access { Master, Worker }
-import ./design { Design, Length }
+import ./design { can_weave, Design, Length }
 import ./state { database, State, StripKey }
-import ./strip { can_weave, PieceNumber, Strip, Weaver }
+import ./piece { Piece, PieceNumber, Weaver }
 import ./targets
 
 pub fn add_routes(edit router: http.Router<Text>) {
@@ -48,18 +48,18 @@ data StripsResponse is Json {
   set_aside: List<SetAsidePiece>,
 }
 
-spec fn measured_of(claimed: Strip?) -> [Length] { claimed?.measured else [] }
+spec fn measured_of(claimed: Piece?) -> [Length] { claimed?.measured else [] }
 
-fn progress(design: Design, index: Size, claimed: Strip?) -> Progress {
+fn progress(design: Design, index: Size, claimed: Piece?) -> Progress {
   claim result.number == index + 1 and result.weaver == claimed?.weaver.name
-  claim result.piece == claimed?.piece
+  claim result.piece == claimed?.number
   claim result.blocks_measured == measured_of(claimed).size
   claim result.drift_mm == targets.drift_after(design, measured_of(claimed), [])
   claim (result.status is :unclaimed) == (claimed is none)
   claim (result.status is :woven) == (measured_of(claimed).size == design.rows.size)
 
   number = index + 1
-  strip = claimed else return Progress {
+  piece = claimed else return Progress {
     number,
     status: :unclaimed,
     piece: none,
@@ -70,11 +70,11 @@ fn progress(design: Design, index: Size, claimed: Strip?) -> Progress {
 
   Progress {
     number,
-    status: if strip.is_woven(design) { :woven } else { :weaving },
-    piece: strip.piece,
-    weaver: strip.weaver.name,
-    blocks_measured: strip.measured.size,
-    drift_mm: targets.drift(design, strip.measured),
+    status: if piece.is_woven(design) { :woven } else { :weaving },
+    piece: piece.number,
+    weaver: piece.weaver.name,
+    blocks_measured: piece.measured.size,
+    drift_mm: targets.drift(design, piece.measured),
   }
 }
 
@@ -84,7 +84,7 @@ spec fn drift_over(design: Design, blocks: [Block]) -> Int {
     - design.rows.first_items(blocks.size).sum(row => row.length_mm.ideal)
 }
 
-fn sheet(design: Design, index: Size, claimed: Strip?) -> Sheet {
+fn sheet(design: Design, index: Size, claimed: Piece?) -> Sheet {
   claim result.strip == progress(design, index, claimed)
 
   // It has the master's patterns in order, with what was measured, and a target for all the rest.
@@ -188,13 +188,13 @@ fn claim_strip(worker: Worker, request: Request, id: Str, number: Int) -> Respon
 
     member = tx.members.get(tx.user_id) else panic("a worker is a member")
     weaver = Weaver { id: tx.user_id, name: member.name }
-    strip = Strip { weaver, piece: state.next_piece(key) }
-    state.strips.insert(key, strip)
-    http.json_of(201, sheet(design, index, strip))
+    piece = Piece { weaver, number: state.next_piece_number(key) }
+    state.strips.insert(key, piece)
+    http.json_of(201, sheet(design, index, piece))
   })
 }
 
-fn strip_to_change(state: State, key: StripKey) -> Strip {
+fn piece_to_change(state: State, key: StripKey) -> Piece {
   state.check_not_issued(key.0)
   state.strips.get(key)
     else fail error.conflict("Nobody has claimed that strip.", code: "unclaimed")
@@ -202,18 +202,18 @@ fn strip_to_change(state: State, key: StripKey) -> Strip {
 
 // The piece in the cloth, if the caller may change its measurements. One that was brought back has
 // to be named, since its weaver may still be working on the try that it displaced.
-fn strip_to_measure(state: State, tx: Tx, key: StripKey, named: PieceNumber?) -> Strip {
-  strip = strip_to_change(state, key)
-  access.check_is_weaver(tx, strip)
-  is_meant = if named is some(piece) { piece == strip.piece } else { not strip.was_brought_back }
+fn piece_to_measure(state: State, tx: Tx, key: StripKey, named: PieceNumber?) -> Piece {
+  piece = piece_to_change(state, key)
+  access.check_is_weaver(tx, piece)
+  is_meant = if named is some(number) { number == piece.number } else { not piece.was_brought_back }
   if not is_meant {
     fail error.conflict(
-      "Piece {strip.piece} is in the cloth. If you mean that one, add ?piece={strip.piece}.",
+      "Piece {piece.number} is in the cloth. If you mean that one, add ?piece={piece.number}.",
       code: "wrong_piece",
     )
   }
 
-  strip
+  piece
 }
 
 data Measurement is Json { measured_mm: Length }
@@ -234,7 +234,7 @@ fn report(
   database.write(request, worker.caller, (state, tx) => {
     access.check_is_worker(tx)
     length = measurement.measured_mm
-    http.json_of(200, record_block(edit state, tx, id, number, named.piece, block, length))
+    http.json_of(200, report_block(edit state, tx, id, number, named.piece, block, length))
   })
 }
 
@@ -242,24 +242,24 @@ fn report(
 spec fn may_measure(state: State, user_id: Str, id: Str, number: Int, named: Int?) -> Bool {
   design = state.orders.row(id)?.design else return false
   if not (1 <= number <= design.strip_count()) { return false }
-  strip = state.strips.row((id, number - 1)) else return false
-  strip.weaver.id == user_id
+  piece = state.strips.row((id, number - 1)) else return false
+  piece.weaver.id == user_id
     and state.plans.row(id) is none
-    and (named == strip.piece or (named is none and not strip.was_brought_back))
+    and (named == piece.number or (named is none and not piece.was_brought_back))
 }
 
 // No piece changes if the weaver named another, or if it was brought back and she didn't name it.
 spec fn changes_only_if_meant(before: State, after: State, named: Int?) -> Bool {
   every key: StripKey {
     if before.strips.row(key) is some(was) and after.strips.row(key) != was {
-      named == was.piece or (named is none and not was.was_brought_back)
+      named == was.number or (named is none and not was.was_brought_back)
     }
   }
 }
 
 spec fn block_count(state: State, id: Str) -> Int { state.orders.row(id)?.design.rows.size else 0 }
 
-fn record_block(
+fn report_block(
   edit state: State,
   tx: Tx,
   id: Str,
@@ -297,13 +297,13 @@ fn record_block(
 
   Found { key, design, index } = find(state, id, number)
   check_has_block(design, block)
-  var strip = strip_to_measure(state, tx, key, named)
-  if not strip.record(block - 1, length) {
-    fail error.conflict("Report block {strip.measured.size + 1} first.", code: "block_skipped")
+  var piece = piece_to_measure(state, tx, key, named)
+  if not piece.report(block - 1, length) {
+    fail error.conflict("Report block {piece.measured.size + 1} first.", code: "block_skipped")
   }
 
-  state.strips.put(key, strip)
-  sheet(design, index, strip)
+  state.strips.put(key, piece)
+  sheet(design, index, piece)
 }
 
 // Undoes a report on a block that wasn't woven, as when a length was sent to the wrong strip.
@@ -317,11 +317,11 @@ fn take_back(
 ) -> Response {
   database.write(request, worker.caller, (state, tx) => {
     access.check_is_worker(tx)
-    http.json_of(200, erase_block(edit state, tx, id, number, named.piece, block))
+    http.json_of(200, take_back_block(edit state, tx, id, number, named.piece, block))
   })
 }
 
-fn erase_block(
+fn take_back_block(
   edit state: State,
   tx: Tx,
   id: Str,
@@ -352,14 +352,14 @@ fn erase_block(
 
   Found { key, design, index } = find(state, id, number)
   check_has_block(design, block)
-  var strip = strip_to_measure(state, tx, key, named)
-  if block != strip.measured.size {
+  var piece = piece_to_measure(state, tx, key, named)
+  if block != piece.measured.size {
     fail error.conflict("Only a strip's last measurement can be taken back.", code: "not_last")
   }
 
-  strip.measured.truncate(block - 1)
-  state.strips.put(key, strip)
-  sheet(design, index, strip)
+  piece.measured.truncate(block - 1)
+  state.strips.put(key, piece)
+  sheet(design, index, piece)
 }
 
 // Gives back a strip that hasn't been begun.
@@ -367,9 +367,9 @@ fn release(worker: Worker, request: Request, id: Str, number: Int) -> Response {
   database.write(request, worker.caller, (state, tx) => {
     access.check_is_worker(tx)
     key = find(state, id, number).key
-    strip = strip_to_change(state, key)
-    if not access.is_master(tx) { access.check_is_weaver(tx, strip) }
-    if not strip.measured.is_empty() {
+    piece = piece_to_change(state, key)
+    if not access.is_master(tx) { access.check_is_weaver(tx, piece) }
+    if not piece.measured.is_empty() {
       fail error.conflict("That strip is begun, so the master has to set it aside.", code: "begun")
     }
 
@@ -384,8 +384,8 @@ fn set_aside(master: Master, request: Request, id: Str, number: Int) -> Response
   database.write(request, master, (state, tx) => {
     access.check_is_master(tx)
     key = find(state, id, number).key
-    strip = strip_to_change(state, key)
-    state.set_aside.put(key, state.set_aside_for(key) + [strip])
+    piece = piece_to_change(state, key)
+    state.set_aside.put(key, state.set_aside_for(key) + [piece])
     state.strips.remove(key)
     http.empty(204)
   })
@@ -404,54 +404,56 @@ fn bring_back(
 ) -> Response {
   database.write(request, master, (state, tx) => {
     access.check_is_master(tx)
-    swap_in_piece(edit state, id, number, chosen.piece)
+    bring_back_piece(edit state, id, number, chosen.piece)
     http.empty(204)
   })
 }
 
-spec fn pieces_at(state: State, key: StripKey) -> [Strip] { state.set_aside.row(key) else [] }
+spec fn pieces_at(state: State, key: StripKey) -> [Piece] { state.set_aside.row(key) else [] }
 
-spec fn in_cloth_at(state: State, key: StripKey) -> [Strip] {
-  if state.strips.row(key) is some(strip) { [strip] } else { [] }
+spec fn in_cloth_at(state: State, key: StripKey) -> [Piece] {
+  if state.strips.row(key) is some(piece) { [piece] } else { [] }
 }
 
 // Whether that strip has such a piece set aside, and isn't in a plan.
-spec fn may_bring_back(state: State, id: Str, number: Int, piece: Int) -> Bool {
+spec fn may_bring_back(state: State, id: Str, number: Int, piece_number: Int) -> Bool {
   design = state.orders.row(id)?.design else return false
   1 <= number <= design.strip_count()
-    and state.strips.row((id, number - 1))?.piece != piece
-    and pieces_at(state, (id, number - 1)).any(other => other.piece == piece)
+    and state.strips.row((id, number - 1))?.number != piece_number
+    and pieces_at(state, (id, number - 1)).any(other => other.number == piece_number)
     and state.plans.row(id) is none
 }
 
 // How many pieces with this one's number, weaver and lengths a strip has, in the cloth or set
 // aside.
-spec fn copies_at(state: State, key: StripKey, strip: Strip) -> Int {
+spec fn copies_at(state: State, key: StripKey, piece: Piece) -> Int {
   (pieces_at(state, key) + in_cloth_at(state, key)).count(other => {
-    other.piece == strip.piece and other.weaver == strip.weaver and other.measured == strip.measured
+    other.number == piece.number
+      and other.weaver == piece.weaver
+      and other.measured == piece.measured
   })
 }
 
-fn swap_in_piece(edit state: State, id: Str, number: Int, piece: PieceNumber) {
-  claim succeeds == may_bring_back(old state, id, number, piece)
+fn bring_back_piece(edit state: State, id: Str, number: Int, piece_number: PieceNumber) {
+  claim succeeds == may_bring_back(old state, id, number, piece_number)
 
   // Asking again can't undo it.
-  claim if succeeds { not may_bring_back(state, id, number, piece) }
+  claim if succeeds { not may_bring_back(state, id, number, piece_number) }
 
   // The piece with that number is the strip again, and whatever was there follows the other pieces.
   claim if succeeds {
     (key, was) = ((id, number - 1), pieces_at(old state, (id, number - 1)))
     any at, chosen in was {
-      chosen.piece == piece
-        and state.strips.row(key) == Strip { ..chosen, was_brought_back: true }
+      chosen.number == piece_number
+        and state.strips.row(key) == Piece { ..chosen, was_brought_back: true }
         and pieces_at(state, key) == was[..at] + was[at + 1..] + in_cloth_at(old state, key)
     }
   }
 
   // Nobody's work is lost, altered, doubled or moved to another strip.
   claim every key: StripKey {
-    every strip: Strip {
-      copies_at(state, key, strip) == copies_at(old state, key, strip)
+    every piece: Piece {
+      copies_at(state, key, piece) == copies_at(old state, key, piece)
     }
   }
 
@@ -461,20 +463,20 @@ fn swap_in_piece(edit state: State, id: Str, number: Int, piece: PieceNumber) {
   }
 
   Found { key, design, .. } = find(state, id, number)
-  if state.strips.get(key)?.piece == piece {
-    fail error.conflict("Piece {piece} is already in the cloth.", code: "in_cloth")
+  if state.strips.get(key)?.number == piece_number {
+    fail error.conflict("Piece {piece_number} is already in the cloth.", code: "in_cloth")
   }
 
   var pieces = state.set_aside_for(key)
-  position = pieces.find_where(other => other.piece == piece)
+  position = pieces.find_where(other => other.number == piece_number)
     else fail error.not_found("There's no such piece.")
   state.check_not_issued(id)
-  strip = pieces.remove(position).brought_back()
-  if strip.measured.size > design.rows.size {
+  piece = pieces.remove(position).brought_back()
+  if piece.measured.size > design.rows.size {
     panic("a piece fitted its design when it was set aside")
   }
 
   if state.strips.get(key) is some(displaced) { pieces.push(displaced) }
   state.set_aside.put(key, pieces)
-  state.strips.put(key, strip)
+  state.strips.put(key, piece)
 }

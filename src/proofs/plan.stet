@@ -1,14 +1,14 @@
 // Why the plan that's chosen, whether slid or level, is the one that the sewer should get.
 part of plan
 
-spec fn in_order(order: [Size], woven: [Strip]) -> [Strip] {
+spec fn in_order(order: [Size], woven: [Piece]) -> [Piece] {
   require every index in order { index < woven.size }
   claim result.size == order.size and every at, index in order { result[at] == woven[index] }
 
   order.map(index => woven[index])
 }
 
-spec fn costs_at_least(cloth: [Strip], bound: Int, tolerance: Int, stagger: Int) -> Bool {
+spec fn costs_at_least(cloth: [Piece], bound: Int, tolerance: Int, stagger: Int) -> Bool {
   every shifts: [Int] {
     if is_allowed(shifts, cloth.size, tolerance, stagger) {
       bound <= cost_in(cloth, shifts, tolerance)
@@ -16,16 +16,16 @@ spec fn costs_at_least(cloth: [Strip], bound: Int, tolerance: Int, stagger: Int)
   }
 }
 
-spec fn is_least_cost(cloth: [Strip], cost: Int, tolerance: Int, stagger: Int) -> Bool {
+spec fn is_least_cost(cloth: [Piece], cost: Int, tolerance: Int, stagger: Int) -> Bool {
   costs_at_least(cloth, cost, tolerance, stagger) and any shifts: [Int] {
     is_allowed(shifts, cloth.size, tolerance, stagger) and cost == cost_in(cloth, shifts, tolerance)
   }
 }
 
 proof fn cost_bounds_doubt(
-  cloth: [Strip],
+  cloth: [Piece],
   shifts: [Int],
-  rival: [Strip],
+  rival: [Piece],
   tolerance: Int,
   stagger: Stagger,
 ) {
@@ -47,9 +47,9 @@ proof fn cost_bounds_doubt(
 // If sliding the rival leaves as many doubtful seams as the level cloth has, any step is wasted. So
 // the level cloth keeps the `lead` that it has when both are level.
 proof fn level_keeps_lead(
-  cloth: [Strip],
+  cloth: [Piece],
   level: [Int],
-  rival: [Strip],
+  rival: [Piece],
   lead: Int,
   tolerance: Int,
   stagger: Stagger,
@@ -71,7 +71,7 @@ proof fn level_keeps_lead(
   }
 }
 
-proof fn level_stays_best(cloth: [Strip], level: [Int], tolerance: Int, stagger: Stagger) {
+proof fn level_stays_best(cloth: [Piece], level: [Int], tolerance: Int, stagger: Stagger) {
   require sliding.is_cloth(cloth) and is_allowed(level, cloth.size, tolerance, 0)
   require has_at_least(cloth, doubtful_in(cloth, level, tolerance), tolerance, stagger)
   claim is_best(level, cloth, tolerance, stagger)
@@ -79,7 +79,7 @@ proof fn level_stays_best(cloth: [Strip], level: [Int], tolerance: Int, stagger:
   level_keeps_lead(cloth, level, cloth, 0, tolerance, stagger)
 }
 
-proof fn level_stands(level: Plan, slid: Plan, woven: [Strip], tolerance: Int, stagger: Stagger) {
+proof fn level_stands(level: Plan, slid: Plan, woven: [Piece], tolerance: Int, stagger: Stagger) {
   require is_judged(level, woven, tolerance, 0) and is_judged(slid, woven, tolerance, stagger)
   require sliding.is_cloth(woven)
     and level.places.size == woven.size
@@ -105,7 +105,7 @@ proof fn level_stands(level: Plan, slid: Plan, woven: [Strip], tolerance: Int, s
   }
 }
 
-spec fn is_judged(plan: Plan, woven: [Strip], tolerance: Int, stagger: Int) -> Bool {
+spec fn is_judged(plan: Plan, woven: [Piece], tolerance: Int, stagger: Int) -> Bool {
   (every place in plan.places { 1 <= place.strip <= woven.size })
     and is_best(shifts_of(plan), cloth_of(plan, woven), tolerance, stagger)
     and plan.doubtful_seams() == doubtful_in(cloth_of(plan, woven), shifts_of(plan), tolerance)
@@ -114,7 +114,7 @@ spec fn is_judged(plan: Plan, woven: [Strip], tolerance: Int, stagger: Int) -> B
 spec fn is_laid_out(
   plan: Plan,
   order: [Size],
-  woven: [Strip],
+  woven: [Piece],
   tolerance: Int,
   stagger: Int,
 ) -> Bool {
@@ -123,7 +123,7 @@ spec fn is_laid_out(
     and every at, place in plan.places {
       place.strip == order[at] + 1
         and place.weaver == woven[order[at]].weaver
-        and place.piece == woven[order[at]].piece
+        and place.piece == woven[order[at]].number
     }
 }
 
@@ -131,7 +131,7 @@ proof fn beats_design(
   plan: Plan,
   order: Arrangement,
   designed: Arrangement,
-  woven: [Strip],
+  woven: [Piece],
   tolerance: Tolerance,
   stagger: Stagger,
 ) {
@@ -154,7 +154,7 @@ proof fn beats_design(
 spec fn is_cheaper(
   order: [Size],
   other: [Size],
-  woven: [Strip],
+  woven: [Piece],
   tolerance: Int,
   stagger: Int,
 ) -> Bool {
@@ -169,7 +169,7 @@ spec fn is_cheaper(
   }
 }
 
-proof fn marks_are_counted(judged: [Seam], cloth: [Strip], shifts: [Int], tolerance: Int) {
+proof fn marks_are_counted(judged: [Seam], cloth: [Piece], shifts: [Int], tolerance: Int) {
   require judged.size == cloth.size - 1 and shifts.size == cloth.size
   require every at, seam in judged {
     (seam.fit.verdict is :approved) == seams.lines_up(

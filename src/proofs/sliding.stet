@@ -3,7 +3,7 @@ part of sliding
 
 // No allowed step from `left` across the seam `at` leads to a cost below `bound`.
 spec fn bounds_next(
-  cloth: [Strip],
+  cloth: [Piece],
   at: Int,
   left: Int,
   onward: [Int],
@@ -19,7 +19,7 @@ spec fn bounds_next(
 
 spec fn is_table(
   least: [List<Int>],
-  cloth: [Strip],
+  cloth: [Piece],
   tolerance: Int,
   stagger: Int,
   from: Int,
@@ -35,14 +35,14 @@ spec fn is_table(
 }
 
 // The least that the cloth could cost, once it has these shifts through the place `at`.
-spec fn outlook(least: [List<Int>], cloth: [Strip], shifts: [Int], tolerance: Int, at: Int) -> Int {
+spec fn outlook(least: [List<Int>], cloth: [Piece], shifts: [Int], tolerance: Int, at: Int) -> Int {
   cost_through(cloth, shifts, tolerance, at) + least[at][shifts[at]]
 }
 
 // Any smaller shift on the right of the seam `at` would cost more than the table says.
 spec fn is_smallest(
   least: [List<Int>],
-  cloth: [Strip],
+  cloth: [Piece],
   tolerance: Int,
   at: Int,
   left: Int,
@@ -56,7 +56,7 @@ spec fn is_smallest(
 }
 
 // Each shift after the first is the smallest that costs just what the table says.
-spec fn follows(least: [List<Int>], cloth: [Strip], shifts: [Int], tolerance: Int) -> Bool {
+spec fn follows(least: [List<Int>], cloth: [Piece], shifts: [Int], tolerance: Int) -> Bool {
   every at in 0..shifts.size - 1 {
     (left, right) = (shifts[at], shifts[at + 1])
     least[at][left] == cost_at(cloth, at, right - left, tolerance) + least[at + 1][right]
@@ -66,7 +66,7 @@ spec fn follows(least: [List<Int>], cloth: [Strip], shifts: [Int], tolerance: In
 
 proof fn outlook_is_a_bound(
   least: [List<Int>],
-  cloth: [Strip],
+  cloth: [Piece],
   shifts: [Int],
   tolerance: Int,
   stagger: Int,
@@ -84,7 +84,7 @@ proof fn outlook_is_a_bound(
 
 proof fn outlook_holds(
   least: [List<Int>],
-  cloth: [Strip],
+  cloth: [Piece],
   shifts: [Int],
   tolerance: Int,
   stagger: Int,
@@ -101,7 +101,7 @@ proof fn outlook_holds(
 }
 
 proof fn same_start_costs_the_same(
-  cloth: [Strip],
+  cloth: [Piece],
   shifts: [Int],
   other: [Int],
   tolerance: Int,
@@ -114,7 +114,7 @@ proof fn same_start_costs_the_same(
 
 proof fn follower_wins_tie(
   least: [List<Int>],
-  cloth: [Strip],
+  cloth: [Piece],
   shifts: [Int],
   other: [Int],
   tolerance: Int,
@@ -135,7 +135,7 @@ proof fn follower_wins_tie(
 
 proof fn follower_wins(
   least: [List<Int>],
-  cloth: [Strip],
+  cloth: [Piece],
   shifts: [Int],
   other: [Int],
   tolerance: Int,
@@ -162,7 +162,7 @@ proof fn follower_wins(
   }
 }
 
-pub proof fn no_steps_is_level(cloth: [Strip], shifts: [Int], level: [Int], tolerance: Int) {
+pub proof fn no_steps_is_level(cloth: [Piece], shifts: [Int], level: [Int], tolerance: Int) {
   require cloth.size >= 1
     and shifts.size == cloth.size
     and is_allowed(level, cloth.size, tolerance, 0)

@@ -36,11 +36,11 @@ fn Stage.act(self, person: Person, slot: Slot, action: Action) -> Reply {
   (order, strip) = (@order(slot.cloth), @strip(slot))
   match action {
     :claim_strip => client.post("{strip}/claim", "")
-    :report(piece, block, length) => report(client, strip, block, length, piece)
-    :take_back(piece, block) => take_back(client, strip, block, piece)
+    :report(named, block, length) => report(client, strip, block, length, named)
+    :take_back(named, block) => take_back(client, strip, block, named)
     :release => client.delete("{strip}/claim")
     :set_aside => client.post("{strip}/set-aside", "")
-    :bring_back(piece) => bring_back(client, strip, piece)
+    :bring_back(named) => bring_back(client, strip, named)
     :set_stagger(stagger) => set_stagger(client, order, stagger)
     :set_closed(closed) => set_closed(client, order, closed)
     :issue => client.post("{order}/plan", "")

@@ -49,20 +49,20 @@ test "a report's piece is a whole number from 1 up, and is checked last but for 
       expect ama.put("{second}/blocks/1?piece={wrong}", `{"measured_mm":100}`).status() == 400
     }
 
-    expect report(ama, second, 1, 0, piece: 2).status() == 400
-    expect report(ama, second, 3, 100, piece: 2).status() == 404
-    expect report(kofi, second, 1, 100, piece: 2).text_at("error") == "not_your_strip"
-    expect is_conflict(report(ama, second, 2, 100, piece: 2), "wrong_piece")
-    expect is_conflict(report(ama, second, 2, 100, piece: 1), "block_skipped")
+    expect report(ama, second, 1, 0, piece_number: 2).status() == 400
+    expect report(ama, second, 3, 100, piece_number: 2).status() == 404
+    expect report(kofi, second, 1, 100, piece_number: 2).text_at("error") == "not_your_strip"
+    expect is_conflict(report(ama, second, 2, 100, piece_number: 2), "wrong_piece")
+    expect is_conflict(report(ama, second, 2, 100, piece_number: 1), "block_skipped")
     for block in 1..=2 {
-      expect report(ama, second, block, 100, piece: 1).status() == 200
+      expect report(ama, second, block, 100, piece_number: 1).status() == 200
     }
 
     expect master.post("{order}/plan", "").status() == 201
-    expect is_conflict(report(ama, second, 1, 100, piece: 2), "plan_issued")
+    expect is_conflict(report(ama, second, 1, 100, piece_number: 2), "plan_issued")
     expect master.delete("{order}/plan").status() == 204
     set_aside(master, second)
-    expect is_conflict(report(ama, second, 1, 100, piece: 2), "unclaimed")
+    expect is_conflict(report(ama, second, 1, 100, piece_number: 2), "unclaimed")
   })
 }
 

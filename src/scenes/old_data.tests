@@ -10,7 +10,7 @@ import ../plan { Seam }
 import ../samples { design_of }
 import ../seams { Fit }
 import ../state { Order, StripKey }
-import ../strip { Weaver }
+import ../piece { Weaver }
 
 data Strip { weaver: Weaver, measured: List<Length> = [] }
 data Place { strip: Int, weaver: Weaver }

@@ -2,7 +2,7 @@
 import server/scenarios { Reply, TestClient, kill, power_loss, start }
 import ./steps {
   admit, bring_back, enter, expect_woven, hire, is_conflict, join, log_in, new_stole, numbers_in,
-  numbers_set_aside, path_of, pieces_of, race, report, set_aside, set_closed, set_stagger,
+  numbers_set_aside, path_of, race, report, set_aside, set_aside_in, set_closed, set_stagger,
   shifts_in, Stole, take_back, weave, with_server, woven_stole,
 }
 
@@ -60,10 +60,10 @@ test "pieces that look alike are told apart by their lengths and their lasting n
     expect listed.json_at("set_aside.0.measured_mm") == "[108,92]"
     expect listed.json_at("set_aside.1.measured_mm") == "[104,96]"
 
-    for (piece, worst_offset) in [(2, 4), (1, 8)] {
-      expect bring_back(master, second, piece).status() == 204
+    for (number, worst_offset) in [(2, 4), (1, 8)] {
+      expect bring_back(master, second, number).status() == 204
       draft = master.get("{order}/plan")
-      expect numbers_in(draft, "places") == [1, piece]
+      expect numbers_in(draft, "places") == [1, number]
       expect draft.int_at("seams.0.fit.worst_offset_mm") == worst_offset
     }
 
@@ -84,7 +84,7 @@ test "a piece that's brought back leaves the list, and the draft is as it was" {
 
     expect bring_back(master, second, 1).status() == 204
     expect_woven(master, second, "ama", [105, 100])
-    expect pieces_of(master, order) == []
+    expect set_aside_in(master, order) == []
     expect master.get("{order}/plan").body == draft.body
     expect is_conflict(bring_back(master, second, 1), "in_cloth")
   })
@@ -96,7 +96,7 @@ test "the earlier of two pieces comes back, outlasts a kill, and can be slid" {
     expect bring_back(master, second, 1).status() == 204
     for _ in 0..2 {
       expect_woven(master, second, "ama", [105, 100])
-      expect pieces_of(master, order) == [(2, "kofi", 8)]
+      expect set_aside_in(master, order) == [(2, "kofi", 8)]
       kill()
       start([])
     }
@@ -113,7 +113,7 @@ test "the later of two pieces comes back" {
     Stole { master, order, second, .. } = twice_set_aside()
     expect bring_back(master, second, 2).status() == 204
     expect_woven(master, second, "kofi", [108, 100])
-    expect pieces_of(master, order) == [(2, "ama", 5)]
+    expect set_aside_in(master, order) == [(2, "ama", 5)]
     expect seam_of(master, order) == ("doubtful", 8)
   })
 }
@@ -132,7 +132,7 @@ test "only a master brings a piece back, and it's counted among its own strip's"
       expect master.post("{second}/bring-back", empty).status() == 400
     }
 
-    for piece in [2, Int.max_value()] { expect bring_back(master, second, piece).status() == 404 }
+    for number in [2, Int.max_value()] { expect bring_back(master, second, number).status() == 404 }
     for unknown in ["{order}/strips/0", "{order}/strips/3", "/orders/nothing/strips/2"] {
       expect bring_back(master, unknown, 1).status() == 404
     }
@@ -141,7 +141,7 @@ test "only a master brings a piece back, and it's counted among its own strip's"
     expect bring_back(master, second, 1).status() == 204
     expect_woven(master, second, "ama", [105, 100])
     expect master.get("{order}/strips/1").text_at("strip.status") == "unclaimed"
-    expect pieces_of(master, order) == [(1, "ama", 0)]
+    expect set_aside_in(master, order) == [(1, "ama", 0)]
   })
 }
 
@@ -151,7 +151,7 @@ test "a displaced piece is set aside, and comes back in turn, but not by a repea
     expect bring_back(master, second, 1).status() == 204
     for _ in 0..2 {
       expect_woven(master, second, "ama", [105, 100])
-      expect pieces_of(master, order) == [(2, "kofi", 8)]
+      expect set_aside_in(master, order) == [(2, "kofi", 8)]
       expect numbers_set_aside(master, order) == [2]
       expect is_conflict(bring_back(master, second, 1), "in_cloth")
     }
@@ -159,7 +159,7 @@ test "a displaced piece is set aside, and comes back in turn, but not by a repea
     expect bring_back(master, second, 3).status() == 404
     expect bring_back(master, second, 2).status() == 204
     expect_woven(master, second, "kofi", [108, 100])
-    expect pieces_of(master, order) == [(2, "ama", 5)]
+    expect set_aside_in(master, order) == [(2, "ama", 5)]
   })
 }
 
@@ -171,7 +171,7 @@ test "no piece comes back until an issued plan is withdrawn" {
     expect is_conflict(bring_back(master, second, 2), "in_cloth")
     expect bring_back(master, second, 3).status() == 404
     expect master.get("{order}/plan").body == issued.body
-    expect pieces_of(master, order) == [(2, "ama", 5)]
+    expect set_aside_in(master, order) == [(2, "ama", 5)]
 
     expect master.delete("{order}/plan").status() == 204
     expect bring_back(master, second, 1).status() == 204
@@ -188,13 +188,13 @@ test "an unfinished piece displaces a claim, and its weaver carries on" {
     if each(false, true) { expect admit(master, ama, []).status() == 200 }
 
     expect bring_back(master, strip, 1).status() == 204
-    expect pieces_of(master, order) == [(1, "kofi", 0)]
+    expect set_aside_in(master, order) == [(1, "kofi", 0)]
 
     sheet = ama.get(strip)
     expect sheet.text_at("strip.status") == "weaving" and sheet.text_at("strip.weaver") == "ama"
     expect sheet.int_at("blocks.1.target_mm") == 93
     expect report(kofi, strip, 2, 93).status() == 403
-    finished = report(ama, strip, 2, 93, piece: 1)
+    finished = report(ama, strip, 2, 93, piece_number: 1)
     expect finished.text_at("strip.status") == "woven" and finished.int_at("strip.drift_mm") == 0
   })
 }
@@ -218,11 +218,11 @@ test "a dismissed weaver who's let in again finishes her piece, even in a closed
     expect set_closed(master, order, true).status() == 204
     expect master.delete(path_of(ama)).status() == 204
     expect bring_back(master, second, 1).status() == 204
-    expect report(ama, second, 2, 93, piece: 1).status() == 403
+    expect report(ama, second, 2, 93, piece_number: 1).status() == 403
 
     expect admit(master, ama, []).status() == 200
     expect is_conflict(report(ama, second, 2, 93), "wrong_piece")
-    finished = report(ama, second, 2, 93, piece: 1)
+    finished = report(ama, second, 2, 93, piece_number: 1)
     expect finished.text_at("strip.status") == "woven" and finished.int_at("strip.drift_mm") == 0
   })
 }
@@ -237,16 +237,16 @@ test "a report on a second try doesn't land on the first, once that's brought ba
     kill()
     start([])
 
-    for piece in [none, some(2)] {
-      refusal = report(ama, second, 2, 99, piece)
+    for number in [none, some(2)] {
+      refusal = report(ama, second, 2, 99, number)
       expect is_conflict(refusal, "wrong_piece")
       expect refusal.text_at("message").starts_with("Piece 1 is in the cloth.")
     }
 
-    expect report(ama, second, 2, 99, piece: 0).status() == 400
+    expect report(ama, second, 2, 99, piece_number: 0).status() == 400
     expect_woven(master, second, "ama", [100, 106])
     expect seam_of(master, order) == ("doubtful", 6)
-    expect report(ama, second, 2, 102, piece: 1).status() == 200
+    expect report(ama, second, 2, 102, piece_number: 1).status() == 200
     expect seam_of(master, order) == ("approved", 2)
   })
 }
@@ -261,7 +261,7 @@ test "a piece that's brought back has to be named, even if it's the strip's only
     expect is_conflict(report(ama, second, 1, 100), "wrong_piece")
     expect is_conflict(take_back(ama, second, 1), "wrong_piece")
     expect report(kofi, second, 1, 100).status() == 403
-    finished = report(ama, second, 2, 93, piece: 1)
+    finished = report(ama, second, 2, 93, piece_number: 1)
     expect finished.text_at("strip.status") == "woven" and finished.int_at("strip.drift_mm") == 0
   })
 }
@@ -271,7 +271,7 @@ test "a piece that's brought back, emptied and released is gone, and its number 
     Stole { master, ama, kofi, order, second } = new_stole()
     for length in [105, 103] { set_aside(master, weave(ama, order, 2, [length])) }
     expect bring_back(master, second, 2).status() == 204
-    expect take_back(ama, second, 1, piece: 2).status() == 200
+    expect take_back(ama, second, 1, piece_number: 2).status() == 200
     expect ama.delete("{second}/claim").status() == 204
 
     listed = master.get("{order}/strips")
@@ -301,7 +301,8 @@ test "a report that races with bringing a piece back is either refused or kept o
 
     expect brought.status() == 204 and reported.status() is 200 | 403
     expect_woven(master, second, "ama", [105, 100])
-    expect pieces_of(master, order) == [(2, "kofi", if reported.status() == 200 { 9 } else { 8 })]
+    expect set_aside_in(master, order)
+      == [(2, "kofi", if reported.status() == 200 { 9 } else { 8 })]
   })
 }
 
@@ -310,9 +311,9 @@ test "a report that races with bringing back its weaver's first try never lands 
     Stole { master, ama, order, second, .. } = woven_stole([100, 106])
     set_aside(master, second)
     _ = weave(ama, order, 2, [101])
-    piece = each(none, some(2))
+    number = each(none, some(2))
     (brought, reported) =
-      race(() => bring_back(master, second, 1), () => report(ama, second, 2, 99, piece))
+      race(() => bring_back(master, second, 1), () => report(ama, second, 2, 99, number))
 
     expect brought.status() == 204
     expect reported.status() == 200 or is_conflict(reported, "wrong_piece")
@@ -347,9 +348,9 @@ test "whatever fails, both pieces are kept, and a retry with its key doesn't swa
 
     is_back = master.get(second).text_at("strip.weaver") == "ama"
     if reply.end is :status(204) { expect is_back }
-    expect pieces_of(master, order) == [if is_back { (2, "kofi", 8) } else { (2, "ama", 5) }]
+    expect set_aside_in(master, order) == [if is_back { (2, "kofi", 8) } else { (2, "ama", 5) }]
     expect bring_back(keyed, second, 1).status() == 204
     expect_woven(master, second, "ama", [105, 100])
-    expect pieces_of(master, order) == [(2, "kofi", 8)]
+    expect set_aside_in(master, order) == [(2, "kofi", 8)]
   })
 }

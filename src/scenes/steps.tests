@@ -89,8 +89,8 @@ pub fn set_closed(master: TestClient, order: Str, closed: Bool) -> Reply {
   master.put("{order}/closed", json.object().put("closed", closed).finish())
 }
 
-fn block_path(strip: Str, block: Int, piece: Int?) -> Text {
-  named = piece else return "{strip}/blocks/{block}"
+fn block_path(strip: Str, block: Int, piece_number: Int?) -> Text {
+  named = piece_number else return "{strip}/blocks/{block}"
   "{strip}/blocks/{block}?piece={named}"
 }
 
@@ -99,13 +99,16 @@ pub fn report(
   strip: Str,
   block: Int,
   length: Int,
-  piece: Int? = none,
+  piece_number: Int? = none,
 ) -> Reply {
-  weaver.put(block_path(strip, block, piece), json.object().put("measured_mm", length).finish())
+  weaver.put(
+    block_path(strip, block, piece_number),
+    json.object().put("measured_mm", length).finish(),
+  )
 }
 
-pub fn take_back(weaver: TestClient, strip: Str, block: Int, piece: Int? = none) -> Reply {
-  weaver.delete(block_path(strip, block, piece))
+pub fn take_back(weaver: TestClient, strip: Str, block: Int, piece_number: Int? = none) -> Reply {
+  weaver.delete(block_path(strip, block, piece_number))
 }
 
 // Claims a strip, reports these lengths, and returns the strip's path.
@@ -120,8 +123,8 @@ pub fn set_aside(master: TestClient, strip: Str) {
   expect master.post("{strip}/set-aside", "").status() == 204
 }
 
-pub fn bring_back(master: TestClient, strip: Str, piece: Int) -> Reply {
-  master.post("{strip}/bring-back", json.object().put("piece", piece).finish())
+pub fn bring_back(master: TestClient, strip: Str, piece_number: Int) -> Reply {
+  master.post("{strip}/bring-back", json.object().put("piece", piece_number).finish())
 }
 
 // An order of two strips whose patterns Ama and Kofi both know.
@@ -154,7 +157,7 @@ pub fn expect_woven(viewer: TestClient, strip: Str, weaver: Str, lengths: [Int])
 }
 
 // Each set-aside piece's strip, weaver and drift.
-pub fn pieces_of(viewer: TestClient, order: Str) -> List<(Int, Text, Int)> {
+pub fn set_aside_in(viewer: TestClient, order: Str) -> List<(Int, Text, Int)> {
   json.decode<model.Listing>(viewer.get("{order}/strips").body).set_aside
     .map(piece => (piece.number, piece.weaver else "nobody", piece.drift_mm))
 }

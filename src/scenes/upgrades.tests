@@ -5,7 +5,7 @@ import ../seams { Fit, Mismatch }
 import ./old_data { OldStole }
 import ./steps {
   add_master, bring_back, expect_not_to_outrank, expect_woven, five_out, log_in, numbers_in,
-  numbers_set_aside, path_of, pieces_of, report, set_stagger, shifts_in,
+  numbers_set_aside, path_of, report, set_aside_in, set_stagger, shifts_in,
 }
 
 with scenarios
@@ -56,7 +56,7 @@ test "a piece that an earlier version set aside can be brought back" {
     master = log_in("nana")
     expect bring_back(master, second, 1).status() == 204
     expect_woven(master, second, "ama", [105, 100])
-    expect pieces_of(master, order) == []
+    expect set_aside_in(master, order) == []
     draft = master.get("{order}/plan")
     expect draft.json_at("seams.0.fit") == five_out and draft.json_at("reweave") == "[2]"
   })
@@ -76,7 +76,7 @@ test "whatever fails, an earlier version's pieces are numbered, even in an issue
     // A simulation resumes tasks late, so a first start may return before the server listens.
     expect becomes_true(1m, () => anonymous().get("/healthz").end is :status(200))
     (master, ama) = (log_in("nana"), log_in("ama"))
-    expect pieces_of(master, order) == [(2, "ama", 5), (2, "kofi", 8)]
+    expect set_aside_in(master, order) == [(2, "ama", 5), (2, "kofi", 8)]
     expect master.get(order).json_at("closed") == "false"
     expect numbers_set_aside(master, order) == [1, 2]
     issued = master.get("{order}/plan")
