@@ -3,7 +3,7 @@
 // What must never happen, and what stops it:
 // - The master's design is altered. `State.rules` refuses that.
 // - A weaver is given a target outside the master's range, or one that adds to the drift. The
-//   claims on `targets.remaining` and `weaving.sheet` rule that out.
+//   claims on `targets.remaining` and `sheets.sheet` rule that out.
 // - A strip is credited to someone who didn't weave it, freed by another weaver, or claimed by
 //   someone who doesn't know its patterns. `State.rules` refuses that.
 // - A dismissed weaver changes a strip that's still in their name. `State.rules` refuses that too.
@@ -12,7 +12,7 @@
 // - A piece's number changes, or a plan names the wrong piece. `State.rules` refuses that, and the
 //   claims on `plan.make` rule out the second.
 // - A measurement is saved differently from how it was reported. The claims on
-//   `weaving.report_block` rule that out.
+//   `measuring.report_block` rule that out.
 // - A piece that was brought back is changed by a request that doesn't name it. The claims on
 //   `report_block` and `take_back_block` rule that out, and `State.rules` keeps such a piece
 //   marked.
@@ -53,7 +53,10 @@ import ./orders
 import ./people
 import ./sewing
 import ./state { database, number_old_pieces }
-import ./weaving
+import ./weaving/claiming
+import ./weaving/measuring
+import ./weaving/setting_aside
+import ./weaving/sheets
 
 claim before members.set_role(_, _, role, _, _) { role < access.master_role }
 
@@ -61,7 +64,10 @@ fn add_routes(edit router: http.Router<Text>) {
   accounts.add_routes(edit router)
   people.add_routes(edit router)
   orders.add_routes(edit router)
-  weaving.add_routes(edit router)
+  sheets.add_routes(edit router)
+  claiming.add_routes(edit router)
+  setting_aside.add_routes(edit router)
+  measuring.add_routes(edit router)
   sewing.add_routes(edit router)
   router.health("/healthz", () => true)
 }
