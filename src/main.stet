@@ -12,9 +12,9 @@
 // - A piece's number changes, or a plan names the wrong piece. `State.rules` refuses that, and the
 //   claims on `plan.make` rule out the second.
 // - A measurement is saved differently from how it was reported. The claims on
-//   `measuring.report_block` rule that out.
+//   `measuring.change_block` rule that out.
 // - A piece that was brought back is changed by a request that doesn't name it. The claims on
-//   `report_block` and `take_back_block` rule that out, and `State.rules` keeps such a piece
+//   `change_block` rule that out, and `State.rules` keeps such a piece
 //   marked.
 // - A measurement is lost, other than by its weaver's correcting it or taking it back.
 //   `State.rules` refuses that.

@@ -38,3 +38,10 @@ pub fn Piece.report(edit self, block: Size, length: Length) -> Bool {
   if block == @measured.size { @measured.push(length) } else { @measured[block] = length }
   true
 }
+
+// Removes the last measurement. Returns false if that isn't this block's.
+pub fn Piece.take_back(edit self, block: Size) -> Bool {
+  if block != @measured.size - 1 { return false }
+  @measured.truncate(block)
+  true
+}
