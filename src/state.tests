@@ -120,13 +120,19 @@ test "a weaver claims only what they know" {
   expect breaks(rule, entered(), "ama", state => state.strips.put(missing, piece_by("ama", [])))
 }
 
-test "a strip is the work of one weaver" {
-  rule = "a strip is the work of one weaver"
+test "a piece is the work of one weaver" {
+  rule = "a piece is the work of one weaver"
   (longer, taken) = (piece_by("ama", [100, 99]), piece_by("kofi", [100]))
   expect allows(begun(), "ama", state => state.strips.put(first_strip, longer))
   expect breaks(rule, begun(), each("kofi", "nana"), state => state.strips.put(first_strip, longer))
   expect breaks(rule, begun(), each("kofi", "ama"), state => state.strips.put(first_strip, taken))
-  expect breaks(rule, entered(), "ama", state => state.strips.put(first_strip, taken))
+}
+
+test "a strip is claimed under its weaver's own id" {
+  rule = "a strip is claimed in its weaver's own name"
+  expect breaks(rule, entered(), "ama", state => state.strips.put(first_strip, piece_by("kofi", [
+    100,
+  ])))
 }
 
 test "a strip is claimed in its weaver's own name" {
@@ -174,13 +180,16 @@ test "woven work stays on record" {
   expect allows(begun(), "nana", state => set_aside(edit state, [amas_piece]))
   expect breaks(rule, begun(), "nana", state => set_aside(edit state, [piece_by("kofi", [100])]))
 
-  var restarted = entered()
-  restarted.set_aside.put(first_strip, [amas_piece])
-  expect breaks(rule, restarted, "nana", state => state.set_aside.remove(first_strip))
-
   // Two pieces that look alike are both on record.
   expect breaks(rule, begun_again(), "nana", state => state.strips.remove(first_strip))
   expect allows(begun_again(), "nana", state => set_aside(edit state, [amas_piece, amas_piece]))
+}
+
+test "a piece leaves the record only to come back" {
+  rule = "a piece leaves the record only to come back"
+  var restarted = entered()
+  restarted.set_aside.put(first_strip, [amas_piece])
+  expect breaks(rule, restarted, "nana", state => state.set_aside.remove(first_strip))
 }
 
 test "only its weaver takes a measurement back, and only the last, and not from a plan" {
@@ -191,14 +200,14 @@ test "only its weaver takes a measurement back, and only the last, and not from 
   expect allows(begun(), "ama", state => state.strips.put(first_strip, piece_by("ama", [])))
   other = each("kofi", "nana")
   expect breaks(
-    "a strip is the work of one weaver",
+    "a piece is the work of one weaver",
     before,
     other,
     state => state.strips.put(first_strip, shorter),
   )
   wrong = piece_by("ama", each([], [102]))
   expect breaks(
-    "woven work stays on record",
+    "a piece gets shorter only by its last measurement",
     before,
     "ama",
     state => state.strips.put(first_strip, wrong),
@@ -208,8 +217,8 @@ test "only its weaver takes a measurement back, and only the last, and not from 
   })
 }
 
-test "a set-aside piece is the strip that was there" {
-  rule = "a set-aside piece is the strip that was there"
+test "a set-aside piece is the one that was there" {
+  rule = "a set-aside piece is the one that was there"
   before = each(entered(), begun())
   expect breaks(rule, before, "nana", state => state.set_aside.put(first_strip, [amas_piece]))
 
@@ -255,8 +264,10 @@ test "only the master brings a piece back" {
   )
 }
 
-test "a piece comes back just as it was, and at its own number" {
-  rule = "a weaver claims only what they know"
+const comes_back_unaltered = "a piece comes back unaltered, and no other is lost"
+
+test "a piece comes back as the same strip, with just the weaver, lengths and number that it had" {
+  rule = comes_back_unaltered
   rest: List<Piece> = [amas_piece, yaws_piece]
   expect allows(shelved(), "nana", state => bring_back(edit state, kofis_piece, rest))
   for altered in [
@@ -276,7 +287,7 @@ test "a piece comes back just as it was, and at its own number" {
 }
 
 test "a piece that comes back leaves the record, and the others stay as they were" {
-  rule = "a weaver claims only what they know"
+  rule = comes_back_unaltered
   wrong: List<Piece> = each(
     [amas_piece, kofis_piece, yaws_piece],
     [amas_piece, kofis_piece],
@@ -288,8 +299,8 @@ test "a piece that comes back leaves the record, and the others stay as they wer
   expect breaks(rule, shelved(), "nana", state => bring_back(edit state, kofis_piece, wrong))
 }
 
-test "the strip that a piece displaces goes on record, just as it was" {
-  rule = "a strip is the work of one weaver"
+test "a piece that's displaced goes on record, just as it was" {
+  rule = comes_back_unaltered
   displaced = piece_by(each("ama", "kofi"), each([], [101, 99]), 4)
   before = shelved(displaced)
   rest: List<Piece> = [amas_piece, yaws_piece]
@@ -299,11 +310,14 @@ test "the strip that a piece displaces goes on record, just as it was" {
   }
 }
 
+const keeps_labels = "a piece keeps its number and its mark"
+
 test "a piece gets the next number, and keeps it" {
-  rule = "a piece gets the next number, and keeps it"
+  starts_anew = "a claim starts a piece with the next number"
   var restarted = entered()
   restarted.set_aside.put(first_strip, [piece_by("ama", [100], 4), piece_by("kofi", [], 2)])
-  (before, right) = each((entered(), 1), (restarted, 5), (begun(), 1))
+  (before, right, rule) =
+    each((entered(), 1, starts_anew), (restarted, 5, starts_anew), (begun(), 1, keeps_labels))
   for number in 1..=6 {
     piece = piece_by("ama", [100], number)
     expect broken_rule(before, "ama", state => state.strips.put(first_strip, piece))
@@ -312,19 +326,20 @@ test "a piece gets the next number, and keeps it" {
 }
 
 test "a piece is marked just if it was brought back" {
-  rule = "a piece is marked just if it was brought back"
   marked = amas_piece.brought_back()
   expect breaks(
-    rule,
-    each(entered(), begun()),
+    comes_back_unaltered,
+    entered(),
     "ama",
     state => state.strips.put(first_strip, marked),
   )
+  expect breaks(keeps_labels, begun(), "ama", state => state.strips.put(first_strip, marked))
 
   var before = entered()
   before.strips.put(first_strip, marked)
-  expect breaks(rule, before, "ama", state => state.strips.put(first_strip, amas_piece))
+  expect breaks(keeps_labels, before, "ama", state => state.strips.put(first_strip, amas_piece))
 
+  // Without its mark, it's taken for a claim.
   expect breaks("a weaver claims only what they know", shelved(), "nana", state => {
     state.strips.put(first_strip, kofis_piece)
     state.set_aside.put(first_strip, [amas_piece, yaws_piece])
