@@ -8,7 +8,7 @@ limits src/main.stet
   may edit ($DATA or data) including $MORE_DATA
   // Every change is covered by the proofs of `State.rules`.
   nobody may use saved_state.Tx.skip_proof
-  // The one exception is made as the server starts, and no route can make it.
+  // Only the server's start may renumber pieces. No route can.
   only src/main may use src/state.number_old_pieces
   // The routes in every other module have to ask for a role.
   only src/accounts may use http.Anyone.admit

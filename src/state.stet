@@ -8,7 +8,7 @@ import server/saved_state { Tx }
 import server/store
 import ./access
 import ./design { can_weave, Design, Pattern, Stagger }
-import ./plan { Plan }
+import ./plan { Place, Plan }
 import ./piece { Piece, PieceNumber }
 
 pub type Title = Text
@@ -35,7 +35,7 @@ pub type State {
   pub staggers: store.Table<Text, Stagger> = store.Table(),           // by order, once set
   pub closed: store.Table<Text, Bool> = store.Table(),                // by order, once set
 
-  // Only `number_pieces` adds to this, and the rules let that change through.
+  // Only `number_pieces` adds to this, and that change has `numbering_rules` in place of the rest.
   repairs: Int = 0,
 }
 
@@ -85,7 +85,7 @@ pub State is saved_state.Stored {
 
   // The rules read roles and skills for themselves, so a slip in a route's helper fails a proof.
   fn rules(before: State, after: State, edit tx: Tx) {
-    if after.repairs > before.repairs { return }
+    if after.repairs > before.repairs { return numbering_rules(before, after, edit tx) }
 
     people_rules(before, after, edit tx)
     order_rules(before, after, edit tx)

@@ -3,7 +3,7 @@
 import tasks
 import server/members
 import ./design { Length, max_blocks, max_strips }
-import ./plan { Place, Seam }
+import ./plan { Seam }
 import ./seams
 import ./samples { design_of }
 import ./piece { Weaver }
@@ -55,13 +55,18 @@ fn begun() -> State {
 }
 
 // Returns the first rule that a caller would break by giving a role, to themselves or to another.
-fn rule_broken_by_giving(role: Int, caller_role: Int, is_own: Bool = false) -> Text? {
+fn rule_broken_by_giving(
+  role: Int,
+  caller_role: Int,
+  is_own: Bool = false,
+  after: State = State {},
+) -> Text? {
   var joining = saved_state.fake_tx("", Moment.epoch())
   id = members.add_account(edit joining, "esi", members.no_password(), database).id
   var tx = saved_state.fake_tx(if is_own { id } else { "another" }, Moment.epoch(), caller_role)
   tx.members = joining.members
   members.set_role(edit tx, id, role, members.allowed_by_app(), database)
-  saved_state.run_rules(State {}, State {}, edit tx)
+  saved_state.run_rules(State {}, after, edit tx)
   tx.broken_rule.map(broken => "{broken.text()}")
 }
 
@@ -358,6 +363,7 @@ test "numbering a strip's old pieces changes their numbers, and nothing else" (
   }
 
   state.set_aside.put(first_strip, lengths.map(length => piece_by("yaw", [length])))
+  expect allows(state, "", after => after.number_pieces(first_strip))
   state.number_pieces(first_strip)
   expect state.set_aside_for(first_strip)
     == List.filled_by(lengths.size, at => piece_by("yaw", [lengths[at]], at + 1))
@@ -368,6 +374,67 @@ test "numbering a strip's old pieces changes their numbers, and nothing else" (
   }
 
   expect state.plans.get("cloth") == if is_claimed { some(plan_of(state, [3, 2, 1])) } else { none }
+}
+
+type Extra =
+  | skills
+  | order
+  | stagger
+  | closed
+  | piece_weaver
+  | piece_length
+  | piece_mark
+  | piece_lost
+  | piece_added
+  | record_length
+  | record_reversed
+  | record_shorter
+  | record_longer
+  | record_lost
+  | place_shift
+  | place_strip
+  | place_lost
+  | seam
+  | plan_lost
+
+test "numbering old pieces is refused if it changes anything but their numbers" {
+  rule = "numbering old pieces changes nothing but their numbers"
+  var before = woven()
+  before.plans.put("cloth", plan_of(before, [1, 2, 3]))
+  before.set_aside.put(first_strip, [amas_piece, piece_by("kofi", [102])])
+  extra = each(Extra.all)
+  expect breaks(rule, before, each("", "nana"), state => {
+    state.number_pieces(first_strip)
+    edit piece = state.strips.get_to_edit(first_strip) else panic("it's claimed")
+    edit record = state.set_aside.get_to_edit(first_strip) else panic("it has a record")
+    edit made = state.plans.get_to_edit("cloth") else panic("it's issued")
+    match extra {
+      :skills => state.skills.put("ama", Skills { patterns: [] })
+      :order => state.orders.put("stole", order_of(["a"]))
+      :stagger => state.staggers.put("cloth", 5)
+      :closed => state.closed.put("cloth", true)
+      :piece_weaver => piece.weaver.name = "kofi"
+      :piece_length => piece.measured[0] = 101
+      :piece_mark => piece.was_brought_back = true
+      :piece_lost => state.strips.remove(first_strip)
+      :piece_added => state.strips.put(("cloth", 3), amas_piece)
+      :record_length => record[1].measured[0] = 101
+      :record_reversed => record.reverse()
+      :record_shorter => record.truncate(1)
+      :record_longer => record.push(yaws_piece)
+      :record_lost => state.set_aside.remove(first_strip)
+      :place_shift => made.places[2].shift_mm = 1
+      :place_strip => made.places[0].strip = 3
+      :place_lost => made.places.truncate(2)
+      :seam => made.seams[1].fit.verdict = :approved
+      :plan_lost => state.plans.remove("cloth")
+    }
+  })
+}
+
+test "numbering old pieces sets no role" {
+  expect rule_broken_by_giving(access.worker_role, access.master_role, after: State { repairs: 1 })
+    == "numbering old pieces sets no role"
 }
 
 test "only the master closes or reopens an order" {
