@@ -1,43 +1,41 @@
 // Strips for One Cloth shares a kente order among a workshop's weavers, and plans its sewing.
 //
-// What must never happen, and what stops it:
-// - The master's design is altered. `State.rules` refuses that.
-// - A weaver is given a target outside the master's range, or one that adds to the drift. The
-//   claims on `targets.remaining` and `sheets.sheet` rule that out.
-// - A strip is credited to someone who didn't weave it, freed by another weaver, or claimed by
-//   someone who doesn't know its patterns. `State.rules` refuses that.
-// - A dismissed weaver changes a strip that's still in their name. `State.rules` refuses that too.
-// - A piece comes back altered, as another strip or without a master, or the strip that it
-//   displaces is lost. `State.rules` refuses that as well.
-// - A piece's number changes, or a plan names the wrong piece. `State.rules` refuses that, and the
-//   claims on `plan.make` rule out the second.
-// - A measurement is saved differently from how it was reported. The claims on
-//   `measuring.change_block` rule that out.
-// - A piece that was brought back is changed by a request that doesn't name it. The claims on
-//   `change_block` rule that out, and `State.rules` keeps such a piece
-//   marked.
-// - A measurement is lost, other than by its weaver's correcting it or taking it back.
-//   `State.rules` refuses that.
-// - A plan alters the sequence of patterns, drops or repeats a strip, approves a seam that's out of
-//   tolerance, or marks one wrongly. The claims on `plan.make` and `seams.fit` rule that out.
-// - A plan is worse than the design's own order. The claims on `plan.make` rule that out too.
-// - A strip is shifted beyond the stagger, or a step exceeds the tolerance. The claims on
-//   `plan.make` rule that out, and `State.rules` refuses such a plan.
-// - Someone other than a master sets a stagger. `State.rules` refuses that.
-// - A stagger makes for more doubtful seams. `plan.stagger_never_hurts` rules that out.
-// - A plan is issued that isn't true to its order's strips, or it, one of them or its stagger
-//   changes afterward. `State.rules` refuses that.
-// - Someone other than a master closes or reopens an order, or a closed one's strip is claimed.
-//   `State.rules` refuses that.
-// - An outsider sees an order. Each handler names a role, as the limits in package.stet require.
-// - Someone gets a role without the master. Those limits refuse that too.
-// - A request makes a master, or leaves the workshop without one. `State.rules` and those limits
-//   refuse that, and the claim below rules out a promotion.
-// - A password is changed by someone who neither owns it nor is a master who outranks its owner.
-//   `members.as_staff` refuses that, and the limits allow no wider permission.
-// - An old password or token outlives a new password. server/members ends them in the same change.
-// - A new password changes a role, or anyone's patterns, strips or credit. The claims on its two
-//   handlers rule out the first, and neither one touches the State.
+// What must never happen, grouped by what stops it.
+//
+// `State.rules` refuses a change in which:
+// - the master's design is altered;
+// - someone other than a master enters, closes or reopens an order, sets a stagger, records
+//   patterns, sets a piece aside or brings one back, or issues or withdraws a plan;
+// - a strip is claimed in a closed order, or by someone who doesn't know its patterns;
+// - a piece is credited to someone who didn't weave it, freed by another weaver, or changed by one
+//   who has been dismissed;
+// - a measurement is lost, other than by its weaver's correcting it or taking it back;
+// - a piece comes back altered, unmarked or as another strip, or the one that it displaces is lost;
+// - a piece's number changes, other than by the numbering of old pieces as the server starts;
+// - that numbering changes anything but piece numbers;
+// - a plan is issued that isn't true to its order's pieces and stagger, or any of those changes
+//   while it's issued;
+// - someone is made a master, or the workshop is left without one.
+//
+// Claims rule out that:
+// - a target is outside the master's range, or adds to the drift (`targets.remaining`,
+//   `sheets.sheet`);
+// - a measurement is saved differently from how it was reported, or a piece that was brought back
+//   is changed by a request that doesn't name it (`measuring.change_block`);
+// - a plan alters the sequence of patterns, drops or repeats a strip, names the wrong piece, marks
+//   a seam wrongly, shifts a strip beyond the stagger, has a step beyond the tolerance, or is worse
+//   than the design's own order (`plan.make`, `seams.fit`);
+// - a stagger makes for more doubtful seams (`plan.stagger_never_hurts`);
+// - a request promotes someone to master (below), or a new password changes a role (its two
+//   handlers, which don't touch the State either).
+//
+// The limits in package.stet keep a route from:
+// - showing an order without asking for a role;
+// - giving a role or setting a password without a master, or removing an account.
+//
+// server/members sees to it that:
+// - only a password's owner, or a master who outranks them, changes it;
+// - the old password and every earlier token end in that same change.
 
 import cores
 import settings

@@ -11,7 +11,8 @@ pub data Weaver { id: Text, name: Text }
 pub type PieceNumber = Int where it >= 1
 
 // `measured` has the length of each block so far. Pieces that were saved before they had numbers
-// read as number 1, until `state.number_old_pieces` has run.
+// read as number 1, until `state.number_old_pieces` has run. A piece that `was_brought_back` is
+// said to be marked, and a request has to name it to change its measurements.
 pub data Piece {
   weaver: Weaver,
   measured: List<Length> = [],

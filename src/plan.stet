@@ -131,7 +131,7 @@ pub proof fn stagger_never_hurts(design: Design, woven: [Piece], stagger: Stagge
   }
 }
 
-// `woven` has a finished strip for each of the design's columns.
+// `woven` has a finished piece for each of the design's strips.
 pub fn make(design: Design, woven: [Piece], stagger: Stagger) -> Plan {
   require woven.size == design.strip_count() and woven.all(piece => piece.is_woven(design))
 

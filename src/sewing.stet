@@ -85,7 +85,7 @@ fn issue(master: Master, request: Request, id: Str) -> Response {
   })
 }
 
-// Reopens an order, as when a doubtful seam turns out to need a strip woven again.
+// Lets the strips and the stagger change again, as when a doubtful seam needs a strip woven afresh.
 fn withdraw(master: Master, request: Request, id: Str) -> Response {
   database.write(request, master, (state, tx) => {
     access.check_is_master(tx)

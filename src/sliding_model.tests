@@ -1,4 +1,4 @@
-// Finds the best shifts by trying them all. It's written from the ticket's words, and shares no
+// Finds the best shifts by trying them all. It's written from README.md and NOTES.md, and shares no
 // logic with the server.
 import ./design { Length }
 

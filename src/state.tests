@@ -172,10 +172,13 @@ fn set_aside(edit state: State, pieces: List<Piece>) {
   state.set_aside.put(first_strip, pieces)
 }
 
-// Ama's first try was set aside, and her second has come out just like it.
+const amas_second_piece = piece_by("ama", [100], 2)
+
+// Ama's first try was set aside, and her second has the same length so far.
 fn begun_again() -> State {
-  var state = begun()
+  var state = entered()
   state.set_aside.put(first_strip, [amas_piece])
+  state.strips.put(first_strip, amas_second_piece)
   state
 }
 
@@ -185,9 +188,12 @@ test "woven work stays on record" {
   expect allows(begun(), "nana", state => set_aside(edit state, [amas_piece]))
   expect breaks(rule, begun(), "nana", state => set_aside(edit state, [piece_by("kofi", [100])]))
 
-  // Two pieces that look alike are both on record.
+  // An earlier piece with the same weaver and lengths doesn't stand in for this one.
   expect breaks(rule, begun_again(), "nana", state => state.strips.remove(first_strip))
-  expect allows(begun_again(), "nana", state => set_aside(edit state, [amas_piece, amas_piece]))
+  expect allows(begun_again(), "nana", state => set_aside(edit state, [
+    amas_piece,
+    amas_second_piece,
+  ]))
 }
 
 test "a piece leaves the record only to come back" {
@@ -637,26 +643,26 @@ fn change_in_time(edit state: State, user: Str, make_edit: fn(edit State)) {
   make_edit(edit state)
 }
 
-fn long_record() -> List<Piece> {
-  List.filled_by(20_000, at => piece_by("ama", [1 + at / 2], at + 1))
-}
+// Its pieces differ only in their numbers.
+fn long_record() -> List<Piece> { List.filled_by(20_000, at => piece_by("ama", [100], at + 1)) }
 
 test "a strip can be set aside again, however long its record is" {
-  var before = begun()
+  latest = piece_by("ama", [100], 20_001)
+  var before = entered()
   before.set_aside.put(first_strip, long_record())
-  expect is_allowed_in_time(before, "nana", state => {
-    set_aside(edit state, long_record() + [amas_piece])
-  })
+  before.strips.put(first_strip, latest)
+  expect is_allowed_in_time(
+    before,
+    "nana",
+    state => set_aside(edit state, long_record() + [latest]),
+  )
 }
 
-test "a piece can be brought back from a long record, even one whose pieces are all alike" {
-  alike = List.filled(20_000, amas_piece)
-  var before = entered()
-  before.set_aside.put(first_strip, alike + [kofis_piece])
-  expect is_allowed_in_time(before, "nana", state => bring_back(edit state, kofis_piece, alike))
-  expect is_allowed_in_time(before, "nana", state => {
-    bring_back(edit state, amas_piece, alike[1..] + [kofis_piece])
-  })
+test "a piece can be brought back from either end of a long record" {
+  var before = entered(), rest = long_record()
+  before.set_aside.put(first_strip, rest)
+  chosen = rest.remove(each(0, rest.size - 1))
+  expect is_allowed_in_time(before, "nana", state => bring_back(edit state, chosen, rest))
 }
 
 test "every kind of change is checked in time, for the largest order and a long record" {

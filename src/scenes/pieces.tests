@@ -118,7 +118,7 @@ test "the later of two pieces comes back" {
   })
 }
 
-test "only a master brings a piece back, and it's counted among its own strip's" {
+test "only a master brings a piece back, by its number, and only to its own strip" {
   with_server(() => {
     Stole { master, ama, order, second, .. } = woven_stole()
     for number in 1..=2 { set_aside(master, "{order}/strips/{number}") }

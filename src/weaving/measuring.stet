@@ -56,7 +56,7 @@ fn take_back(
   })
 }
 
-// Whether the strip is theirs, isn't in a plan, and is the piece that they mean.
+// Whether the piece in the cloth is theirs, isn't in a plan, and is the one that they mean.
 spec fn may_measure(state: State, user_id: Str, id: Str, number: Int, named: Int?) -> Bool {
   design = state.orders.row(id)?.design else return false
   if not (1 <= number <= design.strip_count()) { return false }
